@@ -1,0 +1,11 @@
+// Values that several modules' tests share.
+import ./timeline { Span }
+
+pub fn span(start: Int, end: Int) -> Span { Span { start, end } }
+
+// Generated spans are kept close together, so that they often overlap and touch.
+pub data SmallSpan { start: SmallMinute, length: SmallLength }
+pub type SmallMinute = Int where -20 <= it <= 120
+pub type SmallLength = Int where 1 <= it <= 30
+
+pub fn SmallSpan.span(self) -> Span { span(@start, @start + @length) }

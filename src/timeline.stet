@@ -1,0 +1,69 @@
+// Sets of real minutes. A minute is numbered from the start of 1970 in UTC, so nothing here is
+// affected by the clocks changing.
+
+// The minutes from `start` up to, but not including, `end`.
+pub data Span { start: Int, end: Int } where start < end
+
+pub fn Span.length(self) -> Int { @end - @start }
+
+pub fn Span.has(self, minute: Int) -> Bool { @start <= minute < @end }
+
+pub fn Span.overlaps(self, other: Span) -> Bool { @start < other.end and other.start < @end }
+
+pub spec fn covers(spans: [Span], minute: Int) -> Bool {
+  any span in spans { span.start <= minute < span.end }
+}
+
+// The number of different minutes in `from..to` that the spans cover.
+pub spec fn minutes_covered(spans: [Span], from: Int, to: Int) -> Int {
+  range_list(from, to).count(minute => covers(spans, minute))
+}
+
+// Whether the spans are in order, with at least `gap` minutes between any two.
+spec fn are_apart(spans: [Span], gap: Int) -> Bool {
+  every later in 0..spans.size {
+    every earlier in 0..later { spans[earlier].end + gap <= spans[later].start }
+  }
+}
+
+pub type Timeline { pub readonly spans: List<Span> = [] }
+  claim are_apart(@spans, 1)
+
+// Merges spans that may be in any order, and may overlap or touch.
+pub fn Timeline.of(spans: [Span]) -> Timeline {
+  claim every minute: Int { covers(result.spans, minute) == covers(spans, minute) }
+
+  in_order = spans.sorted_by(span => span.start)
+  var merged = List<Span>()
+  for at, span in in_order {
+    invariant are_apart(merged, 1)
+    invariant every minute: Int { covers(merged, minute) == covers(in_order[..at], minute) }
+    invariant if merged.last() is some(last) { at > 0 and last.start <= in_order[at - 1].start }
+
+    if merged.last() is some(last) and span.start <= last.end {
+      merged[merged.size - 1] = Span { start: last.start, end: max(last.end, span.end) }
+    } else {
+      merged.push(span)
+    }
+  }
+
+  Timeline { spans: merged }
+}
+
+// Returns the position of the first span that has `minute` or comes after it.
+fn Timeline.position_from(self, minute: Int) -> Size {
+  claim result <= @spans.size
+  claim every at in 0..@spans.size { (at < result) == (@spans[at].end <= minute) }
+
+  @spans.partition_point(span => span.end <= minute)
+}
+
+// Returns the spans that share a minute with `range`.
+pub fn Timeline.overlapping(self, range: Span) -> [Span] {
+  from = @spans[@position_from(range.start)..]
+  from[..from.partition_point(span => span.start < range.end)]
+}
+
+pub fn Timeline.minutes_in(self, range: Span) -> Int {
+  @overlapping(range).sum(span => min(span.end, range.end) - max(span.start, range.start))
+}
