@@ -67,3 +67,24 @@ pub fn Timeline.overlapping(self, range: Span) -> [Span] {
 pub fn Timeline.minutes_in(self, range: Span) -> Int {
   @overlapping(range).sum(span => min(span.end, range.end) - max(span.start, range.start))
 }
+
+pub fn Timeline.has(self, minute: Int) -> Bool {
+  claim result == covers(@spans, minute)
+
+  @spans.get(@position_from(minute)) is some(span) and span.start <= minute
+}
+
+// Returns the first minute after this one at which a span starts or ends.
+pub fn Timeline.next_edge(self, minute: Int) -> Int? {
+  claim if result is some(edge) { minute < edge }
+  claim every later: Int {
+    if minute <= later and later < (result else later + 1) {
+      covers(@spans, later) == covers(@spans, minute)
+    }
+  }
+
+  claim if result is none { not covers(@spans, minute) }
+
+  span = try @spans.get(@position_from(minute))
+  if span.start <= minute { span.end } else { span.start }
+}
