@@ -88,3 +88,74 @@ pub fn Timeline.next_edge(self, minute: Int) -> Int? {
   span = try @spans.get(@position_from(minute))
   if span.start <= minute { span.end } else { span.start }
 }
+
+pub spec fn is_clear(spans: [Span], from: Int, to: Int) -> Bool {
+  every minute in from..to { not covers(spans, minute) }
+}
+
+// Whether `minute` is one of `length` minutes in a row that no span covers.
+pub spec fn is_in_gap(spans: [Span], length: Int, minute: Int) -> Bool {
+  any start in minute + 1 - length..minute + 1 { is_clear(spans, start, start + length) }
+}
+
+// Returns this timeline with each gap that's shorter than `length` filled in.
+pub fn Timeline.fill_gaps_under(self, length: Int) -> Timeline {
+  require length > 0
+  claim every minute: Int {
+    covers(result.spans, minute) == not is_in_gap(@spans, length, minute)
+  }
+
+  var filled = List<Span>()
+  for at, span in @spans {
+    invariant are_apart(filled, length)
+    invariant if filled.last() is some(last) { at > 0 and last.end == @spans[at - 1].end }
+    invariant every minute: Int {
+      if covers(@spans[..at], minute) { covers(filled, minute) }
+    }
+
+    invariant every minute: Int {
+      if covers(filled, minute) { not is_in_gap(@spans, length, minute) }
+    }
+
+    if filled.last() is some(last) and span.start - last.end < length {
+      prove covers(@spans, last.end - 1) and covers(@spans, span.start)
+      filled[filled.size - 1] = Span { start: last.start, end: span.end }
+    } else {
+      filled.push(span)
+    }
+  }
+
+  prove every minute: Int { covers(filled, minute) or is_in_gap(@spans, length, minute) } by {
+    gaps_are_long(filled, length, minute)
+  }
+
+  Timeline { spans: filled }
+}
+
+proof fn gaps_are_long(spans: [Span], length: Int, minute: Int) {
+  require length > 0, are_apart(spans, length)
+  claim covers(spans, minute) or is_in_gap(spans, length, minute)
+
+  if not covers(spans, minute) {
+    earliest = minute + 1 - length
+    start = if spans.find_last_where(span => span.end <= minute) is some(at) {
+      max(spans[at].end, earliest)
+    } else {
+      earliest
+    }
+
+    prove is_clear(spans, start, start + length)
+  }
+}
+
+// Returns the parts of `range` that no span covers.
+pub fn Timeline.gaps_in(self, range: Span) -> List<Span> {
+  var gaps = List<Span>(), start = range.start
+  for span in @overlapping(range) {
+    if start < span.start { gaps.push(Span { start, end: span.start }) }
+    start = span.end
+  }
+
+  if start < range.end { gaps.push(Span { start, end: range.end }) }
+  gaps
+}
