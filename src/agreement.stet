@@ -1,0 +1,88 @@
+// The worker's own agreement: her clocks, what being on call counts as, and her limits.
+import tzdata
+import zone { Zone }
+import ./lengths
+import ./problem { Problem }
+
+pub table OnCall | is_work: Bool | breaks_rest: Bool | wording: Str {
+  work           | true          | true              | "counts as work"
+  neither        | false         | true              | "counts as neither work nor rest"
+  rest           | false         | false             | "counts as rest"
+}
+
+pub type Measure = work | rest
+
+// At most `amount` minutes of work, or at least `amount` minutes of continuous rest, in any
+// `window` minutes.
+pub data Limit { measure: Measure, amount: Int, window: Int } where 0 < amount < window
+
+pub data Agreement { zone: Zone, on_call: OnCall, limits: List<Limit> }
+
+pub fn Limit.wording(self) -> Text {
+  bound = match @measure {
+    :work => "at most"
+    :rest => "at least"
+  }
+
+  amount = lengths.in_hours(@amount)
+  "{bound} {amount} of {@measure.name} in any {lengths.in_natural_units(@window)}"
+}
+
+// What the lines so far have said.
+type Draft { zone: Zone? = none, on_call: OnCall? = none, limits: List<Limit> = [] }
+
+pub fn parse(text: Str) -> Agreement {
+  var draft = Draft {}
+  for index, line in text.trim_prefix("\u{feff}").lines() {
+    (before_comment, _) = line.cut('#')
+    draft.add_line(before_comment.words().list()) catch e { fail Problem { ..e, line: index + 1 } }
+  }
+
+  clocks = draft.zone else fail Problem { message: "add a line such as `clocks: Europe/London`" }
+  on_call = draft.on_call
+    else fail Problem { message: "add `on-call: work`, `on-call: rest` or `on-call: neither`" }
+  if draft.limits.is_empty() { fail Problem { message: "add a limit, {limit_examples}" } }
+  Agreement { zone: clocks, on_call, limits: draft.limits }
+}
+
+const limit_examples =
+  "such as `at most 72h of work in any 7d` or `at least 11h of rest in any 24h`"
+
+fn Draft.add_line(edit self, words: [Str]) {
+  match words {
+    [] => {}
+    ["clocks:", name] => {
+      if @zone is not none { fail Problem { message: "the clocks are given twice" } }
+      @zone = tzdata.load(name)
+        else fail Problem { message: "`{name}` isn't a time zone, such as Europe/London" }
+    }
+    ["on-call:", name] => {
+      if @on_call is not none { fail Problem { message: "on-call is given twice" } }
+      @on_call = OnCall.from_name(name)
+        else fail Problem { message: "on-call has to be work, rest or neither" }
+    }
+    ["at", "most", amount, "of", "work", "in", "any", window] =>
+      @limits.push_unique(parse_limit(:work, amount, window))
+    ["at", "least", amount, "of", "rest", "in", "any", window] =>
+      @limits.push_unique(parse_limit(:rest, amount, window))
+    else => fail Problem {
+      message: "expected `clocks: ZONE`, `on-call: KIND` or a limit, {limit_examples}",
+    }
+  }
+}
+
+fn parse_limit(measure: Measure, amount_text: Str, window_text: Str) -> Limit {
+  amount = parse_length(amount_text)
+  window = parse_length(window_text)
+  if amount >= window {
+    fail Problem { message: "{amount_text} has to be less than its window, {window_text}" }
+  }
+
+  Limit { measure, amount, window }
+}
+
+fn parse_length(text: Str) -> Int {
+  lengths.parse(text) else fail Problem {
+    message: "`{text}` isn't a length from a minute to 100 years, such as 45m, 12h30, 7d or 17w",
+  }
+}

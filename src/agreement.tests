@@ -1,0 +1,44 @@
+const settings = "clocks: Europe/London\non-call: rest\n"
+
+// Returns the line at fault, or 0, and the message.
+fn problem_in(text: Str) -> Text {
+  _ = parse(text) catch e { return "{e.line else 0}: {e.message}" }
+  "none"
+}
+
+test "an agreement is read, past comments, blank lines and a byte-order mark" {
+  text = "\u{feff}# Mine\r\n{settings}\r\n  at most 12h30 of work in any 24h # clause 4\r\n"
+  agreed = parse(text + "at least 35h of rest in any 7d")
+  expect agreed.zone.name() == "Europe/London" and agreed.on_call == :rest
+  expect agreed.limits == [
+    Limit { measure: :work, amount: 750, window: 1440 },
+    Limit { measure: :rest, amount: 2100, window: 10_080 },
+  ]
+}
+
+test "a limit is shown in the words that it's read from, and once" {
+  line = each("at most 816h of work in any 17w", "at least 11h of rest in any 24h")
+  expect parse("{settings}{line}\n{line}").limits.map(limit => limit.wording()) == [line]
+}
+
+test "nothing is assumed" {
+  limit = "at most 1h of work in any 2h"
+  expect problem_in("on-call: work\n{limit}").starts_with("0: add a line such as `clocks:")
+  expect problem_in("clocks: UTC\n{limit}").starts_with("0: add `on-call: work`")
+  expect problem_in(settings).starts_with("0: add a limit")
+}
+
+test "a line that can't be read is refused, and not skipped" {
+  (line, message) = each(
+    ("at most 11h of rest in any 24h", "expected `clocks: ZONE`"),
+    ("at most 72 of work in any 7d", "`72` isn't a length"),
+    ("at most 7d of work in any 72h", "7d has to be less than its window, 72h"),
+    ("clocks: UTC", "the clocks are given twice"),
+    ("on-call: work", "on-call is given twice"),
+  )
+  expect problem_in("{settings}{line}").starts_with("3: {message}")
+  expect problem_in("clocks: Europe/Lundon").starts_with("1: `Europe/Lundon` isn't a time zone")
+  expect problem_in("on-call: maybe") == "1: on-call has to be work, rest or neither"
+}
+
+test "any line is read or refused, with no panic" (line: Text) { _ = problem_in(settings + line) }
