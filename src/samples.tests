@@ -1,4 +1,6 @@
 // Values that several modules' tests share.
+import tzdata
+import zone { Zone }
 import ./timeline { Span }
 
 pub fn span(start: Int, end: Int) -> Span { Span { start, end } }
@@ -9,3 +11,7 @@ pub type SmallMinute = Int where -20 <= it <= 120
 pub type SmallLength = Int where 1 <= it <= 30
 
 pub fn SmallSpan.span(self) -> Span { span(@start, @start + @length) }
+
+pub fn london() -> Zone {
+  tzdata.load("Europe/London") else panic("London has a time zone")
+}

@@ -1,0 +1,46 @@
+// Converts between real minutes and what a clock on the wall shows.
+import zone { Zone }
+import ./problem { Problem }
+import ./timeline { Span }
+
+const ms_per_minute = 60_000
+
+pub fn moment(minute: Int) -> Moment { Moment.from_ms(minute * ms_per_minute) }
+
+// Reads a time such as 2026-10-25 08:00, or 2026-10-25 01:30+01:00 with its offset from UTC.
+pub fn parse(text: Str, clocks: Zone) -> Int {
+  // ISO 8601 also allows a date alone, but nobody could say when such a duty starts or ends.
+  has_time = text.get("2026-10-25 08".size) == ':'
+  parsed = (if has_time { zone.parse_iso8601(text) } else { none })
+    else fail Problem { message: "`{text}` isn't a date and time, such as 2026-10-25 08:00" }
+
+  instant = match parsed.moment_in(clocks) {
+    :unique(only) => only
+    :skipped(_, _) => fail Problem { message: "{text} doesn't exist, as the clocks skip it" }
+    :ambiguous(first, second) => {
+      choices = [first, second].map(each => clocks.format("%F %R%:z", each)).join(" or ")
+      fail Problem { message: "{text} happens twice, as the clocks go back: write {choices}" }
+    }
+  }
+
+  minute = instant.ms().floor_div(ms_per_minute)
+  if moment(minute) != instant { fail Problem { message: "{text} isn't on a whole minute" } }
+  minute
+}
+
+pub fn format(clocks: Zone, pattern: Str, minute: Int) -> Text {
+  clocks.format(pattern, moment(minute))
+}
+
+// Names the offsets only if they differ, to explain why the clock's times don't give the length.
+pub fn format_span(clocks: Zone, span: Span) -> Text {
+  (start, end) = (moment(span.start), moment(span.end))
+  offset = if clocks.offset_at(start).seconds == clocks.offset_at(end).seconds { "" } else { " %Z" }
+  end_date = if clocks.to_local(start).date == clocks.to_local(end).date {
+    ""
+  } else {
+    "%a %-d %b "
+  }
+
+  clocks.format("%a %-d %b %R{offset} – ", start) + clocks.format("{end_date}%R{offset}", end)
+}

@@ -1,0 +1,62 @@
+// Duties, and the CSV files that list them.
+import csv
+import zone { Zone }
+import ./clock
+import ./problem { Problem }
+import ./timeline { Span }
+
+pub table Kind | wording: Str {
+  shift        | "shift"
+  on_call      | "on-call"
+  call_out     | "call-out"
+}
+
+pub data Duty { kind: Kind, span: Span, department: Text, note: Text = "" }
+
+// Reads rows with a kind, a start and an end, and perhaps a department and a note. A row that names
+// no department belongs to `usual_department`.
+pub fn parse(text: Str, usual_department: Str, clocks: Zone) -> List<Duty> {
+  parse_rows(text, usual_department, clocks) catch csv.ParseError(e) {
+    fail Problem { line: e.line, message: "{e.kind.message()}" }
+  }
+}
+
+fn parse_rows(text: Str, usual_department: Str, clocks: Zone) -> List<Duty> {
+  var reader = csv.named_reader(text, csv.guess_separator(text))
+  reader.rename_columns(name => name.trim().lower_ascii())
+  for name in ["kind", "start", "end"] {
+    if not reader.names.has(name) {
+      fail Problem { message: "the first row has to name a column `{name}`" }
+    }
+  }
+
+  var duties = List<Duty>()
+  while reader.next() {
+    if reader.row.all(each => each.is_blank()) { continue }  // as a spreadsheet saves an empty row
+    duty = parse_duty(reader, usual_department, clocks) catch e {
+      fail Problem { ..e, line: reader.line }
+    }
+
+    duties.push(duty)
+  }
+
+  duties
+}
+
+fn parse_duty(reader: csv.Reader, usual_department: Str, clocks: Zone) -> Duty {
+  word = cell(reader, "kind")
+  kind = Kind.all.first_where(each => word.equals_no_case_ascii(each.wording))
+    else fail Problem { message: "`{word}` has to be shift, on-call or call-out" }
+  start = clock.parse(cell(reader, "start"), clocks)
+  end = clock.parse(cell(reader, "end"), clocks)
+  if end <= start {
+    fail Problem { message: "a duty has to end after it starts" }
+  }
+
+  named = cell(reader, "department")
+  department = if named.is_empty() { usual_department } else { named }
+  Duty { kind, span: Span { start, end }, department, note: cell(reader, "note") }
+}
+
+// An optional column that's left out reads as empty.
+fn cell(reader: csv.Reader, column: Str) -> Str { (reader.get(column) else "").trim() }
