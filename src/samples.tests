@@ -1,6 +1,9 @@
 // Values that several modules' tests share.
 import tzdata
 import zone { Zone }
+import ./agreement { Limit }
+import ./lengths { hour }
+import ./schedule { Duty, Kind }
 import ./timeline { Span }
 
 pub fn span(start: Int, end: Int) -> Span { Span { start, end } }
@@ -15,3 +18,12 @@ pub fn SmallSpan.span(self) -> Span { span(@start, @start + @length) }
 pub fn london() -> Zone {
   tzdata.load("Europe/London") else panic("London has a time zone")
 }
+
+pub fn hours(start: Int, end: Int) -> Span { span(start * hour, end * hour) }
+
+// A duty between two hours, counted from the start of 1970.
+pub fn duty(kind: Kind, start: Int, end: Int, department: Str = "Ward") -> Duty {
+  Duty { kind, span: hours(start, end), department }
+}
+
+pub const daily_rest = Limit { measure: :rest, amount: 11 * hour, window: 24 * hour }

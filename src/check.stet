@@ -1,0 +1,113 @@
+// One limit, checked over every rolling window.
+//
+// Both kinds of limit come down to a cap on a rolling total. For work, the minutes that count are
+// those worked. For rest, they're those outside any rest that's long enough, since 11 hours of rest
+// in 24 is the same as no more than 13 without it.
+part check_spec
+
+import ./agreement { Limit, Measure, OnCall }
+import ./rolling { RollingTotal }
+import ./schedule { Duty }
+import ./timeline { Span, Timeline, covers }
+
+// Whether a duty adds to her work, or interrupts her rest.
+pub fn counts(duty: Duty, measure: Measure, on_call: OnCall) -> Bool {
+  match duty.kind {
+    :shift | :call_out => true
+    :on_call => match measure {
+      :work => on_call.is_work
+      :rest => on_call.breaks_rest
+    }
+  }
+}
+
+pub fn merge(duties: [Duty], measure: Measure, on_call: OnCall) -> Timeline {
+  claim every minute: Int {
+    covers(result.spans, minute) == match measure {
+      :work => is_working(duties, on_call, minute)
+      :rest => is_disturbed(duties, on_call, minute)
+    }
+  }
+
+  Timeline.of(duties.filter(duty => counts(duty, measure, on_call)).map(duty => duty.span))
+}
+
+pub type Check { pub readonly limit: Limit, totals: RollingTotal }
+  claim @totals.window == @limit.window
+
+pub fn Check.new(duties: [Duty], on_call: OnCall, limit: Limit) -> Check {
+  claim result.limit == limit and result.is_true_of(duties, on_call)
+
+  merged = merge(duties, limit.measure, on_call)
+  counted = match limit.measure {
+    :work => merged
+    :rest => merged.fill_gaps_under(limit.amount)
+  }
+
+  prove every last: Int {
+    rolling.window_total(counted.spans, limit.window, last) == load(duties, on_call, limit, last)
+  } by {
+    totals_agree(counted.spans, duties, on_call, limit, last)
+  }
+
+  Check { limit, totals: RollingTotal(counted, limit.window) }
+}
+
+// The most that a window's `load` can be without breaking the limit.
+pub fn Check.cap(self) -> Int {
+  match @limit.measure {
+    :work => @limit.amount
+    :rest => @limit.window - @limit.amount
+  }
+}
+
+// One window. `minutes` is its work or its rest, as the limit measures, and `load` is its work or
+// all that isn't its rest.
+pub data Finding { window: Span, minutes: Int, load: Int }
+
+// Returns the worst of the windows whose last minutes are in `lasts`, and the earliest in a tie.
+pub fn Check.worst_in(self, lasts: Span) -> Finding {
+  claim @is_worst(result, lasts)
+
+  peak = @totals.peak(lasts)
+  Finding {
+    window: Span { start: peak.last + 1 - @limit.window, end: peak.last + 1 },
+    minutes: match @limit.measure {
+      :work => peak.total
+      :rest => @limit.window - peak.total
+    },
+    load: peak.total,
+  }
+}
+
+// A run of windows, each a minute after the last, that all break a limit. `lasts` has their last
+// minutes. The duties in `cause` are the ones that contribute to the worst of them.
+pub data Breach { limit: Limit, lasts: Span, worst: Finding, cause: Span }
+
+pub fn Check.breaches(self) -> List<Breach> {
+  claim every last: Int { is_listed(result, @limit, last) == (@load_at(last) > @cap()) }
+  claim every breach in result {
+    breach.limit == @limit and @is_worst(breach.worst, breach.lasts)
+  }
+
+  @totals.above(@cap()).spans.map(lasts => {
+    worst = @worst_in(lasts)
+    Breach { limit: @limit, lasts, worst, cause: @cause_of(worst.window) }
+  })
+}
+
+// A lack of rest is caused by the whole stretch between two full rests, including the duty that
+// cut the last break short, which may be outside the window.
+fn Check.cause_of(self, window: Span) -> Span {
+  match @limit.measure {
+    :work => window
+    :rest => {
+      [stretch] = @totals.counted.overlapping(window) else panic("a breach has no full rest inside")
+      stretch
+    }
+  }
+}
+
+pub fn Breach.is_caused_by(self, duty: Duty, on_call: OnCall) -> Bool {
+  duty.span.overlaps(@cause) and counts(duty, @limit.measure, on_call)
+}

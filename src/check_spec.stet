@@ -1,0 +1,101 @@
+// What a limit means, minute by minute, straight from the duties as they were listed.
+part of check
+
+spec fn is_working(duties: [Duty], on_call: OnCall, minute: Int) -> Bool {
+  any duty in duties {
+    duty.span.start <= minute < duty.span.end and (duty.kind is not :on_call or on_call is :work)
+  }
+}
+
+spec fn is_disturbed(duties: [Duty], on_call: OnCall, minute: Int) -> Bool {
+  any duty in duties {
+    duty.span.start <= minute < duty.span.end
+      and (duty.kind is not :on_call or on_call is not :rest)
+  }
+}
+
+// Whether `minute` is one of `length` undisturbed minutes in a row.
+spec fn is_resting(duties: [Duty], on_call: OnCall, length: Int, minute: Int) -> Bool {
+  any start in minute + 1 - length..minute + 1 {
+    every other in start..start + length { not is_disturbed(duties, on_call, other) }
+  }
+}
+
+// The minutes of work or of rest in the limit's window that has this last minute.
+pub spec fn measured(duties: [Duty], on_call: OnCall, limit: Limit, last: Int) -> Int {
+  window = range_list(last + 1 - limit.window, last + 1)
+  match limit.measure {
+    :work => window.count(minute => is_working(duties, on_call, minute))
+    :rest => window.count(minute => is_resting(duties, on_call, limit.amount, minute))
+  }
+}
+
+pub spec fn is_broken(duties: [Duty], on_call: OnCall, limit: Limit, last: Int) -> Bool {
+  match limit.measure {
+    :work => measured(duties, on_call, limit, last) > limit.amount
+    :rest => measured(duties, on_call, limit, last) < limit.amount
+  }
+}
+
+spec fn load(duties: [Duty], on_call: OnCall, limit: Limit, last: Int) -> Int {
+  match limit.measure {
+    :work => measured(duties, on_call, limit, last)
+    :rest => limit.window - measured(duties, on_call, limit, last)
+  }
+}
+
+spec fn Check.load_at(self, last: Int) -> Int {
+  rolling.window_total(@totals.counted.spans, @limit.window, last)
+}
+
+pub spec fn Check.is_true_of(self, duties: [Duty], on_call: OnCall) -> Bool {
+  every last: Int { @load_at(last) == load(duties, on_call, @limit, last) }
+}
+
+spec fn Check.is_worst(self, finding: Finding, lasts: Span) -> Bool {
+  lasts.start < finding.window.end <= lasts.end
+    and finding.window.end - finding.window.start == @limit.window
+    and finding.load == @load_at(finding.window.end - 1)
+    and finding.minutes
+      == (if @limit.measure is :work { finding.load } else { @limit.window - finding.load })
+    and every last in lasts.start..lasts.end { @load_at(last) <= finding.load }
+}
+
+pub spec fn is_listed(breaches: [Breach], limit: Limit, last: Int) -> Bool {
+  any breach in breaches {
+    breach.limit == limit and breach.lasts.start <= last < breach.lasts.end
+  }
+}
+
+// The harm to rule out: if a break before or after a call-out is too short by itself, none of it is
+// rest, however long the break on the call-out's other side is.
+pub proof fn halves_are_not_rest(
+  duties: [Duty],
+  on_call: OnCall,
+  length: Int,
+  before: Duty,
+  after: Duty,
+) {
+  require duties.has(before), duties.has(after)
+  require before.kind is not :on_call, after.kind is not :on_call
+  require after.span.start - before.span.end < length
+  claim every minute in before.span.start..after.span.end {
+    not is_resting(duties, on_call, length, minute)
+  }
+
+  prove is_disturbed(duties, on_call, before.span.end - 1)
+  prove is_disturbed(duties, on_call, after.span.start)
+  prove every minute in before.span.start..before.span.end { is_disturbed(duties, on_call, minute) }
+  prove every minute in after.span.start..after.span.end { is_disturbed(duties, on_call, minute) }
+}
+
+proof fn totals_agree(counted: [Span], duties: [Duty], on_call: OnCall, limit: Limit, last: Int) {
+  require every minute in last + 1 - limit.window..last + 1 {
+    covers(counted, minute) == match limit.measure {
+      :work => is_working(duties, on_call, minute)
+      :rest => not is_resting(duties, on_call, limit.amount, minute)
+    }
+  }
+
+  claim rolling.window_total(counted, limit.window, last) == load(duties, on_call, limit, last)
+}
