@@ -22,7 +22,7 @@ spec fn is_resting(duties: [Duty], on_call: OnCall, length: Int, minute: Int) ->
 }
 
 // The minutes of work or of rest in the limit's window that has this last minute.
-pub spec fn measured(duties: [Duty], on_call: OnCall, limit: Limit, last: Int) -> Int {
+spec fn measured(duties: [Duty], on_call: OnCall, limit: Limit, last: Int) -> Int {
   window = range_list(last + 1 - limit.window, last + 1)
   match limit.measure {
     :work => window.count(minute => is_working(duties, on_call, minute))
@@ -65,6 +65,14 @@ pub spec fn is_listed(breaches: [Breach], limit: Limit, last: Int) -> Bool {
   any breach in breaches {
     breach.limit == limit and breach.lasts.start <= last < breach.lasts.end
   }
+}
+
+// Whether the breach's worst window really breaks its limit, and has the hours that it gives.
+pub spec fn is_real(breach: Breach, duties: [Duty], on_call: OnCall) -> Bool {
+  window = breach.worst.window
+  window.end - window.start == breach.limit.window
+    and is_broken(duties, on_call, breach.limit, window.end - 1)
+    and breach.worst.minutes == measured(duties, on_call, breach.limit, window.end - 1)
 }
 
 // The harm to rule out: if a break before or after a call-out is too short by itself, none of it is

@@ -1,0 +1,95 @@
+import ./agreement { Limit, Measure, OnCall }
+import ./lengths { hour }
+import ./samples { SmallLength, SmallSpan, daily_rest, duty, hours, london }
+
+fn audit_of(duties: [Duty], limit: Limit, on_call: OnCall = :rest) -> Audit {
+  Audit(duties, Agreement { zone: london(), on_call, limits: [limit] })
+}
+
+test "two schedules that are each within a limit break it where they join" {
+  weekly = Limit { measure: :work, amount: 72 * hour, window: 168 * hour }
+  surgery = [0, 1, 2, 3].map(day => duty(:shift, 24 * day + 8, 24 * day + 20, "Surgery"))
+  medicine = [4, 5, 6].map(day => duty(:shift, 24 * day + 8, 24 * day + 20, "Medicine"))
+  expect audit_of(surgery, weekly).breaches == [] and audit_of(medicine, weekly).breaches == []
+
+  later = duty(:shift, 400, 408, "Medicine")
+  joined = audit_of(medicine + [later] + surgery, weekly)
+  [breach] = joined.breaches else panic("there's one breach")
+  expect breach.worst.window == hours(-4, 164) and breach.worst.minutes == 84 * hour
+  expect joined.contributors(breach) == surgery + medicine
+  expect joined.departments == ["Surgery", "Medicine"] and joined.extent == hours(8, 408)
+}
+
+test "the longest break is the longer half of a broken rest" {
+  audit = audit_of([duty(:shift, 9, 17), duty(:call_out, 23, 24), duty(:shift, 33, 41)], daily_rest)
+  expect audit.breaches.map(breach => audit.longest_break(breach.cause)) == [9 * hour]
+}
+
+data SmallDuty { kind: Kind, span: SmallSpan }
+data SmallLimit { measure: Measure, amount: SmallLength, slack: SmallLength }
+
+fn SmallDuty.duty(self) -> Duty { Duty { kind: @kind, span: @span.span(), department: "Ward" } }
+
+fn SmallLimit.limit(self) -> Limit {
+  Limit { measure: @measure, amount: @amount, window: @amount + @slack }
+}
+
+// Whether some window breaks the limit, worked out another way. For rest, this is how a person
+// would check: whenever work resumes after a full rest, another has to fit in the next window.
+fn is_broken_by_hand(duties: [Duty], on_call: OnCall, limit: Limit) -> Bool {
+  on_call_counts = on_call is :work or (on_call is :neither and limit.measure is :rest)
+  var busy = List.filled(400, false)
+  for each in duties {
+    if each.kind is :on_call and not on_call_counts { continue }
+    for minute in each.span.start..each.span.end { busy[minute + 100] = true }
+  }
+
+  for start in limit.amount..300 {
+    window = busy[start..start + limit.window]
+    if limit.measure is :work {
+      if window.count(is_busy => is_busy) > limit.amount { return true }
+    } else if busy[start] and not busy[start - limit.amount..start].has(true) {
+      if window.split_where(is_busy => is_busy).all(run => run.size < limit.amount) { return true }
+    }
+  }
+
+  false
+}
+
+test "breaches are found when a check by hand finds them" (
+  first: SmallDuty,
+  others: List<SmallDuty>,
+  on_call: OnCall,
+  drawn_limit: SmallLimit,
+) {
+  duties = [first.duty()] + others.map(each => each.duty())
+  limit = drawn_limit.limit()
+  audit = audit_of(duties, limit, on_call)
+  expect audit.breaches.is_empty() == not is_broken_by_hand(duties, on_call, limit)
+
+  // The duties that are blamed for a breach are enough to cause it.
+  for breach in audit.breaches {
+    alone = audit_of(audit.contributors(breach), limit, on_call)
+    expect alone.checks[0].worst_in(breach.lasts) == breach.worst
+  }
+}
+
+test "another duty never hides a breach, and loading the same ones twice changes nothing" (
+  first: SmallDuty,
+  others: List<SmallDuty>,
+  extra: SmallDuty,
+  on_call: OnCall,
+  drawn_limit: SmallLimit,
+) {
+  duties = [first.duty()] + others.map(each => each.duty())
+  limit = drawn_limit.limit()
+  breaches = audit_of(duties, limit, on_call).breaches
+  expect audit_of(duties + duties.reversed(), limit, on_call).breaches == breaches
+
+  more = audit_of(duties + [extra.duty()], limit, on_call).breaches
+  for breach in breaches {
+    expect more.any(
+      each => each.lasts.start <= breach.lasts.start and breach.lasts.end <= each.lasts.end
+    )
+  }
+}
