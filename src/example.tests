@@ -1,0 +1,61 @@
+// The made-up year in example/, for tests that need a realistic one.
+import ./agreement
+import ./audit { Audit }
+import ./clock
+import ./lengths
+import ./schedule
+
+const files = embed "../example/"
+
+fn text_of(name: Str) -> Str {
+  (_, bytes) = files.first_where(file => file.0 == name) else panic("there's no such example")
+  bytes.utf8() else panic("the examples are text")
+}
+
+fn audit_of(names: [Str]) -> Audit {
+  {
+    agreed = agreement.parse(text_of("agreement.txt"))
+    duties = names.flat_map(name => schedule.parse(text_of("{name}.csv"), name, agreed.zone))
+    Audit(duties, agreed)
+  } catch _ {
+    panic("the examples can be read")
+  }
+}
+
+pub fn year() -> Audit {
+  audit_of(["Emergency", "Surgery", "Medicine", "Paediatrics", "call-outs"])
+}
+
+fn summary(audit: Audit) -> List<Text> {
+  audit.breaches.map(breach => {
+    end = clock.format(audit.agreement.zone, "%F %R", breach.worst.window.end)
+    window = lengths.in_natural_units(breach.limit.window)
+    "{lengths.in_hours(breach.worst.minutes)} of {breach.limit.measure.name} in {window} to {end}"
+  })
+}
+
+test "by itself, each department's schedule is within the limits, but for the clocks going back" {
+  expect summary(audit_of(["Emergency"])) == ["10h30 of rest in 24h to 2026-10-25 08:30"]
+  expect summary(audit_of([each("Surgery", "Medicine", "Paediatrics")])) == []
+}
+
+// A separate program, which counts every minute and has its own time zones, gave the same list.
+test "together, they break the limits at each join and after three of the call-outs" {
+  expect summary(year()) == [
+    "10h30 of rest in 24h to 2026-10-25 08:30",
+    "3h of rest in 24h to 2026-11-04 17:00",
+    "80h of work in 7d to 2026-11-06 20:30",
+    "23h30 of rest in 7d to 2026-11-06 20:30",
+    "0h of rest in 24h to 2026-11-27 08:00",
+    "0h of rest in 7d to 2026-12-21 08:00",
+    "87h30 of work in 7d to 2027-02-05 20:30",
+    "11h30 of rest in 7d to 2027-02-05 20:30",
+    "238h of work in 28d to 2027-02-10 20:30",
+    "225h of work in 28d to 2027-02-23 08:00",
+    "228h30 of work in 28d to 2027-02-24 08:00",
+    "232h of work in 28d to 2027-02-25 08:00",
+    "236h of work in 28d to 2027-02-26 08:30",
+    "15h of rest in 7d to 2027-05-08 17:00",
+    "0h of rest in 24h to 2027-05-28 08:00",
+  ]
+}
