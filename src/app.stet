@@ -1,7 +1,37 @@
 // What the user is looking at, and what she can do. This module knows nothing about the screen.
+import zone { Zone }
 import ./audit { Audit }
+import ./clock
+import ./lengths { hour }
+import ./timeline { Span }
+import ./viewport { Columns, Viewport }
 
-// The app is copied for each key, so the audit is shared.
-pub type App { pub readonly audit: Frozen<Audit> }
+// A night is shown from 15:00 to 10:00, so that the shifts on both sides of it are in sight.
+const before_midnight = 9 * hour
+const after_midnight = 10 * hour
 
-pub fn App.new(take audit: Audit) -> App { App { audit: Frozen.of(audit) } }
+pub type App {
+  pub readonly audit: Frozen<Audit>,  // shared, since the app is copied for each key
+  pub viewport: Viewport,
+}
+
+pub fn App.new(take audit: Audit) -> App {
+  first_midnight = clock.start_of_day(audit.agreement.zone, audit.extent.start)
+  bounds = Span { start: first_midnight, end: audit.extent.end }
+
+  // The first frame gives the real number of columns.
+  App { audit: Frozen.of(audit), viewport: Viewport(bounds, 60) }
+}
+
+pub fn App.clocks(self) -> read Zone { @audit.agreement.zone }
+
+pub fn App.resize(edit self, columns: Columns) {
+  if columns != @viewport.columns { @viewport.resize(columns) }
+}
+
+// Zooms to the night around the midnight that's nearest to the cursor.
+pub fn App.show_night(edit self) {
+  midnight = clock.start_of_day(@clocks(), @viewport.cursor + 12 * hour)
+  night = Span { start: midnight - before_midnight, end: midnight + after_midnight }
+  @viewport.frame(night, if night.has(@viewport.cursor) { @viewport.cursor } else { midnight })
+}

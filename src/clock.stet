@@ -7,6 +7,11 @@ const ms_per_minute = 60_000
 
 pub fn moment(minute: Int) -> Moment { Moment.from_ms(minute * ms_per_minute) }
 
+// Returns the first minute of the local day that `minute` is in.
+pub fn start_of_day(clocks: Zone, minute: Int) -> Int {
+  clocks.start_of_day(clocks.to_local(moment(minute)).date).ms().floor_div(ms_per_minute)
+}
+
 // Reads a time such as 2026-10-25 08:00, or 2026-10-25 01:30+01:00 with its offset from UTC.
 pub fn parse(text: Str, clocks: Zone) -> Int {
   // ISO 8601 also allows a date alone, but nobody could say when such a duty starts or ends.

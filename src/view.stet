@@ -1,9 +1,55 @@
-// What the screen shows, and what each key does.
+// The layout of the screen, and what each key does.
 import extra/term_ui as ui
+import extra/tui { Style }
 import ./app { App }
+import ./clock
+import ./lanes
+import ./lengths { day, week }
+import ./plot
+
+const least_columns = 60
+const least_rows = 18
 
 pub fn show(edit app: App) {
-  ui.label("Rest Between Shifts: {app.audit.breaches.size.with_noun("breach", "breaches")}")
-  if ui.is_pressed(:char('q'), help: "quit") { ui.quit() }
-  ui.key_help()
+  ui.with_size((columns, rows) => {
+    if columns < least_columns or rows < least_rows {
+      ui.text("The terminal has to be at least {least_columns} by {least_rows}. Press q to quit.")
+      return
+    }
+
+    app.resize(columns - plot.gutter)
+    header(app)
+    ui.canvas(height: :fixed(lanes.height), (edit frame) => lanes.draw(edit frame, app))
+    ui.spacer()
+    ui.label("←→ move  +- zoom  y m w d year…night  q quit", style: plot.faint)
+  })
+
+  handle_keys(edit app)
+}
+
+fn header(app: App) {
+  ui.row(gap: 2, () => {
+    ui.label("Rest Between Shifts", style: Style { bold: true })
+    ui.label(clock.format(app.clocks(), "%a %-d %b %Y %R %Z", app.viewport.cursor))
+    ui.spacer()
+    count = app.audit.breaches.size
+    style = Style { color: if count == 0 { :green } else { :red }, bold: true }
+    ui.label(count.with_noun("breach", "breaches"), style: style)
+  })
+}
+
+fn is_typed(char: Char) -> Bool { ui.is_pressed(:char(char)) }
+
+fn handle_keys(edit app: App) {
+  if ui.is_pressed(:left) or is_typed('h') { app.viewport.move_cursor(-1) }
+  if ui.is_pressed(:right) or is_typed('l') { app.viewport.move_cursor(1) }
+  if is_typed('[') { app.viewport.turn_page(-1) }
+  if is_typed(']') { app.viewport.turn_page(1) }
+  if is_typed('+') or is_typed('=') { app.viewport.zoom_in() }
+  if is_typed('-') { app.viewport.zoom_out() }
+  if is_typed('y') { app.viewport.show_all() }
+  if is_typed('m') { app.viewport.show_length(31 * day) }
+  if is_typed('w') { app.viewport.show_length(week) }
+  if is_typed('d') { app.show_night() }
+  if is_typed('q') { ui.quit() }
 }
