@@ -13,6 +13,7 @@ const after_midnight = 10 * hour
 pub type App {
   pub readonly audit: Frozen<Audit>,  // shared, since the app is copied for each key
   pub viewport: Viewport,
+  pub readonly first_chart: Size = 0,  // the one at the top, if they don't all fit
 }
 
 pub fn App.new(take audit: Audit) -> App {
@@ -28,6 +29,8 @@ pub fn App.clocks(self) -> read Zone { @audit.agreement.zone }
 pub fn App.resize(edit self, columns: Columns) {
   if columns != @viewport.columns { @viewport.resize(columns) }
 }
+
+pub fn App.turn_charts(edit self) { @first_chart = (@first_chart + 1) % @audit.checks.size }
 
 // Zooms to the night around the midnight that's nearest to the cursor.
 pub fn App.show_night(edit self) {

@@ -6,6 +6,7 @@ import ./app { App }
 pub const gutter = 19
 
 pub const faint = Style { color: :numbered(244) }
+pub const alarm = Style { color: :red, bold: true }
 
 const blocks = [" ", "▁", "▂", "▃", "▄", "▅", "▆", "▇", "█"]
 const department_colors: [Color] = [:cyan, :green, :magenta, :numbered(75), :numbered(180)]

@@ -2,6 +2,7 @@
 import extra/term_ui as ui
 import extra/tui { Style }
 import ./app { App }
+import ./charts
 import ./clock
 import ./lanes
 import ./lengths { day, week }
@@ -18,20 +19,25 @@ pub fn show(edit app: App) {
     }
 
     app.resize(columns - plot.gutter)
-    header(app)
+    chart_rows = rows - 2 - lanes.height
+    header(app, hidden_charts: app.audit.checks.size - charts.count_shown(app, chart_rows))
     ui.canvas(height: :fixed(lanes.height), (edit frame) => lanes.draw(edit frame, app))
-    ui.spacer()
+    ui.canvas(height: :fixed(chart_rows), (edit frame) => charts.draw(edit frame, app))
     ui.label("←→ move  +- zoom  y m w d year…night  q quit", style: plot.faint)
   })
 
   handle_keys(edit app)
 }
 
-fn header(app: App) {
+fn header(app: App, hidden_charts: Int) {
   ui.row(gap: 2, () => {
     ui.label("Rest Between Shifts", style: Style { bold: true })
     ui.label(clock.format(app.clocks(), "%a %-d %b %Y %R %Z", app.viewport.cursor))
     ui.spacer()
+    if hidden_charts > 0 {
+      ui.label("c: {hidden_charts.with_noun("more chart", "more charts")}", style: plot.faint)
+    }
+
     count = app.audit.breaches.size
     style = Style { color: if count == 0 { :green } else { :red }, bold: true }
     ui.label(count.with_noun("breach", "breaches"), style: style)
@@ -51,5 +57,6 @@ fn handle_keys(edit app: App) {
   if is_typed('m') { app.viewport.show_length(31 * day) }
   if is_typed('w') { app.viewport.show_length(week) }
   if is_typed('d') { app.show_night() }
+  if is_typed('c') { app.turn_charts() }
   if is_typed('q') { ui.quit() }
 }

@@ -1,6 +1,10 @@
 // A Session runs the view with no terminal.
+import ./agreement { Agreement, Limit }
 import ./audit { Audit }
 import ./example
+import ./lengths { hour }
+import ./samples { duty, london, span }
+import ./schedule { Duty }
 
 fn render(edit session: ui.Session, edit app: App) -> Text {
   session.render((edit provider) => with ui.View = edit provider { show(edit app) }).text()
@@ -39,4 +43,27 @@ test "it zooms to one night, where a call-out splits the rest, and back to the y
 
 test "a terminal that's too small says so" {
   expect screen_after("", size: each((59, 24), (80, 17))).contains("at least 60 by 18")
+}
+
+fn audit_of(duties: [Duty], take limits: List<Limit>) -> Audit {
+  Audit(duties, Agreement { zone: london(), on_call: :rest, limits })
+}
+
+test "a breach of one minute crosses the line, even with the whole year on the screen" {
+  limit = Limit { measure: :work, amount: 13 * hour, window: 24 * hour }
+  extra = each(0, 1)
+  long_day = Duty { ..duty(:shift, 0, 1), span: span(4000 * hour, 4013 * hour + extra) }
+  screen =
+    screen_after("", audit_of([duty(:shift, 0, 8), long_day, duty(:shift, 8700, 8708)], [limit]))
+  expect row_named(screen, "≤13h work/24h").replace("_", "") == "▁".repeat(extra)
+  expect screen.contains(" 8h at cursor")
+}
+
+test "charts that don't fit can be turned to" {
+  limits =
+    List.filled_by(9, at => Limit { measure: :work, amount: (at + 1) * hour, window: 24 * hour })
+  audit = audit_of([duty(:shift, 0, 1)], limits)
+  expect screen_after("", audit).contains("more charts")
+    and not screen_after("", audit).contains("≤9h")
+  expect screen_after("c".repeat(8), audit).contains("≤9h work/24h")
 }
