@@ -1,6 +1,7 @@
 // What the user is looking at, and what she can do. This module knows nothing about the screen.
 import zone { Zone }
 import ./audit { Audit }
+import ./check { Breach }
 import ./clock
 import ./lengths { hour }
 import ./timeline { Span }
@@ -13,7 +14,8 @@ const after_midnight = 10 * hour
 pub type App {
   pub readonly audit: Frozen<Audit>,  // shared, since the app is copied for each key
   pub viewport: Viewport,
-  pub readonly first_chart: Size = 0,  // the one at the top, if they don't all fit
+  pub readonly selected: Size? = none,  // the position of the breach that's highlighted
+  pub readonly first_chart: Size = 0,   // the one at the top, if they don't all fit
 }
 
 pub fn App.new(take audit: Audit) -> App {
@@ -27,7 +29,9 @@ pub fn App.new(take audit: Audit) -> App {
 pub fn App.clocks(self) -> read Zone { @audit.agreement.zone }
 
 pub fn App.resize(edit self, columns: Columns) {
-  if columns != @viewport.columns { @viewport.resize(columns) }
+  if columns == @viewport.columns { return }
+  @viewport.resize(columns)
+  if @breach_at_cursor() is some(at) { @jump_to(at) }
 }
 
 pub fn App.turn_charts(edit self) { @first_chart = (@first_chart + 1) % @audit.checks.size }
@@ -37,4 +41,46 @@ pub fn App.show_night(edit self) {
   midnight = clock.start_of_day(@clocks(), @viewport.cursor + 12 * hour)
   night = Span { start: midnight - before_midnight, end: midnight + after_midnight }
   @viewport.frame(night, if night.has(@viewport.cursor) { @viewport.cursor } else { midnight })
+}
+
+pub fn App.selected_breach(self) -> read Breach? { @audit.breaches[try @selected] }
+
+pub fn App.clear_selection(edit self) { @selected = none }
+
+// Selects a breach, and brings its window, its duties and its chart into sight.
+pub fn App.jump_to(edit self, at: Size) {
+  breach = @audit.breaches[at]
+  @selected = at
+  @viewport.frame(breach.worst.window.hull(breach.cause), breach.minute())
+  @first_chart = @audit.agreement.limits.find(breach.limit) else panic("it breaks an agreed limit")
+}
+
+// Returns the selected breach's position, unless she has moved the cursor away from it.
+fn App.breach_at_cursor(self) -> Size? {
+  if @selected_breach() is some(breach) and breach.minute() == @viewport.cursor {
+    @selected
+  } else {
+    none
+  }
+}
+
+// Both directions go on from the selected breach, or else from the cursor, and wrap around.
+pub fn App.jump_to_next(edit self) {
+  here = @viewport.cursor_span()
+  next = @breach_at_cursor().map(at => at + 1) else @breaches_before(here.start)
+  @jump_around_to(next)
+}
+
+pub fn App.jump_to_previous(edit self) {
+  here = @viewport.cursor_span()
+  after = @breach_at_cursor() else @breaches_before(here.end)
+  @jump_around_to(after - 1)
+}
+
+pub fn App.breaches_before(self, minute: Int) -> Size {
+  @audit.breaches.partition_point(breach => breach.minute() < minute)
+}
+
+fn App.jump_around_to(edit self, at: Int) {
+  if not @audit.breaches.is_empty() { @jump_to(at.floor_mod(@audit.breaches.size)) }
 }

@@ -11,7 +11,7 @@ pub type Audit {
   pub readonly extent: Span,             // from the start of the first duty to the end of the last
   pub readonly disturbed: Timeline,      // the minutes in which she can't rest
   pub readonly checks: List<Check>,      // one for each limit
-  pub readonly breaches: List<Breach>,   // in order of the ends of their worst windows
+  pub readonly breaches: List<Breach>,   // in order of their minutes
   by_kind: List<Timeline>,
 }
 
@@ -73,7 +73,7 @@ pub fn Audit.new(duties: [Duty], agreement: Agreement) -> Audit {
     extent: Span { start: in_order[0].span.start, end },
     disturbed: check.merge(duties, :rest, agreement.on_call),
     checks,
-    breaches: breaches.sorted_by(breach => breach.worst.window.end),
+    breaches: breaches.sorted_by(breach => breach.minute()),
     by_kind: Kind.all.map(kind => merge_kind(duties, kind)),
   }
 }

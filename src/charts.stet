@@ -73,6 +73,7 @@ fn draw_names(edit frame: Frame, app: App, checked: Check, top: Int, height: Int
     edit frame,
     top,
     "{bound}{lengths.in_hours(limit.amount)} {limit.measure.name}/{window}",
+    if app.selected_breach()?.limit == limit { plot.highlight } else { Style {} },
   )
 
   here = checked.worst_in(app.viewport.cursor_span())

@@ -108,6 +108,9 @@ fn Check.cause_of(self, window: Span) -> Span {
   }
 }
 
+// Where the breach is on the timeline, which is the last minute of its worst window.
+pub fn Breach.minute(self) -> Int { @worst.window.end - 1 }
+
 pub fn Breach.is_caused_by(self, duty: Duty, on_call: OnCall) -> Bool {
   duty.span.overlaps(@cause) and counts(duty, @limit.measure, on_call)
 }

@@ -1,4 +1,4 @@
-// The timeline: an axis, the rotations, a lane for each kind of duty, and the rests between them.
+// The timeline: an axis, the rotations, a lane for each kind of duty, the rests and the breaches.
 import extra/tui { Frame, Style }
 import ./app { App }
 import ./axis
@@ -6,7 +6,7 @@ import ./lengths
 import ./plot { faint, gutter }
 import ./schedule { Kind }
 
-pub const height = 7
+pub const height = 8
 
 table lane_name(kind: Kind) -> Str {
   :shift    => "Shifts"
@@ -19,6 +19,7 @@ pub fn draw(edit frame: Frame, app: App) {
   draw_rotations(edit frame, app, 2)
   for at, kind in Kind.all { draw_duties(edit frame, app, kind, 3 + at) }
   draw_rests(edit frame, app, 6)
+  draw_breaches(edit frame, app, 7)
 }
 
 fn draw_axis(edit frame: Frame, app: App) {
@@ -58,25 +59,41 @@ fn draw_rotations(edit frame: Frame, app: App, row: Int) {
   }
 }
 
-// A cell is as tall as the share of its column that the duties take, in the last one's color.
+// A cell is as tall as the share of its column that the duties take, in the last one's color. A
+// duty that contributes to the selected breach has a pattern of its own, which needs no color.
 fn draw_duties(edit frame: Frame, app: App, kind: Kind, row: Int) {
   plot.put_name(edit frame, row, lane_name(kind))
   viewport = app.viewport
   var owners = List<Str?>.filled(viewport.columns, none)
+  var contributes = List.filled(viewport.columns, false)
   for duty in app.audit.duties {
     if duty.kind != kind { continue }
+    is_contributor = app.selected_breach() is some(breach)
+      and breach.is_caused_by(duty, app.audit.agreement.on_call)
     (first, end) = viewport.columns_of(duty.span)
-    for column in first..end { owners[column] = duty.department }
+    for column in first..end {
+      owners[column] = duty.department
+      if is_contributor { contributes[column] = true }
+    }
   }
 
   plot.clear_row(edit frame, app, row)
   for column, owner in owners {
     department = owner else continue
-    minutes = app.audit.timeline_of(kind).minutes_in(viewport.span_of(column))
-    cell = plot.block(plot.eighths(minutes, viewport.scale))
-    plot.put(edit frame, app, column, row, cell, Style {
-      color: plot.department_color(app, department),
-    })
+    if contributes[column] {
+      plot.put(edit frame, app, column, row, "▓", plot.highlight)
+    } else {
+      minutes = app.audit.timeline_of(kind).minutes_in(viewport.span_of(column))
+      style = Style { color: plot.department_color(app, department) }
+      plot.put(
+        edit frame,
+        app,
+        column,
+        row,
+        plot.block(plot.eighths(minutes, viewport.scale)),
+        style,
+      )
+    }
   }
 }
 
@@ -100,5 +117,26 @@ fn draw_rests(edit frame: Frame, app: App, row: Int) {
       "·".repeat(spare / 2) + label + "·".repeat(spare - spare / 2),
       faint,
     )
+  }
+}
+
+// Marks where each breach is at its worst, and brackets the selected one's window.
+fn draw_breaches(edit frame: Frame, app: App, row: Int) {
+  plot.put_name(edit frame, row, "Breaches")
+  plot.clear_row(edit frame, app, row)
+  viewport = app.viewport
+  if app.selected_breach() is some(breach) {
+    (first, end) = viewport.columns_of(breach.worst.window)
+    for column in first..end {
+      mark = if viewport.span_of(column).has(breach.worst.window.start) { "╞" } else { "═" }
+      plot.put(edit frame, app, column, row, mark, plot.highlight)
+    }
+  }
+
+  for column in 0..viewport.columns {
+    span = viewport.span_of(column)
+    if app.breaches_before(span.start) < app.breaches_before(span.end) {
+      plot.put(edit frame, app, column, row, "!", plot.alarm)
+    }
   }
 }

@@ -6,6 +6,7 @@ import ./app { App }
 pub const gutter = 19
 
 pub const faint = Style { color: :numbered(244) }
+pub const highlight = Style { color: :yellow, bold: true }
 pub const alarm = Style { color: :red, bold: true }
 
 const blocks = [" ", "▁", "▂", "▃", "▄", "▅", "▆", "▇", "█"]
@@ -26,7 +27,8 @@ pub fn put_name(edit frame: Frame, row: Int, name: Str, style: Style = Style {})
   frame.put(0, row, tui.truncate(name, gutter - 1), style)
 }
 
-// Writes narrow characters from a column of time onward, over the cursor's line.
+// Writes narrow characters from a column of time onward, over the cursor's line and the shading
+// of the selected breach's window.
 pub fn put(edit frame: Frame, app: App, column: Int, row: Int, text: Str, style: Style) {
   for offset, char in text.char_list() {
     at = column + offset
@@ -40,5 +42,8 @@ pub fn clear_row(edit frame: Frame, app: App, row: Int) {
 }
 
 fn backdrop(app: App, column: Int) -> Color {
-  if column == app.viewport.column_of(app.viewport.cursor) { :numbered(240) } else { :usual }
+  span = app.viewport.span_of(column)
+  if span.has(app.viewport.cursor) { return :numbered(240) }
+  is_in_window = app.selected_breach() is some(breach) and breach.worst.window.overlaps(span)
+  if is_in_window { :numbered(236) } else { :usual }
 }

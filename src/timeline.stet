@@ -10,6 +10,11 @@ pub fn Span.has(self, minute: Int) -> Bool { @start <= minute < @end }
 
 pub fn Span.overlaps(self, other: Span) -> Bool { @start < other.end and other.start < @end }
 
+// Returns the shortest span that has both.
+pub fn Span.hull(self, other: Span) -> Span {
+  Span { start: min(@start, other.start), end: max(@end, other.end) }
+}
+
 pub spec fn covers(spans: [Span], minute: Int) -> Bool {
   any span in spans { span.start <= minute < span.end }
 }

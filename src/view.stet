@@ -23,7 +23,7 @@ pub fn show(edit app: App) {
     header(app, hidden_charts: app.audit.checks.size - charts.count_shown(app, chart_rows))
     ui.canvas(height: :fixed(lanes.height), (edit frame) => lanes.draw(edit frame, app))
     ui.canvas(height: :fixed(chart_rows), (edit frame) => charts.draw(edit frame, app))
-    ui.label("←→ move  +- zoom  y m w d year…night  q quit", style: plot.faint)
+    ui.label("←→ move  +- zoom  y m w d year…night  n p breach  q quit", style: plot.faint)
   })
 
   handle_keys(edit app)
@@ -57,6 +57,9 @@ fn handle_keys(edit app: App) {
   if is_typed('m') { app.viewport.show_length(31 * day) }
   if is_typed('w') { app.viewport.show_length(week) }
   if is_typed('d') { app.show_night() }
+  if is_typed('n') { app.jump_to_next() }
+  if is_typed('p') { app.jump_to_previous() }
+  if ui.is_pressed(:escape) { app.clear_selection() }
   if is_typed('c') { app.turn_charts() }
   if is_typed('q') { ui.quit() }
 }

@@ -67,3 +67,13 @@ test "charts that don't fit can be turned to" {
     and not screen_after("", audit).contains("≤9h")
   expect screen_after("c".repeat(8), audit).contains("≤9h work/24h")
 }
+
+test "a jump highlights the window and the duties that broke the rest, until Esc" {
+  screen = screen_after("nnnnn")
+  expect screen.contains("Fri 27 Nov 2026 07:59 GMT")
+  expect row_named(screen, "Breaches") == "╞" + "═".repeat(22) + "!"
+  expect row_named(screen, "Call-outs") == "▓▓"
+  expect row_named(screen, "Shifts").count("▓") == 18    // both days, at an hour a column
+  expect not row_named(screen, "On call").contains("▓")  // since this agreement counts it as rest
+  expect not screen_after("nnnnn\x1b").contains("▓")
+}

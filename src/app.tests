@@ -1,0 +1,47 @@
+import ./agreement { Agreement }
+import ./example
+import ./samples { daily_rest, duty, london }
+
+test "every breach can be reached in either direction, with all of its window and duties in sight" {
+  var app = App(example.year())
+  app.resize(each(41, 61, 200))
+  is_forward = each(true, false)
+  count = app.audit.breaches.size
+  for step in 0..=count {
+    if is_forward { app.jump_to_next() } else { app.jump_to_previous() }
+    at = (if is_forward { step } else { -1 - step }).floor_mod(count)
+    expect app.selected == at
+
+    breach = app.audit.breaches[at]
+    visible = app.viewport.visible()
+    expect visible.hull(breach.worst.window) == visible
+    expect app.audit.contributors(breach).all(each => each.span.overlaps(visible))
+    expect app.audit.checks[app.first_chart].limit == breach.limit
+  }
+}
+
+test "once the cursor has moved, jumps go on from there" {
+  var app = App(example.year())
+  app.jump_to(0)
+  app.viewport.show_all()
+  app.viewport.move_cursor(12)  // to the middle of January
+  is_forward = each(true, false)
+  if is_forward { app.jump_to_next() } else { app.jump_to_previous() }
+  expect app.selected == if is_forward { 6 } else { 5 }
+}
+
+test "a narrower terminal still shows the selected breach" {
+  var app = App(example.year())
+  app.resize(200)
+  app.jump_to(8)
+  app.resize(41)
+  expect app.viewport.visible().has(app.audit.breaches[8].worst.window.start)
+}
+
+test "with no breaches, a jump does nothing" {
+  agreed = Agreement { zone: london(), on_call: :rest, limits: [daily_rest] }
+  var app = App(Audit([duty(:shift, 9, 17)], agreed))
+  app.jump_to_next()
+  app.jump_to_previous()
+  expect app.selected is none
+}
