@@ -15,12 +15,18 @@ const within_limit = Style { color: :numbered(67) }
 // Returns how many of the charts fit in these rows.
 pub fn count_shown(app: App, rows: Int) -> Int { min(app.audit.checks.size, rows / least_height) }
 
+// Returns how many of these rows the charts fill, since they're all the same height.
+pub fn rows_used(app: App, rows: Int) -> Int {
+  shown = count_shown(app, rows)
+  if shown == 0 { 0 } else { shown * min(rows / shown, most_height) }
+}
+
 pub fn draw(edit frame: Frame, app: App) {
   checks = app.audit.checks
   shown = count_shown(app, frame.rows)
   first = if shown == checks.size { 0 } else { app.first_chart }
   for at in 0..shown {
-    height = min(frame.rows / shown, most_height)
+    height = frame.rows / shown
     draw_chart(edit frame, app, checks[(first + at) % checks.size], at * height, height)
   }
 }

@@ -4,12 +4,14 @@ import extra/tui { Style }
 import ./app { App }
 import ./charts
 import ./clock
+import ./details
 import ./lanes
 import ./lengths { day, week }
 import ./plot
 
 const least_columns = 60
 const least_rows = 18
+const least_detail_rows = 6
 
 pub fn show(edit app: App) {
   ui.with_size((columns, rows) => {
@@ -19,10 +21,14 @@ pub fn show(edit app: App) {
     }
 
     app.resize(columns - plot.gutter)
-    chart_rows = rows - 2 - lanes.height
+
+    // The header and the keys take a row each, and the details take what the charts can't use.
+    free_rows = rows - 2 - lanes.height
+    chart_rows = charts.rows_used(app, free_rows - max(least_detail_rows, rows / 4))
     header(app, hidden_charts: app.audit.checks.size - charts.count_shown(app, chart_rows))
     ui.canvas(height: :fixed(lanes.height), (edit frame) => lanes.draw(edit frame, app))
     ui.canvas(height: :fixed(chart_rows), (edit frame) => charts.draw(edit frame, app))
+    details.show(app, free_rows - chart_rows)
     ui.label("←→ move  +- zoom  y m w d year…night  n p breach  q quit", style: plot.faint)
   })
 

@@ -77,3 +77,32 @@ test "a jump highlights the window and the duties that broke the rest, until Esc
   expect not row_named(screen, "On call").contains("▓")  // since this agreement counts it as rest
   expect not screen_after("nnnnn\x1b").contains("▓")
 }
+
+const down = "\x1b[B"
+
+test "a breach at a join names both departments, and its duties can be scrolled" {
+  screen = screen_after("nnn")
+  expect screen.contains("Breach 3 of 15: at most 72h of work in any 7d")
+  expect screen.contains("80h of work, 8h over: Fri 30 Oct 20:30 – Fri 6 Nov 20:30")
+  expect screen.contains("7 duties in Emergency + Surgery")
+  expect screen.contains("Sat 31 Oct 20:00 – Sun 1 Nov 08:30") and not screen.contains("long day")
+  expect screen_after("nnn" + down.repeat(4)).contains("long day")
+}
+
+test "a breach of rest gives the longest break, and a night's real length" {
+  expect screen_after("nnnnn").contains("33h between full rests, longest break 8h10. 3 duties")
+  expect screen_after("n").contains("13h30  Sat 24 Oct 20:00 BST – Sun 25 Oct 08:30 GMT")
+}
+
+test "a shift that's partly in the window says how much counts" {
+  limit = Limit { measure: :work, amount: 13 * hour, window: 24 * hour }
+  screen = screen_after("n", audit_of([duty(:shift, 0, 10), duty(:shift, 20, 30)], [limit]))
+  expect screen.contains("14h of work, 1h over") and screen.contains("4h of 10h")
+}
+
+test "with no breach selected, it says what's at the cursor" {
+  expect screen_after("").contains("Wed 5 Aug 08:00 – 17:00")
+  expect screen_after("nnnnn\x1b").contains("from home")
+  expect screen_after("nd" + "l".repeat(9) + "\x1b")
+    .contains("No duties. Rest of 95h30: Sun 25 Oct 08:30")
+}

@@ -1,0 +1,100 @@
+// The panel that explains the selected breach, or else lists the duties at the cursor.
+import extra/term_ui as ui
+import extra/tui { Run, Style }
+import ./app { App }
+import ./check { Breach }
+import ./clock
+import ./lengths { in_hours }
+import ./plot
+import ./schedule { Duty }
+import ./timeline { Span }
+
+pub fn show(app: App, rows: Size) {
+  ui.column(height: :fixed(rows), () => {
+    if app.selected is some(at) { show_breach(app, at) } else { show_cursor(app) }
+  })
+}
+
+fn title(text: Str, style: Style) {
+  ui.canvas(height: :fixed(1), (edit frame) => {
+    frame.put(0, 0, "─".repeat(frame.columns), plot.faint)
+    frame.put(2, 0, " {text} ", style)
+  })
+}
+
+fn show_cursor(app: App) {
+  here = app.viewport.cursor_span()
+  title(clock.format_span(app.clocks(), here), Style { bold: true })
+  duties = app.audit.duties_in(here)
+  if not duties.is_empty() { return list_duties(app, "at {here.start}", duties, none) }
+
+  if app.audit.disturbed.gaps_in(app.audit.extent).first_where(gap => gap.overlaps(here))
+      is some(rest) {
+    ui.label(
+      "No duties. Rest of {in_hours(rest.length())}: {clock.format_span(app.clocks(), rest)}"
+    )
+  } else {
+    ui.label("No duties.")
+  }
+}
+
+fn show_breach(app: App, at: Size) {
+  breach = app.audit.breaches[at]
+  title("Breach {at + 1} of {app.audit.breaches.size}: {breach.limit.wording()}", plot.highlight)
+  ui.label(
+    "{outcome(breach)}: {clock.format_span(app.clocks(), breach.worst.window)}",
+    style: Style { bold: true },
+  )
+
+  duties = app.audit.contributors(breach)
+  who = "{duties.size.with_noun("duty", "duties")} in {departments(duties)}"
+  match breach.limit.measure {
+    :work => {
+      ui.label("{who}, with any overlaps counted once:")
+      list_duties(app, "breach {at}", duties, breach.worst.window)
+    }
+    :rest => {
+      longest = app.audit.longest_break(breach.cause)
+      breaks = if longest == 0 { "no break" } else { "longest break {in_hours(longest)}" }
+      ui.label("{in_hours(breach.cause.length())} between full rests, {breaks}. {who}:")
+      list_duties(app, "breach {at}", duties, none)
+    }
+  }
+}
+
+// Says what the breach's worst window holds, and how far that is from the limit.
+pub fn outcome(breach: Breach) -> Text {
+  (minutes, amount) = (breach.worst.minutes, breach.limit.amount)
+  match breach.limit.measure {
+    :work => "{in_hours(minutes)} of work, {in_hours(minutes - amount)} over"
+    :rest => "{in_hours(minutes)} of rest, {in_hours(amount - minutes)} short"
+  }
+}
+
+pub fn departments(duties: [Duty]) -> Text {
+  Set.of(duties.map(duty => duty.department)).keys().join(" + ")
+}
+
+// A list with a new name starts at its top. If there's a window, a duty that's partly outside it
+// says how much is inside.
+fn list_duties(app: App, name: Str, duties: [Duty], window: Span?) {
+  ui.scroll_list(name, duties.size, at => {
+    duty = duties[at]
+    var length = in_hours(duty.span.length())
+    if window is some(range) and range.hull(duty.span) != range {
+      inside = min(range.end, duty.span.end) - max(range.start, duty.span.start)
+      length = "{in_hours(inside)} of {length}"
+    }
+
+    when = clock.format_span(app.clocks(), duty.span)
+    runs: List<Run> = [
+      Run { text: " {duty.kind.wording.pad_end(8)} {length.pad_start(5)}  {when.pad_end(35)}  " },
+      Run {
+        text: duty.department,
+        style: Style { color: plot.department_color(app, duty.department) },
+      },
+      Run { text: "  {duty.note}", style: plot.faint },
+    ]
+    ui.styled_text(runs, wraps: false)
+  })
+}
