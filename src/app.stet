@@ -11,9 +11,12 @@ import ./viewport { Columns, Viewport }
 const before_midnight = 9 * hour
 const after_midnight = 10 * hour
 
+pub type Dialog = closed | help | breaches(row: Size)
+
 pub type App {
   pub readonly audit: Frozen<Audit>,  // shared, since the app is copied for each key
   pub viewport: Viewport,
+  pub dialog: Dialog = :closed,
   pub readonly selected: Size? = none,  // the position of the breach that's highlighted
   pub readonly first_chart: Size = 0,   // the one at the top, if they don't all fit
 }

@@ -67,7 +67,7 @@ pub fn outcome(breach: Breach) -> Text {
   (minutes, amount) = (breach.worst.minutes, breach.limit.amount)
   match breach.limit.measure {
     :work => "{in_hours(minutes)} of work, {in_hours(minutes - amount)} over"
-    :rest => "{in_hours(minutes)} of rest, {in_hours(amount - minutes)} short"
+    :rest => "{in_hours(minutes)} of full rest, {in_hours(amount - minutes)} short"
   }
 }
 

@@ -5,6 +5,7 @@ import ./app { App }
 import ./charts
 import ./clock
 import ./details
+import ./dialogs
 import ./lanes
 import ./lengths { day, week }
 import ./plot
@@ -12,6 +13,8 @@ import ./plot
 const least_columns = 60
 const least_rows = 18
 const least_detail_rows = 6
+
+const key_summary = "? help  q quit  n p breaches  b list  ←→ move  +- zoom  y year  d one night"
 
 pub fn show(edit app: App) {
   ui.with_size((columns, rows) => {
@@ -29,10 +32,11 @@ pub fn show(edit app: App) {
     ui.canvas(height: :fixed(lanes.height), (edit frame) => lanes.draw(edit frame, app))
     ui.canvas(height: :fixed(chart_rows), (edit frame) => charts.draw(edit frame, app))
     details.show(app, free_rows - chart_rows)
-    ui.label("←→ move  +- zoom  y m w d year…night  n p breach  q quit", style: plot.faint)
+    ui.label(key_summary, style: plot.faint)
   })
 
   handle_keys(edit app)
+  dialogs.show(edit app)
 }
 
 fn header(app: App, hidden_charts: Int) {
@@ -66,6 +70,8 @@ fn handle_keys(edit app: App) {
   if is_typed('n') { app.jump_to_next() }
   if is_typed('p') { app.jump_to_previous() }
   if ui.is_pressed(:escape) { app.clear_selection() }
+  if is_typed('b') { app.dialog = :breaches(app.selected else 0) }
+  if is_typed('?') { app.dialog = :help }
   if is_typed('c') { app.turn_charts() }
   if is_typed('q') { ui.quit() }
 }

@@ -106,3 +106,45 @@ test "with no breach selected, it says what's at the cursor" {
   expect screen_after("nd" + "l".repeat(9) + "\x1b")
     .contains("No duties. Rest of 95h30: Sun 25 Oct 08:30")
 }
+
+test "the list has every breach, and Enter jumps to one" {
+  listed = screen_after("b")
+  expect listed.contains("87h30 of work, 15h30 over") and listed.contains("Surgery + Medicine")
+  expect listed.contains("25 Oct 2026 08:30") and listed.contains("28 May 2027 08:00")
+  expect screen_after("b" + down.repeat(6) + "\r").contains("Breach 7 of 15")
+}
+
+test "the list says so if there are no breaches" {
+  screen = screen_after("b\r", audit_of([duty(:shift, 9, 17)], [samples.daily_rest]))
+  expect screen.contains("No limit is broken")
+}
+
+test "the help opens and closes" {
+  expect screen_after("?").contains("one night") and screen_after("?").contains("Taller is worse")
+  expect screen_after("?" + each("?", "\x1b")) == screen_after("")
+}
+
+// The years are the first and the last that can be written, and the offset in one isn't whole
+// minutes.
+fn odd_audit() -> Audit {
+  rows = "kind,start,end,department\n"
+    + "shift,0000-01-01 00:00+23:59,0000-01-03 00:00Z,救急\n"
+    + "on-call,1800-01-01 00:00Z,2027-01-01 00:00,\x1b[2J\n"
+    + "call-out,9999-12-31 00:00,9999-12-31 23:59-23:59,\n"
+  century = Limit { measure: :work, amount: 1, window: 36_600 * day }
+  duties = schedule.parse(rows, "", london()) catch _ { panic("those are real times") }
+  audit_of(duties, [century, samples.daily_rest])
+}
+
+test "any keys at any size draw a screen" (choices: List<(u8, u8)>, is_odd: Bool) {
+  var app = App(if is_odd { odd_audit() } else { example.year() })
+  var session = ui.Session.new((80, 24))
+  _ = render(edit session, edit app)
+  for (choice, size) in choices.first_items(30) {
+    if choice % 8 == 7 { session.resize((size, choice / 4)) }
+    events = session.active_events()
+    if not events.is_empty() { session.send_event(events[choice % events.size]) }
+    _ = render(edit session, edit app)
+    expect app.viewport.visible().has(app.viewport.cursor)
+  }
+}

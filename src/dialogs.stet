@@ -1,0 +1,81 @@
+// The list of all the breaches, and the help.
+import extra/term_ui as ui
+import ./app { App }
+import ./clock
+import ./details
+import ./lengths
+
+const breach_columns = [
+  ui.TableColumn { title: "Window ends", width: :fixed(17), align: :right },
+  ui.TableColumn { title: "In", width: :fixed(4), align: :right },
+  ui.TableColumn { title: "Found", width: :fixed(31) },
+  ui.TableColumn { title: "Departments", width: :fill },
+]
+
+const help_text = """
+  ← → h l   move the cursor     [ ]    turn the page
+  + -       zoom in and out     y m w  year, month, week
+  d         one night           c      turn the charts
+  n p       jump to a breach    b      list the breaches
+  ↑ ↓       scroll the duties   Esc    clear the breach
+
+  !         a breach, at the end of its worst window
+  ╞═══      the selected breach's window
+  ▓         the duties that contribute to it
+  ____      a limit, which a bar crosses if it's broken
+
+  A bar shows the worst window that ends in its column.
+  Taller is worse: more work, or less full rest.
+  A full rest is unbroken, and as long as the limit asks.
+  """
+
+pub fn show(edit app: App) {
+  match app.dialog {
+    :closed => {}
+    :help => ui.dialog("help", "Keys and marks", width: :fixed(60), () => {
+      for line in help_text.lines() { ui.label(line) }
+      if ui.is_pressed(:char('?')) { app.dialog = :closed }
+      handle_keys(edit app)
+    })
+    :breaches(row) => breach_list(edit app, row)
+  }
+}
+
+fn breach_list(edit app: App, row: Size) {
+  count = app.audit.breaches.size
+  ui.dialog("breaches", "Breaches", width: :percent(100), height: :percent(80), () => {
+    if count == 0 {
+      ui.label("No limit is broken in any window.")
+    } else {
+      chosen = ui.table_list("list", breach_columns, count, row, (at, column) => {
+        ui.label(breach_cell(app, at, column), align: breach_columns[column].align)
+      })
+
+      app.dialog = :breaches(chosen)
+      if ui.is_pressed(:enter, help: "show") {
+        app.jump_to(chosen)
+        app.dialog = :closed
+      }
+    }
+
+    if ui.is_pressed(:char('b')) { app.dialog = :closed }
+    handle_keys(edit app)
+  })
+}
+
+fn breach_cell(app: App, at: Size, column: Size) -> Text {
+  breach = app.audit.breaches[at]
+  match column {
+    0 => clock.format(app.clocks(), "%-d %b %Y %R", breach.worst.window.end)
+    1 => lengths.in_natural_units(breach.limit.window)
+    2 => details.outcome(breach)
+    else => details.departments(app.audit.contributors(breach))
+  }
+}
+
+// A dialog takes every key, so it has to offer the ways out itself.
+fn handle_keys(edit app: App) {
+  if ui.is_pressed(:escape, help: "close") { app.dialog = :closed }
+  if ui.is_pressed(:char('q'), help: "quit") { ui.quit() }
+  ui.key_help()
+}
