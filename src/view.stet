@@ -13,6 +13,7 @@ import ./plot
 const least_columns = 60
 const least_rows = 18
 const least_detail_rows = 6
+const room_for_title = 80
 
 const key_summary = "? help  q quit  n p breaches  b list  ←→ move  +- zoom  y year  d one night"
 
@@ -28,7 +29,7 @@ pub fn show(edit app: App) {
     // The header and the keys take a row each, and the details take what the charts can't use.
     free_rows = rows - 2 - lanes.height
     chart_rows = charts.rows_used(app, free_rows - max(least_detail_rows, rows / 4))
-    header(app, hidden_charts: app.audit.checks.size - charts.count_shown(app, chart_rows))
+    header(app, columns, hidden_charts: app.audit.checks.size - charts.count_shown(app, chart_rows))
     ui.canvas(height: :fixed(lanes.height), (edit frame) => lanes.draw(edit frame, app))
     ui.canvas(height: :fixed(chart_rows), (edit frame) => charts.draw(edit frame, app))
     details.show(app, free_rows - chart_rows)
@@ -39,9 +40,9 @@ pub fn show(edit app: App) {
   dialogs.show(edit app)
 }
 
-fn header(app: App, hidden_charts: Int) {
+fn header(app: App, columns: Size, hidden_charts: Int) {
   ui.row(gap: 2, () => {
-    ui.label("Rest Between Shifts", style: Style { bold: true })
+    if columns >= room_for_title { ui.label("Rest Between Shifts", style: Style { bold: true }) }
     ui.label(clock.format(app.clocks(), "%a %-d %b %Y %R %Z", app.viewport.cursor))
     ui.spacer()
     if hidden_charts > 0 {

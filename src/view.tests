@@ -148,3 +148,9 @@ test "any keys at any size draw a screen" (choices: List<(u8, u8)>, is_odd: Bool
     expect app.viewport.visible().has(app.viewport.cursor)
   }
 }
+
+test "the smallest screen still has the cursor's time and the selected breach's chart" {
+  screen = screen_after("nn", size: (60, 18))
+  expect screen.contains("Wed 4 Nov 2026 16:59 GMT") and screen.contains("c: 3 more charts")
+  expect screen.contains("≥11h rest/24h") and screen.contains("3h of full rest, 8h short")
+}
