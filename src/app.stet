@@ -23,7 +23,9 @@ pub type App {
 
 pub fn App.new(take audit: Audit) -> App {
   first_midnight = clock.start_of_day(audit.agreement.zone, audit.extent.start)
-  bounds = Span { start: first_midnight, end: audit.extent.end }
+
+  // The calendar has no midnight for a duty that starts before the year 0.
+  bounds = Span { start: min(first_midnight, audit.extent.start), end: audit.extent.end }
 
   // The first frame gives the real number of columns.
   App { audit: Frozen.of(audit), viewport: Viewport(bounds, 60) }

@@ -1,6 +1,7 @@
 import ./agreement { Agreement }
 import ./example
 import ./samples { daily_rest, duty, london }
+import ./schedule
 
 test "every breach can be reached in either direction, with all of its window and duties in sight" {
   var app = App(example.year())
@@ -44,4 +45,11 @@ test "with no breaches, a jump does nothing" {
   app.jump_to_next()
   app.jump_to_previous()
   expect app.selected is none
+}
+
+test "a duty that its offset puts before the year 0 is still on the timeline" {
+  rows = "kind,start,end\nshift,0000-01-01 00:00+23:00,0000-01-01 01:00+23:00"
+  agreed = Agreement { zone: london(), on_call: :rest, limits: [daily_rest] }
+  app = App(Audit(schedule.parse(rows, "Ward", london()), agreed))
+  expect app.viewport.visible().has(app.audit.extent.start)
 }
