@@ -19,3 +19,19 @@
 4. A call-out breaks my rest, and the two halves never count as continuous rest.
 5. None of my duties or limits is dropped or guessed at. If a line can't be read, I'm told which.
 6. I can jump to every breach, and see its window and the duties behind it.
+
+## Other rules
+- Consecutive windows that break one limit are one breach, shown by its worst window, and by the
+  earliest in a tie. Meeting a limit exactly isn't a breach.
+- A duty contributes to too much work if any of its work is in that window. It contributes to too
+  little rest if it interrupts her rest anywhere between the full rests on either side, even outside
+  the window.
+- A call-out is work, whether or not an on-call period is listed around it.
+- Any mistake in a file stops the program before it shows anything, with exit code 1. Mistakes
+  include a time that the clocks skip or that isn't on a whole minute, a duty that doesn't end after
+  it starts, and a limit that isn't less than its window. So does having no duties or no limits.
+- A length in an agreement is at most 100 years, so that every window can be dated.
+- A schedule's other columns are ignored, and it may be separated by semicolons, tabs or bars.
+- The Rotation row names the department of the duty that started most recently.
+- Jumps wrap around at the ends. Once the cursor has left a breach, they go on from the cursor.
+- The terminal has to be at least 60 columns by 18 rows.

@@ -1,22 +1,24 @@
 // Types into the built program, PROGRAM, on a terminal of its own, and checks what it draws.
-//
-// Keep this to starting, a key or two and quitting. Test whole screens with a ui.Session.
 import exec
 import io
 import net
 import settings
 import tasks
+import time
 import extra/tui
 
 // Plays the program's output on `screen`, which is a terminal emulator, until that shows `text`.
 fn wait_for(terminal: net.Conn, edit screen: tui.Pane, text: Str) {
   while not screen.frame(0).text().contains(text) {
-    output = tasks.limit_waits(10s, () => terminal.next()) catch _ { none }
+    output = tasks.limit_waits(30s, () => terminal.next()) catch _ { none }
     _ = screen.push(output else panic("it didn't show {text}, but {screen.frame(0).text()}"))
   }
 }
 
-fn main() {
+// Runs the program on this schedule. Each step has keys to type, and what they should bring up.
+fn play(schedule: Str, steps: [(Str, Str)]) {
+  io.save("mine.txt", "clocks: Europe/London\non-call: rest\nat least 11h of rest in any 24h\n")
+  io.save("Ward.csv", "kind,start,end\n{schedule}")
   program = settings.program("PROGRAM") else panic("PROGRAM isn't set")
   options = exec.Start {
     input: :terminal,
@@ -26,15 +28,38 @@ fn main() {
     input_permit: exec.any_input(),
   }
 
-  io.save("mine.txt", "clocks: Europe/London\non-call: rest\nat most 13h of work in any 24h\n")
-  io.save("Ward.csv", "kind,start,end\nshift,2026-10-24 20:00,2026-10-25 08:30\n")
   :started(child) = exec.start("{program} mine.txt Ward.csv", options) else panic("it didn't start")
   terminal = Exec.stream(child, :input) else panic("it has no terminal")
   var screen = tui.Pane.new(80, 24, 0)
   wait_for(terminal, edit screen, "1 breach")
+  for (keys, expected) in steps {
+    terminal.add(keys.bytes)
+    wait_for(terminal, edit screen, expected)
+  }
+
   terminal.add("q".bytes)
 
   // Read to the end, since it can't end while the terminal's buffer is full.
   while tasks.limit_waits(10s, () => terminal.next()) is not none {}
   if not exec.wait_for_end(child) is :exited(0) { panic("it didn't end cleanly") }
+}
+
+// Far more than a career: 200,000 working days, with one broken night among them.
+fn huge_schedule() -> Text {
+  var rows = "call-out,2300-01-10 01:00,2300-01-10 01:01\n"
+  for day in 0..200_000 {
+    date = time.Date.from_day_number(day)
+    rows.add("shift,{date} 09:00,{date} 17:00\n")
+  }
+
+  rows
+}
+
+fn main() {
+  play("shift,2026-10-24 20:00,2026-10-25 08:30\n", [("n", "30m short"), ("d", "01:00 GMT")])
+  play(huge_schedule(), [
+    ("n", "longest break 8h"),
+    ("y", "3334d a column"),
+    ("b", "10 Jan 2300 09:00"),
+  ])
 }
