@@ -91,10 +91,10 @@ pub proof fn halves_are_not_rest(
     not is_resting(duties, on_call, length, minute)
   }
 
+  // The break is fenced in by these two minutes, which are too close for a full rest to fit
+  // between.
   prove is_disturbed(duties, on_call, before.span.end - 1)
-  prove is_disturbed(duties, on_call, after.span.start)
-  prove every minute in before.span.start..before.span.end { is_disturbed(duties, on_call, minute) }
-  prove every minute in after.span.start..after.span.end { is_disturbed(duties, on_call, minute) }
+    and is_disturbed(duties, on_call, after.span.start)
 }
 
 proof fn totals_agree(counted: [Span], duties: [Duty], on_call: OnCall, limit: Limit, last: Int) {

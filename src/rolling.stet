@@ -91,7 +91,6 @@ pub fn RollingTotal.new(take counted: Timeline, window: Int) -> RollingTotal {
   var pieces = List<Piece>(), start = first.start, before = 0
   while counted.next_edge(start - window) is some(trailing_edge) {
     invariant before == window_total(counted.spans, window, start - 1)
-    invariant are_in_order(pieces)
     invariant every piece in pieces {
       piece.lasts.end <= start and piece.is_true_of(counted.spans, window)
     }
@@ -136,11 +135,7 @@ proof fn slides_steadily(spans: [Span], window: Int, from: Int, to: Int) {
       + (if covers(spans, from) { to - from } else { 0 })
       - (if covers(spans, from - window) { to - from } else { 0 })
 
-  if from < to {
-    slides_steadily(spans, window, from, to - 1)
-    range_list_join(to - 1 - window, to - window, to)
-    range_list_join(to - 1 - window, to - 1, to)
-  }
+  if from < to { slides_steadily(spans, window, from, to - 1) }
 }
 
 // Returns the last minutes of all the windows that hold more than `cap`.
@@ -166,7 +161,6 @@ pub fn RollingTotal.peak(self, lasts: Span) -> Reading {
   to = @pieces.partition_point(piece => piece.lasts.start < lasts.end)
   for at in from..to {
     invariant lasts.has(peak.last) and peak.total >= 0
-    invariant peak.total == 0 or peak.total == window_total(@counted.spans, @window, peak.last)
     invariant every last in lasts.start..lasts.end {
       if has_piece_for(@pieces[..at], last) {
         window_total(@counted.spans, @window, last) <= peak.total

@@ -41,7 +41,6 @@ pub fn Timeline.of(spans: [Span]) -> Timeline {
   in_order = spans.sorted_by(span => span.start)
   var merged = List<Span>()
   for at, span in in_order {
-    invariant are_apart(merged, 1)
     invariant every minute: Int { covers(merged, minute) == covers(in_order[..at], minute) }
     invariant if merged.last() is some(last) { at > 0 and last.start <= in_order[at - 1].start }
 
@@ -112,7 +111,6 @@ pub fn Timeline.fill_gaps_under(self, length: Int) -> Timeline {
 
   var filled = List<Span>()
   for at, span in @spans {
-    invariant are_apart(filled, length)
     invariant if filled.last() is some(last) { at > 0 and last.end == @spans[at - 1].end }
     invariant every minute: Int {
       if covers(@spans[..at], minute) { covers(filled, minute) }
