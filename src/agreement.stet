@@ -17,6 +17,8 @@ pub type Measure = work | rest
 pub data Limit { measure: Measure, amount: Int, window: Int } where 0 < amount < window
 
 pub data Agreement { zone: Zone, on_call: OnCall, limits: List<Limit> }
+  // A limit that was listed twice would have each of its breaches listed twice.
+  where every later in 0..limits.size { not limits[..later].has(limits[later]) }
 
 pub fn Limit.wording(self) -> Text {
   bound = match @measure {

@@ -1,6 +1,6 @@
 // All of the worker's duties, checked together against all of her limits.
 import ./agreement { Agreement, Limit, OnCall }
-import ./check { Breach, Check, is_broken, is_listed, is_real }
+import ./check { Breach, Check, is_broken, is_listed, is_real, is_whole_run }
 import ./schedule { Duty, Kind }
 import ./timeline { Span, Timeline }
 
@@ -22,6 +22,8 @@ fn check_limit(duties: [Duty], on_call: OnCall, limit: Limit) -> (Check, List<Br
   }
 
   claim every breach in result.1 { breach.limit == limit and is_real(breach, duties, on_call) }
+  claim every breach in result.1 { is_whole_run(breach, duties, on_call) }
+  claim result.1.all_distinct(breach => (breach.limit, breach.lasts))
 
   checked = Check(duties, on_call, limit)
   breaches = checked.breaches()
@@ -42,6 +44,13 @@ pub fn Audit.new(duties: [Duty], agreement: Agreement) -> Audit {
     agreement.limits.has(breach.limit) and is_real(breach, duties, agreement.on_call)
   }
 
+  // Each run of broken windows is one breach, and they're in the order that jumps rely on.
+  claim every breach in result.breaches { is_whole_run(breach, duties, agreement.on_call) }
+  claim result.breaches.all_distinct(breach => (breach.limit, breach.lasts))
+  claim every at in 1..result.breaches.size {
+    result.breaches[at - 1].worst.window.end <= result.breaches[at].worst.window.end
+  }
+
   var checks = List<Check>(), breaches = List<Breach>()
   for at, limit in agreement.limits {
     invariant every done in agreement.limits[..at] {
@@ -53,6 +62,9 @@ pub fn Audit.new(duties: [Duty], agreement: Agreement) -> Audit {
     invariant every breach in breaches {
       agreement.limits[..at].has(breach.limit) and is_real(breach, duties, agreement.on_call)
     }
+
+    invariant every breach in breaches { is_whole_run(breach, duties, agreement.on_call) }
+    invariant breaches.all_distinct(breach => (breach.limit, breach.lasts))
 
     (checked, found) = check_limit(duties, agreement.on_call, limit)
     checks.push(checked)

@@ -1,6 +1,6 @@
 import ./agreement { Limit, Measure, OnCall }
 import ./lengths { hour }
-import ./samples { SmallLength, SmallSpan, daily_rest, duty, hours, london }
+import ./samples { SmallLength, SmallSpan, daily_rest, duty, hours, london, span }
 
 fn audit_of(duties: [Duty], limit: Limit, on_call: OnCall = :rest) -> Audit {
   Audit(duties, Agreement { zone: london(), on_call, limits: [limit] })
@@ -92,4 +92,13 @@ test "another duty never hides a breach, and loading the same ones twice changes
       each => each.lasts.start <= breach.lasts.start and breach.lasts.end <= each.lasts.end
     )
   }
+}
+
+test "a run of broken windows is one breach, shown by the earliest of its worst" {
+  limit = Limit { measure: :work, amount: 10 * hour, window: 24 * hour }
+  audit = audit_of([duty(:shift, 100, 112), duty(:shift, 0, 11), duty(:shift, 20, 23)], limit)
+  expect audit.breaches.map(breach => (breach.lasts, breach.worst.window)) == [
+    (span(10 * hour, 28 * hour - 1), hours(-1, 23)),
+    (span(110 * hour, 126 * hour - 1), hours(88, 112)),
+  ]
 }

@@ -90,6 +90,12 @@ pub fn Check.breaches(self) -> List<Breach> {
     breach.limit == @limit and @is_worst(breach.worst, breach.lasts)
   }
 
+  claim every breach in result {
+    @load_at(breach.lasts.start - 1) <= @cap() and @load_at(breach.lasts.end) <= @cap()
+  }
+
+  claim result.all_distinct(breach => (breach.limit, breach.lasts))
+
   @totals.above(@cap()).spans.map(lasts => {
     worst = @worst_in(lasts)
     Breach { limit: @limit, lasts, worst, cause: @cause_of(worst.window) }

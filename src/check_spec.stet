@@ -59,6 +59,7 @@ spec fn Check.is_worst(self, finding: Finding, lasts: Span) -> Bool {
     and finding.minutes
       == (if @limit.measure is :work { finding.load } else { @limit.window - finding.load })
     and every last in lasts.start..lasts.end { @load_at(last) <= finding.load }
+    and every last in lasts.start..finding.window.end - 1 { @load_at(last) < finding.load }
 }
 
 pub spec fn is_listed(breaches: [Breach], limit: Limit, last: Int) -> Bool {
@@ -73,6 +74,34 @@ pub spec fn is_real(breach: Breach, duties: [Duty], on_call: OnCall) -> Bool {
   window.end - window.start == breach.limit.window
     and is_broken(duties, on_call, breach.limit, window.end - 1)
     and breach.worst.minutes == measured(duties, on_call, breach.limit, window.end - 1)
+}
+
+// Whether, of the windows whose last minutes are in `lasts`, this is the one with the most work or
+// the least rest, and the earliest in a tie.
+pub spec fn is_worst_of(
+  finding: Finding,
+  lasts: Span,
+  duties: [Duty],
+  on_call: OnCall,
+  limit: Limit,
+) -> Bool {
+  found = finding.window.end - 1
+  lasts.start <= found < lasts.end
+    and finding.window.end - finding.window.start == limit.window
+    and finding.minutes == measured(duties, on_call, limit, found)
+    and finding.load == load(duties, on_call, limit, found)
+    and every last in lasts.start..lasts.end { load(duties, on_call, limit, last) <= finding.load }
+    and every last in lasts.start..found { load(duties, on_call, limit, last) < finding.load }
+}
+
+// Whether the breach is a whole run of broken windows, and is shown by the worst of them.
+pub spec fn is_whole_run(breach: Breach, duties: [Duty], on_call: OnCall) -> Bool {
+  (limit, lasts) = (breach.limit, breach.lasts)
+  is_worst_of(breach.worst, lasts, duties, on_call, limit) and every last: Int {
+    if lasts.start - 1 <= last <= lasts.end {
+      is_broken(duties, on_call, limit, last) == (lasts.start <= last < lasts.end)
+    }
+  }
 }
 
 // The harm to rule out: if a break before or after a call-out is too short by itself, none of it is

@@ -156,6 +156,10 @@ pub fn RollingTotal.peak(self, lasts: Span) -> Reading {
     window_total(@counted.spans, @window, last) <= result.total
   }
 
+  claim every last in lasts.start..result.last {
+    window_total(@counted.spans, @window, last) < result.total
+  }
+
   var peak = Reading { last: lasts.start, total: 0 }
   from = @pieces.partition_point(piece => piece.lasts.end <= lasts.start)
   to = @pieces.partition_point(piece => piece.lasts.start < lasts.end)
@@ -165,6 +169,10 @@ pub fn RollingTotal.peak(self, lasts: Span) -> Reading {
       if has_piece_for(@pieces[..at], last) {
         window_total(@counted.spans, @window, last) <= peak.total
       }
+    }
+
+    invariant every last in lasts.start..peak.last {
+      window_total(@counted.spans, @window, last) < peak.total
     }
 
     piece = @pieces[at]
