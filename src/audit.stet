@@ -1,8 +1,8 @@
 // All of the worker's duties, checked together against all of her limits.
 import ./agreement { Agreement, Limit, OnCall }
-import ./check { Breach, Check, is_broken, is_listed, is_real, is_whole_run }
+import ./check { Breach, Check, is_broken, is_disturbed, is_listed, is_real, is_whole_run }
 import ./schedule { Duty, Kind }
-import ./timeline { Span, Timeline }
+import ./timeline { Span, Timeline, covers }
 
 pub type Audit {
   pub readonly agreement: Agreement,
@@ -17,6 +17,7 @@ pub type Audit {
 
 // Checks one limit, and lists its breaches.
 fn check_limit(duties: [Duty], on_call: OnCall, limit: Limit) -> (Check, List<Breach>) {
+  claim result.0.limit == limit and result.0.is_true_of(duties, on_call)
   claim every last: Int {
     is_listed(result.1, limit, last) == is_broken(duties, on_call, limit, last)
   }
@@ -51,8 +52,33 @@ pub fn Audit.new(duties: [Duty], agreement: Agreement) -> Audit {
     result.breaches[at - 1].worst.window.end <= result.breaches[at].worst.window.end
   }
 
+  // Each limit has its chart, which is true of the duties (see `columns_are_true`).
+  claim result.checks.size == agreement.limits.size
+  claim every at, checked in result.checks {
+    checked.limit == agreement.limits[at] and checked.is_true_of(duties, agreement.on_call)
+  }
+
+  // The rest of what's drawn comes from these, so none of them may lose or invent a duty.
+  claim identical(result.agreement, agreement)
+  claim is_permutation(result.duties, duties)
+  claim every at in 1..result.duties.size {
+    result.duties[at - 1].span.start <= result.duties[at].span.start
+  }
+
+  claim is_extent(result.extent, duties)
+  claim every minute: Int {
+    covers(result.disturbed.spans, minute) == is_disturbed(duties, agreement.on_call, minute)
+  }
+
+  claim every kind: Kind { is_lane(result.timeline_of(kind), duties, kind) }
+
   var checks = List<Check>(), breaches = List<Breach>()
   for at, limit in agreement.limits {
+    invariant checks.size == at
+    invariant every done, checked in checks {
+      checked.limit == agreement.limits[done] and checked.is_true_of(duties, agreement.on_call)
+    }
+
     invariant every done in agreement.limits[..at] {
       every last: Int {
         is_listed(breaches, done, last) == is_broken(duties, agreement.on_call, done, last)
@@ -73,7 +99,10 @@ pub fn Audit.new(duties: [Duty], agreement: Agreement) -> Audit {
 
   in_order = duties.sorted_by(duty => duty.span.start)
   var end = in_order[0].span.end, departments = Set<Text>()
-  for duty in in_order {
+  for at, duty in in_order {
+    invariant every done in in_order[..at] { done.span.end <= end }
+    invariant any listed in in_order { listed.span.end == end }
+
     end = max(end, duty.span.end)
     departments.add(duty.department)
   }
@@ -90,7 +119,25 @@ pub fn Audit.new(duties: [Duty], agreement: Agreement) -> Audit {
   }
 }
 
+spec fn is_extent(extent: Span, duties: [Duty]) -> Bool {
+  every duty in duties {
+    extent.start <= duty.span.start and duty.span.end <= extent.end
+  }
+    and any duty in duties { duty.span.start == extent.start }
+    and any duty in duties { duty.span.end == extent.end }
+}
+
+spec fn is_lane(lane: Timeline, duties: [Duty], kind: Kind) -> Bool {
+  every minute: Int {
+    covers(lane.spans, minute) == any duty in duties {
+      duty.kind == kind and duty.span.start <= minute < duty.span.end
+    }
+  }
+}
+
 fn merge_kind(duties: [Duty], kind: Kind) -> Timeline {
+  claim is_lane(result, duties, kind)
+
   Timeline.of(duties.filter(duty => duty.kind == kind).map(duty => duty.span))
 }
 

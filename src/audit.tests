@@ -102,3 +102,10 @@ test "a run of broken windows is one breach, shown by the earliest of its worst"
     (span(110 * hour, 126 * hour - 1), hours(88, 112)),
   ]
 }
+
+test "on-call is a break only if the agreement counts it as rest" {
+  (on_call, longest) = each((OnCall.rest, 10 * hour), (:neither, 2 * hour), (:work, 2 * hour))
+  duties = [duty(:shift, 0, 14), duty(:on_call, 16, 23), duty(:shift, 24, 30)]
+  audit = audit_of(duties, daily_rest, on_call)
+  expect audit.breaches.map(breach => audit.longest_break(breach.cause)) == [longest]
+}

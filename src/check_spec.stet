@@ -7,7 +7,7 @@ spec fn is_working(duties: [Duty], on_call: OnCall, minute: Int) -> Bool {
   }
 }
 
-spec fn is_disturbed(duties: [Duty], on_call: OnCall, minute: Int) -> Bool {
+pub spec fn is_disturbed(duties: [Duty], on_call: OnCall, minute: Int) -> Bool {
   any duty in duties {
     duty.span.start <= minute < duty.span.end
       and (duty.kind is not :on_call or on_call is not :rest)
@@ -102,6 +102,15 @@ pub spec fn is_whole_run(breach: Breach, duties: [Duty], on_call: OnCall) -> Boo
       is_broken(duties, on_call, limit, last) == (lasts.start <= last < lasts.end)
     }
   }
+}
+
+// What a chart's column is drawn from: the worst of the windows that end in it, whose load is over
+// the cap exactly when one of them breaks the limit. So no zoom hides a breach, or invents one.
+pub proof fn columns_are_true(checked: Check, duties: [Duty], on_call: OnCall, column: Span) {
+  require checked.is_true_of(duties, on_call)
+  claim is_worst_of(checked.worst_in(column), column, duties, on_call, checked.limit)
+  claim (checked.worst_in(column).load > checked.cap())
+    == any last in column.start..column.end { is_broken(duties, on_call, checked.limit, last) }
 }
 
 // The harm to rule out: if a break before or after a call-out is too short by itself, none of it is
