@@ -2,7 +2,7 @@
 import ./agreement { Agreement, Limit, OnCall }
 import ./check { Breach, Check, is_broken, is_disturbed, is_listed, is_real, is_whole_run }
 import ./schedule { Duty, Kind }
-import ./timeline { Span, Timeline, covers }
+import ./timeline { Span, Timeline, covers, has_gap_of }
 
 pub type Audit {
   pub readonly agreement: Agreement,
@@ -153,5 +153,8 @@ pub fn Audit.contributors(self, breach: Breach) -> List<Duty> {
 
 // Returns the length of the longest unbroken break in `range`, which is 0 if there's none.
 pub fn Audit.longest_break(self, range: Span) -> Int {
-  @disturbed.gaps_in(range).map(gap => gap.length()).max() else 0
+  claim has_gap_of(@disturbed.spans, range, result)
+  claim not has_gap_of(@disturbed.spans, range, result + 1)
+
+  @disturbed.longest_gap_in(range)
 }

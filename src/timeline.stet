@@ -64,12 +64,41 @@ fn Timeline.position_from(self, minute: Int) -> Size {
 
 // Returns the spans that share a minute with `range`.
 pub fn Timeline.overlapping(self, range: Span) -> [Span] {
+  claim are_apart(result, 1)
+  claim every span in result { @spans.has(span) and span.overlaps(range) }
+  claim every minute in range.start..range.end { covers(result, minute) == covers(@spans, minute) }
+
   from = @spans[@position_from(range.start)..]
   from[..from.partition_point(span => span.start < range.end)]
 }
 
 pub fn Timeline.minutes_in(self, range: Span) -> Int {
-  @overlapping(range).sum(span => min(span.end, range.end) - max(span.start, range.start))
+  claim result == minutes_covered(@spans, range.start, range.end)
+
+  spans = @overlapping(range)
+  proof parts_add_up(spans, range.start, range.end)
+  spans.sum(span => min(span.end, range.end) - max(span.start, range.start))
+}
+
+// Spans that are apart share no minute, so their parts of a range can just be added.
+proof fn parts_add_up(spans: [Span], from: Int, to: Int) {
+  require are_apart(spans, 1), from <= to
+  require every span in spans { span.start < to and from < span.end }
+  decreases spans.size
+  claim minutes_covered(spans, from, to)
+    == spans.sum(span => min(span.end, to) - max(span.start, from))
+
+  if spans.last() is some(last) {
+    (start, end) = (max(last.start, from), min(last.end, to))
+    earlier = spans[..spans.size - 1]
+    parts_add_up(earlier, from, to)
+    range_list_join(from, start, to)
+    range_list_join(start, end, to)
+    prove minutes_covered(spans, from, start) == minutes_covered(earlier, from, start)
+    prove minutes_covered(earlier, start, to) == 0
+    prove minutes_covered(spans, start, end) == end - start
+    prove minutes_covered(spans, end, to) == 0
+  }
 }
 
 pub fn Timeline.has(self, minute: Int) -> Bool {
@@ -153,12 +182,50 @@ proof fn gaps_are_long(spans: [Span], length: Int, minute: Int) {
 
 // Returns the parts of `range` that no span covers.
 pub fn Timeline.gaps_in(self, range: Span) -> List<Span> {
+  claim are_apart(result, 1)
+  claim every minute: Int {
+    covers(result, minute) == (range.has(minute) and not covers(@spans, minute))
+  }
+
   var gaps = List<Span>(), start = range.start
-  for span in @overlapping(range) {
+  spans = @overlapping(range)
+  for at, span in spans {
+    invariant start == if at == 0 { range.start } else { spans[at - 1].end }
+    invariant are_apart(gaps, 1) and every gap in gaps { gap.end < start }
+    invariant every minute: Int {
+      covers(gaps, minute) == (range.has(minute) and minute < start and not covers(spans, minute))
+    }
+
     if start < span.start { gaps.push(Span { start, end: span.start }) }
     start = span.end
   }
 
   if start < range.end { gaps.push(Span { start, end: range.end }) }
   gaps
+}
+
+// Returns the most minutes in a row in `range` that no span covers.
+pub fn Timeline.longest_gap_in(self, range: Span) -> Int {
+  claim has_gap_of(@spans, range, result) and not has_gap_of(@spans, range, result + 1)
+
+  gaps = @gaps_in(range)
+  longest = gaps.map(gap => gap.length()).max() else 0
+  prove every gap in gaps { is_clear(@spans, gap.start, gap.end) }
+  prove every start in range.start..range.end - longest {
+    not is_clear(@spans, start, start + longest + 1)
+  } by {
+    if gaps.first_where(gap => gap.has(start)) is some(gap) {
+      // The gap is too short to hold the whole stretch, and the minute after it is covered.
+      prove gap.end <= start + longest and not covers(gaps, gap.end)
+      prove covers(@spans, gap.end)
+    } else {
+      prove covers(@spans, start)
+    }
+  }
+
+  longest
+}
+
+pub spec fn has_gap_of(spans: [Span], range: Span, length: Int) -> Bool {
+  any start in range.start..range.end - length + 1 { is_clear(spans, start, start + length) }
 }
