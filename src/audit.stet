@@ -1,6 +1,9 @@
 // All of the worker's duties, checked together against all of her limits.
 import ./agreement { Agreement, Limit, OnCall }
-import ./check { Breach, Check, is_broken, is_disturbed, is_listed, is_real, is_whole_run }
+import ./check {
+  Breach, Check, contributes, has_true_cause, is_broken, is_disturbed, is_listed, is_real,
+  is_whole_run,
+}
 import ./schedule { Duty, Kind }
 import ./timeline { Span, Timeline, covers, has_gap_of }
 
@@ -24,6 +27,7 @@ fn check_limit(duties: [Duty], on_call: OnCall, limit: Limit) -> (Check, List<Br
 
   claim every breach in result.1 { breach.limit == limit and is_real(breach, duties, on_call) }
   claim every breach in result.1 { is_whole_run(breach, duties, on_call) }
+  claim every breach in result.1 { has_true_cause(breach, duties, on_call) }
   claim result.1.all_distinct(breach => (breach.limit, breach.lasts))
 
   checked = Check(duties, on_call, limit)
@@ -51,6 +55,9 @@ pub fn Audit.new(duties: [Duty], agreement: Agreement) -> Audit {
   claim every at in 1..result.breaches.size {
     result.breaches[at - 1].worst.window.end <= result.breaches[at].worst.window.end
   }
+
+  // The duties that are blamed are looked for in the right stretch of time (see `contributors`).
+  claim every breach in result.breaches { has_true_cause(breach, duties, agreement.on_call) }
 
   // Each limit has its chart, which is true of the duties (see `columns_are_true`).
   claim result.checks.size == agreement.limits.size
@@ -90,6 +97,7 @@ pub fn Audit.new(duties: [Duty], agreement: Agreement) -> Audit {
     }
 
     invariant every breach in breaches { is_whole_run(breach, duties, agreement.on_call) }
+    invariant every breach in breaches { has_true_cause(breach, duties, agreement.on_call) }
     invariant breaches.all_distinct(breach => (breach.limit, breach.lasts))
 
     (checked, found) = check_limit(duties, agreement.on_call, limit)
@@ -148,6 +156,8 @@ pub fn Audit.duties_in(self, range: Span) -> List<Duty> {
 }
 
 pub fn Audit.contributors(self, breach: Breach) -> List<Duty> {
+  claim result == @duties.filter(duty => contributes(duty, breach, @agreement.on_call))
+
   @duties.filter(duty => breach.is_caused_by(duty, @agreement.on_call))
 }
 

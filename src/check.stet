@@ -94,6 +94,7 @@ pub fn Check.breaches(self) -> List<Breach> {
     @load_at(breach.lasts.start - 1) <= @cap() and @load_at(breach.lasts.end) <= @cap()
   }
 
+  claim every breach in result { @is_cause(breach.cause, breach.worst.window) }
   claim result.all_distinct(breach => (breach.limit, breach.lasts))
 
   @totals.above(@cap()).spans.map(lasts => {
@@ -105,6 +106,8 @@ pub fn Check.breaches(self) -> List<Breach> {
 // A lack of rest is caused by the whole stretch between two full rests, including the duty that
 // cut the last break short, which may be outside the window.
 fn Check.cause_of(self, window: Span) -> Span {
+  claim @is_cause(result, window)
+
   match @limit.measure {
     :work => window
     :rest => {
@@ -118,5 +121,13 @@ fn Check.cause_of(self, window: Span) -> Span {
 pub fn Breach.minute(self) -> Int { @worst.window.end - 1 }
 
 pub fn Breach.is_caused_by(self, duty: Duty, on_call: OnCall) -> Bool {
+  claim result == contributes(duty, self, on_call)
+
+  // If they share any minute, they share this one.
+  spec first = max(duty.span.start, @cause.start)
+  prove is_working([duty], on_call, first)
+    == (duty.span.has(first) and counts(duty, :work, on_call))
+  prove is_disturbed([duty], on_call, first)
+    == (duty.span.has(first) and counts(duty, :rest, on_call))
   duty.span.overlaps(@cause) and counts(duty, @limit.measure, on_call)
 }

@@ -1,5 +1,5 @@
 import ./lengths { hour }
-import ./samples { daily_rest, duty, hours }
+import ./samples { daily_rest, duty, hours, span }
 
 fn breaches(duties: [Duty], limit: Limit, on_call: OnCall = :rest) -> List<Breach> {
   Check(duties, on_call, limit).breaches()
@@ -46,4 +46,14 @@ test "on-call counts as the agreement says" {
   duties = [duty(:shift, 9, 17), duty(:on_call, 17, 33)]
   expect breaches(duties, daily_work, on_call).size == work_breaches
   expect breaches(duties, daily_rest, on_call).size == rest_breaches
+}
+
+test "a duty that only touches the window isn't blamed, and one with a minute in it is" {
+  [breach] = breaches([duty(:shift, 0, 14)], daily_work) else panic("there's one breach")
+  expect breach.worst.window == hours(-10, 14)
+
+  inside = each(0, 1)
+  touching = each(span(-12 * hour, -10 * hour + inside), span(14 * hour - inside, 15 * hour))
+  other = Duty { kind: :shift, span: touching, department: "Ward" }
+  expect breach.is_caused_by(other, :rest) == (inside == 1)
 }

@@ -44,12 +44,21 @@ spec fn load(duties: [Duty], on_call: OnCall, limit: Limit, last: Int) -> Int {
   }
 }
 
+spec fn adds_to_load(duties: [Duty], on_call: OnCall, limit: Limit, minute: Int) -> Bool {
+  match limit.measure {
+    :work => is_working(duties, on_call, minute)
+    :rest => not is_resting(duties, on_call, limit.amount, minute)
+  }
+}
+
 spec fn Check.load_at(self, last: Int) -> Int {
   rolling.window_total(@totals.counted.spans, @limit.window, last)
 }
 
 pub spec fn Check.is_true_of(self, duties: [Duty], on_call: OnCall) -> Bool {
-  every last: Int { @load_at(last) == load(duties, on_call, @limit, last) }
+  every last: Int { @load_at(last) == load(duties, on_call, @limit, last) } and every minute: Int {
+    covers(@totals.counted.spans, minute) == adds_to_load(duties, on_call, @limit, minute)
+  }
 }
 
 spec fn Check.is_worst(self, finding: Finding, lasts: Span) -> Bool {
@@ -100,6 +109,43 @@ pub spec fn is_whole_run(breach: Breach, duties: [Duty], on_call: OnCall) -> Boo
   is_worst_of(breach.worst, lasts, duties, on_call, limit) and every last: Int {
     if lasts.start - 1 <= last <= lasts.end {
       is_broken(duties, on_call, limit, last) == (lasts.start <= last < lasts.end)
+    }
+  }
+}
+
+// Whether the breach's `cause` is its window, for work. For rest, it has to be the whole stretch
+// between two full rests, and the only such stretch that the window meets.
+pub spec fn has_true_cause(breach: Breach, duties: [Duty], on_call: OnCall) -> Bool {
+  (window, cause) = (breach.worst.window, breach.cause)
+  match breach.limit.measure {
+    :work => cause == window
+    :rest => cause.start < window.end and window.start < cause.end and every minute: Int {
+      if cause.start - 1 <= minute <= cause.end or window.start <= minute < window.end {
+        is_resting(duties, on_call, breach.limit.amount, minute)
+          == not (cause.start <= minute < cause.end)
+      }
+    }
+  }
+}
+
+// Whether this duty, by itself, has her working or keeps her from resting in some minute of the
+// breach's `cause`.
+pub spec fn contributes(duty: Duty, breach: Breach, on_call: OnCall) -> Bool {
+  any minute in breach.cause.start..breach.cause.end {
+    match breach.limit.measure {
+      :work => is_working([duty], on_call, minute)
+      :rest => is_disturbed([duty], on_call, minute)
+    }
+  }
+}
+
+spec fn Check.is_cause(self, cause: Span, window: Span) -> Bool {
+  match @limit.measure {
+    :work => cause == window
+    :rest => cause.start < window.end and window.start < cause.end and every minute: Int {
+      if cause.start - 1 <= minute <= cause.end or window.start <= minute < window.end {
+        covers(@totals.counted.spans, minute) == (cause.start <= minute < cause.end)
+      }
     }
   }
 }
