@@ -52,8 +52,22 @@ pub fn App.selected_breach(self) -> read Breach? { @audit.breaches[try @selected
 
 pub fn App.clear_selection(edit self) { @selected = none }
 
+// Whether this breach is selected, with the cursor on it, and with its whole window, the stretch
+// that has its duties, and its chart in sight.
+spec fn App.is_showing(self, at: Int) -> Bool {
+  breach = @audit.breaches.get(at) else return false
+  @selected is some(selected)
+    and selected == at
+    and @viewport.cursor == breach.worst.window.end - 1
+    and @viewport.shows(breach.worst.window)
+    and @viewport.shows(breach.cause)
+    and @audit.agreement.limits.get(@first_chart) == breach.limit
+}
+
 // Selects a breach, and brings its window, its duties and its chart into sight.
 pub fn App.jump_to(edit self, at: Size) {
+  claim @is_showing(at) and identical(@audit, old @audit)
+
   breach = @audit.breaches[at]
   @selected = at
   @viewport.frame(breach.worst.window.hull(breach.cause), breach.minute())
@@ -69,14 +83,29 @@ fn App.breach_at_cursor(self) -> Size? {
   }
 }
 
+// A jump always lands on a breach, if there are any, and from one breach it goes to its neighbor.
+// So pressing the same key again and again visits them all, even those that end in the same minute.
+spec fn App.has_jumped_by(self, step: Int, after: App) -> Bool {
+  count = @audit.breaches.size
+  identical(after.audit, @audit)
+    and (count == 0 or (after.selected is some(at) and after.is_showing(at)))
+    and every at in 0..count {
+      if @is_showing(at) { after.is_showing((at + step).floor_mod(count)) }
+    }
+}
+
 // Both directions go on from the selected breach, or else from the cursor, and wrap around.
 pub fn App.jump_to_next(edit self) {
+  claim (old self).has_jumped_by(1, self)
+
   here = @viewport.cursor_span()
   next = @breach_at_cursor().map(at => at + 1) else @breaches_before(here.start)
   @jump_around_to(next)
 }
 
 pub fn App.jump_to_previous(edit self) {
+  claim (old self).has_jumped_by(-1, self)
+
   here = @viewport.cursor_span()
   after = @breach_at_cursor() else @breaches_before(here.end)
   @jump_around_to(after - 1)

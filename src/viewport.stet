@@ -15,6 +15,11 @@ pub type Viewport {
   start: Int,
   pub readonly cursor: Int,  // a minute that's on the screen
 }
+  claim @scale > 0
+
+pub spec fn Viewport.shows(self, span: Span) -> Bool {
+  @start <= span.start and span.end <= @start + @columns * @scale
+}
 
 // Returns a viewport that shows all of `bounds`.
 pub fn Viewport.new(bounds: Span, columns: Columns) -> Viewport {
@@ -23,11 +28,15 @@ pub fn Viewport.new(bounds: Span, columns: Columns) -> Viewport {
 }
 
 fn round_scale(least: Int) -> Int {
+  claim result >= least and result > 0
+
   round_scales.first_where(scale => scale >= least) else least.round_up(day)
 }
 
 // One column is spare, since a span needn't start where a column does.
 fn scale_to_fit(span: Span, columns: Columns) -> Int {
+  claim result > 0 and (columns - 1) * result >= span.end - span.start
+
   round_scale(span.length().ceil_div(columns - 1))
 }
 
@@ -49,6 +58,13 @@ pub fn Viewport.column_of(self, minute: Int) -> Int { (minute - @start).floor_di
 // Returns the columns on the screen that have any of the span's minutes, from the first up to the
 // end. There may be none.
 pub fn Viewport.columns_of(self, span: Span) -> (Int, Int) {
+  claim every column: Int {
+    (result.0 <= column < result.1)
+      == (0 <= column < @columns
+        and span.start < @start + (column + 1) * @scale
+        and @start + column * @scale < span.end)
+  }
+
   (max(@column_of(span.start), 0), min(@column_of(span.end - 1) + 1, @columns))
 }
 
@@ -69,6 +85,8 @@ pub fn Viewport.turn_page(edit self, pages: Int) {
 
 // Puts the cursor in the middle, unless that would waste room outside the bounds.
 fn Viewport.zoom_to(edit self, scale: Int) {
+  require scale > 0
+
   @scale = scale
   @move_cursor(0)
   centered = @column_start(@cursor) - @columns / 2 * @scale
@@ -90,6 +108,7 @@ pub fn Viewport.show_length(edit self, length: Int) {
 // Shows all of `span` in the middle of the screen, with the cursor at one of its minutes.
 pub fn Viewport.frame(edit self, span: Span, cursor: Int) {
   require span.has(cursor)
+  claim @shows(span) and @cursor == cursor
 
   @scale = scale_to_fit(span, @columns)
   first = @column_start(span.start)
