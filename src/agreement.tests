@@ -42,3 +42,49 @@ test "a line that can't be read is refused, and not skipped" {
 }
 
 test "any line is read or refused, with no panic" (line: Text) { _ = problem_in(settings + line) }
+
+test "the clocks and on-call are the ones that the agreement names" {
+  name = each("America/New_York", "Australia/Lord_Howe", "Europe/London", "UTC")
+  (word, on_call) = each(("work", OnCall.work), ("neither", :neither), ("rest", :rest))
+  agreed = parse("at most 1h of work in any 2h\non-call: {word}\nclocks: {name}")
+  expect agreed.zone.name() == name and agreed.on_call == on_call
+}
+
+// With so few lengths, limits often repeat, or differ in just one part.
+type Choice = Int where 0 <= it <= 2
+data LimitLine { measure: Measure, amount: Choice, window: Choice, has_comment: Bool }
+
+test "every limit is read, in order, and only an exact repeat is left out" (
+  first: LimitLine,
+  others: List<LimitLine>,
+) {
+  var text = copy settings, expected = List<Limit>()
+  for line in [first] + others {
+    (amount_text, amount) = [("1m", 1), ("11h", 660), ("11h01", 661)][line.amount]
+    (window_text, window) = [("24h", 1440), ("1d", 1440), ("17w", 171_360)][line.window]
+    bound = if line.measure is :work { "at most" } else { "at least" }
+    text.add("{bound} {amount_text} of {line.measure.name} in any {window_text}")
+    text.add(if line.has_comment { "# at most 1h of work in any 2h\n\n" } else { "\n" })
+
+    limit = Limit { measure: line.measure, amount, window }
+    if not expected.has(limit) { expected.push(limit) }
+  }
+
+  expect parse(text).limits == expected
+}
+
+test "a line with a word missing, wrong or added is refused" {
+  line = each("at most 72h of work in any 7d", "at least 11h of rest in any 24h", "clocks: UTC")
+  words = line.words().list()
+  for at in 0..words.size {
+    (before, after) = (words[..at].join(" "), words[at + 1..].join(" "))
+    for changed in ["", "x", "{words[at]} x", "x {words[at]}"] {
+      expect problem_in("on-call: rest\n{before} {changed} {after}").starts_with("2: ")
+    }
+  }
+}
+
+test "a limit as long as its window is refused" {
+  line = each("at most 24h of work in any 1d", "at least 24h of rest in any 1d")
+  expect problem_in("{settings}{line}") == "3: 24h has to be less than its window, 1d"
+}

@@ -39,6 +39,28 @@ test "q quits, and the terminal is put back" {
   expect last_screen().contains("1 breach")
 }
 
+test "schedules are read and shown by the agreement's clocks" {
+  run_as_written()
+  limits = "clocks: America/New_York\non-call: rest\nat most 12h of work in any 24h\n"
+  Fs.files["mine.txt"] = copy limits.bytes
+
+  // This night has an extra hour in New York, and not in London.
+  Fs.files["Ward.csv"] = concat([schedule_header, "shift,2026-10-31 20:00,2026-11-01 08:00\n"])
+  Stdin.after(1s, "n")
+  Stdin.after(2s, "q")
+  expect main() == 0
+  expect last_screen().contains("13h of work, 1h over: Sat 31 Oct 09:00 EDT – Sun 1 Nov 08:00 EST")
+  expect last_screen().contains("Sun 1 Nov 2026 07:59 EST")
+}
+
+test "every schedule's duties are loaded, under its file's name, even after an empty one" {
+  Fs.files["Leave.csv"] = copy schedule_header.bytes
+  Env.arguments = ["mine.txt", "Clinic.csv", "Leave.csv", "Ward.csv"]
+  audit = load(cli.read<Options>("rest"))
+  expect audit.duties.map(duty => (duty.department, duty.span.length()))
+    == [("Ward", 720), ("Clinic", 240)]
+}
+
 test "Ctrl-C isn't a success" {
   run_as_written()
   Stdin.after(1s, "\x03")
@@ -62,6 +84,16 @@ test "a mistake is reported with its file and line, and nothing is shown" {
   Stdin.after(1s, "q")
   expect main() == 1 and Stdout.out.is_empty()
   expect Log.lines == ["rest: Clinic.csv:2: a duty has to end after it starts"]
+}
+
+test "a mistake in the agreement is reported too, with its line if it has one" {
+  (text, message) = each(
+    ("clocks: UTC\non-call: maybe", "mine.txt:2: on-call has to be work, rest or neither"),
+    ("on-call: rest", "mine.txt: add a line such as `clocks: Europe/London`"),
+  )
+  Fs.files["mine.txt"] = copy text.bytes
+  Stdin.after(1s, "q")
+  expect main() == 1 and Stdout.out.is_empty() and Log.lines == ["rest: {message}"]
 }
 
 test "a missing schedule isn't skipped" {

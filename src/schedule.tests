@@ -68,3 +68,61 @@ test "a file needs its header" {
 test "any cell is read or refused, with no panic" (text: Text) {
   _ = problem_in("{header}shift,2027-01-01 08:{text},{text}")
 }
+
+test "a row is left out only if it's wholly blank, and is otherwise a duty or refused by its line" {
+  kind = each("shift", "", " ", "leave")
+  (start, end) = (each("1970-01-01 01:00Z", "", "soon"), each("1970-01-01 02:00Z", "", "late"))
+  others = each(",,", "Surgery,,", ",a note,", ",,7")
+  good = "shift,1970-01-02 01:00Z,1970-01-02 02:00Z,,,\n"
+  text = "kind,start,end,department,note,bleep\n{good}{kind},{start},{end},{others}\n{good}"
+  if kind == "shift" and start.ends_with("Z") and end.ends_with("Z") {
+    expect parse(text, "Ward", london()).map(duty => duty.span.start) == [1500, 60, 1500]
+  } else if kind.is_blank() and start == "" and end == "" and others == ",," {
+    expect parse(text, "Ward", london()).size == 2
+  } else {
+    expect problem_in(text).starts_with("3: ")
+  }
+}
+
+test "a line's number counts blank lines, and the breaks inside a note" {
+  text = "kind,start,end,note\nshift,2027-01-01 08:00,2027-01-01 09:00,\"a\nb\"\n\nleave,,,\n"
+  expect problem_in(text).starts_with("5: ")
+}
+
+test "each of the three columns is needed" {
+  (names, missing) = each(("start,end", "kind"), ("kind,end", "start"), ("kind,start", "end"))
+  expect problem_in("{names},note\n") == "0: the first row has to name a column `{missing}`"
+}
+
+// With so few times, rows often repeat or overlap. A duty may last for months.
+type Choice = Int where 0 <= it <= 3
+data Row { kind: Kind, start_hour: Choice, length: Choice, department: Choice, note: Choice }
+
+test "every row becomes its duty, whatever the separator and the order of the columns" (
+  rows: List<Row>,
+  separator_choice: Choice,
+  first_column: u8,
+) {
+  separator = [",", ";", "\t", "|"][separator_choice]
+  var lines: List<List<Text>> = [["kind", "start", "end", "department", "note"]]
+  var expected = List<Duty>()
+  for row in rows {
+    start = row.start_hour * 60
+    (end_text, end) = [
+      ("1970-01-01 0{row.start_hour}:01", start + 1),
+      ("1970-01-01 12:30", 750),
+      ("1970-01-03 00:00", 2880),
+      ("1971-01-01 00:00", 525_600),
+    ][row.length]
+    (department_text, department) =
+      [("", "Ward"), (" ", "Ward"), ("Surgery", "Surgery"), ("救急", "救急")][row.department]
+    note = ["", "canceled", "# a,b;c|d", "two\nlines"][row.note]
+    word = ["shift", "on-call", "call-out"][Int(row.kind)]
+    lines.push([word, "1970-01-01 0{row.start_hour}:00", end_text, department_text, "\"{note}\""])
+    expected.push(Duty { kind: row.kind, span: Span { start, end }, department, note })
+  }
+
+  split = Int(first_column) % 5
+  text = lines.map(cells => (cells[split..] + cells[..split]).join(separator)).join("\n")
+  expect parse(text, "Ward", Zone.new_utc()) == expected
+}

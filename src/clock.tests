@@ -1,0 +1,54 @@
+import time
+import tzdata
+
+// The offsets are in minutes, and are written out here so as not to come from the zone's own data.
+data Change { zone: Str, utc: Str, before: Int, after: Int }
+
+const changes = [
+  Change { zone: "Europe/London", utc: "2026-10-25T01:00:00Z", before: 60, after: 0 },
+  Change { zone: "Europe/London", utc: "2027-03-28T01:00:00Z", before: 0, after: 60 },
+  Change { zone: "Europe/London", utc: "2099-10-25T01:00:00Z", before: 60, after: 0 },
+  Change { zone: "America/New_York", utc: "2026-11-01T06:00:00Z", before: -240, after: -300 },
+  Change { zone: "America/New_York", utc: "2027-03-14T07:00:00Z", before: -300, after: -240 },
+  Change { zone: "America/Santiago", utc: "2026-09-06T04:00:00Z", before: -240, after: -180 },
+  Change { zone: "Australia/Lord_Howe", utc: "2027-04-03T15:00:00Z", before: 660, after: 630 },
+  Change { zone: "Australia/Lord_Howe", utc: "2026-10-03T15:30:00Z", before: 630, after: 660 },
+]
+
+fn written(wall: Int) -> Text {
+  time.format(Moment.from_seconds(wall * 60))[..16].replace("T", " ")
+}
+
+fn written_offset(minutes: Int) -> Text {
+  sign = if minutes < 0 { "-" } else { "+" }
+  "{sign}{(minutes.abs() / 60).zero_pad(2)}:{(minutes.abs() % 60).zero_pad(2)}"
+}
+
+fn problem_in(text: Str, clocks: Zone) -> Text {
+  _ = parse(text, clocks) catch e { return e.message }
+  "none"
+}
+
+test "each time around a change of the clocks is its one real minute, or else is refused" {
+  change = changes[each(0..changes.size)]
+  clocks = tzdata.load(change.zone) else panic("it's a real zone")
+  at = (time.parse(change.utc) else panic("it's a real time")).seconds() / 60
+  for wall in at + change.before - 150..at + change.before + 150 {
+    // The offsets under which a clock really shows this time.
+    var offsets = List<Int>()
+    if wall - change.before < at { offsets.push(change.before) }
+    if wall - change.after >= at { offsets.push(change.after) }
+
+    text = written(wall)
+    match offsets[..] {
+      [] => expect problem_in(text, clocks).contains("the clocks skip it")
+      [only] => expect parse(text, clocks) == wall - only
+      else => expect problem_in(text, clocks).contains("happens twice")
+    }
+
+    for offset in offsets {
+      expect parse(text + written_offset(offset), clocks) == wall - offset
+      expect format(clocks, "%F %R", wall - offset) == text
+    }
+  }
+}
