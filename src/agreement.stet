@@ -34,8 +34,10 @@ pub fn Limit.wording(self) -> Text {
 type Draft { zone: Zone? = none, on_call: OnCall? = none, limits: List<Limit> = [] }
 
 pub fn parse(text: Str) -> Agreement {
+  // A CR by itself ends a line too, or a comment would swallow the limit after it.
+  plain = text.trim_prefix("\u{feff}").replace("\r\n", "\n").replace("\r", "\n")
   var draft = Draft {}
-  for index, line in text.trim_prefix("\u{feff}").lines() {
+  for index, line in plain.lines() {
     (before_comment, _) = line.cut('#')
     draft.add_line(before_comment.words().list()) catch e { fail Problem { ..e, line: index + 1 } }
   }

@@ -88,3 +88,10 @@ test "a limit as long as its window is refused" {
   line = each("at most 24h of work in any 1d", "at least 24h of rest in any 1d")
   expect problem_in("{settings}{line}") == "3: 24h has to be less than its window, 1d"
 }
+
+test "a comment ends with its line, however lines end, and doesn't swallow the next limit" {
+  ending = each("\n", "\r\n", "\r")
+  limits = "at most 72h of work in any 7d # clause 4{ending}at least 11h of rest in any 24h"
+  expect parse(settings + limits).limits.size == 2
+  expect problem_in("{settings}{limits}{ending}nonsense").starts_with("5: ")
+}

@@ -29,9 +29,16 @@ type LoadError { message: Text }
 // How long the program has to finish after a signal such as SIGTERM.
 const time_to_stop = 5s
 
+fn as_text(bytes: [u8]) -> Str {
+  if bytes.utf8() is some(text) { return text }
+  index = bytes.split('\n').list().find_where(line => line.utf8() is none)
+    else panic("a line break is never inside a character")
+  fail Problem { line: index + 1, message: "this line isn't UTF-8 text" }
+}
+
 fn parse_file<T: Owned>(file: cli.File, parse: fn(Str) -> T fails Problem) -> T {
-  text = io.read_text(file.path()) catch e { fail LoadError { message: "{e.unquoted()}" } }
-  parse(text) catch problem {
+  bytes = io.read(file.path()) catch e { fail LoadError { message: "{e.unquoted()}" } }
+  parse(as_text(bytes)) catch problem {
     line = if problem.line is some(number) { ":{number}" } else { "" }
     fail LoadError { message: "{file.text()}{line}: {problem.message}" }
   }

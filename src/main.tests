@@ -96,6 +96,15 @@ test "a mistake in the agreement is reported too, with its line if it has one" {
   expect main() == 1 and Stdout.out.is_empty() and Log.lines == ["rest: {message}"]
 }
 
+test "a line that isn't UTF-8 is named" {
+  // A spreadsheet may save an accent as this one byte.
+  row = "shift,2027-01-05 13:00,2027-01-05 17:00"
+  accent: [u8] = [0xe9]
+  Fs.files["Clinic.csv"] = concat(["kind,start,end,note\r\n{row},é\r\n{row},caf", accent, "\r\n"])
+  Stdin.after(1s, "q")
+  expect main() == 1 and Log.lines == ["rest: Clinic.csv:3: this line isn't UTF-8 text"]
+}
+
 test "a missing schedule isn't skipped" {
   _ = Fs.files.swap_remove("Clinic.csv")
   Stdin.after(1s, "q")
