@@ -1,6 +1,6 @@
-import ./agreement { Limit, Measure, OnCall }
+import ./agreement { Limit, OnCall }
 import ./lengths { hour }
-import ./samples { SmallLength, SmallSpan, daily_rest, duty, hours, london, span }
+import ./samples { SmallDuty, SmallLimit, daily_rest, duty, hours, london, span }
 
 fn audit_of(duties: [Duty], limit: Limit, on_call: OnCall = :rest) -> Audit {
   Audit(duties, Agreement { zone: london(), on_call, limits: [limit] })
@@ -23,15 +23,6 @@ test "two schedules that are each within a limit break it where they join" {
 test "the longest break is the longer half of a broken rest" {
   audit = audit_of([duty(:shift, 9, 17), duty(:call_out, 23, 24), duty(:shift, 33, 41)], daily_rest)
   expect audit.breaches.map(breach => audit.longest_break(breach.cause)) == [9 * hour]
-}
-
-data SmallDuty { kind: Kind, span: SmallSpan }
-data SmallLimit { measure: Measure, amount: SmallLength, slack: SmallLength }
-
-fn SmallDuty.duty(self) -> Duty { Duty { kind: @kind, span: @span.span(), department: "Ward" } }
-
-fn SmallLimit.limit(self) -> Limit {
-  Limit { measure: @measure, amount: @amount, window: @amount + @slack }
 }
 
 // Whether some window breaks the limit, worked out another way. For rest, this is how a person

@@ -1,7 +1,7 @@
 // Values that several modules' tests share.
 import tzdata
 import zone { Zone }
-import ./agreement { Limit }
+import ./agreement { Limit, Measure }
 import ./lengths { hour }
 import ./schedule { Duty, Kind }
 import ./timeline { Span }
@@ -14,6 +14,15 @@ pub type SmallMinute = Int where -20 <= it <= 120
 pub type SmallLength = Int where 1 <= it <= 30
 
 pub fn SmallSpan.span(self) -> Span { span(@start, @start + @length) }
+
+pub data SmallDuty { kind: Kind, span: SmallSpan }
+pub data SmallLimit { measure: Measure, amount: SmallLength, slack: SmallLength }
+
+pub fn SmallDuty.duty(self) -> Duty { Duty { kind: @kind, span: @span.span(), department: "Ward" } }
+
+pub fn SmallLimit.limit(self) -> Limit {
+  Limit { measure: @measure, amount: @amount, window: @amount + @slack }
+}
 
 pub fn london() -> Zone {
   tzdata.load("Europe/London") else panic("London has a time zone")

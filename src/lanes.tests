@@ -1,0 +1,128 @@
+import ./agreement { Agreement, Limit, OnCall }
+import ./audit { Audit }
+import ./lengths { hour }
+import ./samples { duty, london }
+import ./scenes { Row, Scene, expect_shading, rows_of }
+import ./timeline { Span }
+
+fn drawn(app: App) -> List<Row> {
+  var frame = Frame.new((gutter + app.viewport.columns, height))
+  draw(edit frame, app)
+  rows_of(frame)
+}
+
+fn row_named(app: App, name: Str) -> Row {
+  drawn(app).first_where(row => row.name == name) else panic("there's no row {name}")
+}
+
+fn minutes_of(span: Span) -> List<Int> { List.filled_by(span.length(), at => span.start + at) }
+
+test "a lane shows each duty of its kind, and highlights just those behind the breach" (
+  scene: Scene,
+) {
+  (kind, name) = each((Kind.shift, "Shifts"), (:on_call, "On call"), (:call_out, "Call-outs"))
+  for app in scene.views() {
+    row = row_named(app, name)
+    expect_shading(row, app)
+
+    duties = app.audit.duties.filter(each => each.kind == kind)
+    blamed = app.selected_breach().map(breach => app.audit.contributors(breach)) else []
+    for column, cell in row.cells {
+      minutes = minutes_of(app.viewport.span_of(column))
+      here = duties.filter(each => minutes.any(minute => each.span.has(minute)))
+      if here.any(each => blamed.has(each)) {
+        expect cell.text == "▓" and cell.style.color == plot.highlight.color
+      } else {
+        busy = minutes.count(minute => here.any(each => each.span.has(minute)))
+        expect cell.eighths() == (8 * busy).ceil_div(minutes.size)
+        if here.last() is some(last) {
+          expect cell.style.color == plot.department_color(app, last.department)
+        }
+      }
+    }
+  }
+}
+
+test "each breach is marked, and the selected one's window is bracketed" (scene: Scene) {
+  for app in scene.views() {
+    row = row_named(app, "Breaches")
+    expect_shading(row, app)
+
+    window = app.selected_breach()?.worst.window
+    for column, cell in row.cells {
+      span = app.viewport.span_of(column)
+      expect cell.text
+        == if app.audit.breaches.any(each => span.has(each.worst.window.end - 1)) {
+          "!"
+        } else if window is some(range) and minutes_of(span).any(minute => range.has(minute)) {
+          if span.has(range.start) { "╞" } else { "═" }
+        } else {
+          " "
+        }
+    }
+  }
+}
+
+test "each break has its whole length in the columns that it fills, if there's room" (
+  scene: Scene,
+) {
+  for app in scene.views() {
+    row = row_named(app, "Unbroken rest")
+    expect_shading(row, app)
+
+    var unmarked = List.filled(row.cells.size, true)
+    for gap in app.audit.disturbed.gaps_in(app.audit.extent) {
+      columns = List
+        .filled_by(row.cells.size, at => at)
+        .filter(at => minutes_of(app.viewport.span_of(at)).all(minute => gap.has(minute)))
+      label = lengths.in_hours(gap.length())
+      if columns.size < label.size { continue }
+      text = columns.map(at => row.cells[at].text).join("")
+      expect text.replace("·", "") == label
+      for at in columns { unmarked[at] = false }
+    }
+
+    expect row.cells.map(cell => cell.text == " ") == unmarked
+  }
+}
+
+test "the rotation is that of the latest duty to start, and the axis marks the cursor" (
+  scene: Scene,
+) {
+  for app in scene.views() {
+    rows = drawn(app)
+    for column, cell in row_named(app, "Rotation").cells {
+      span = app.viewport.span_of(column)
+      expect (rows[1].cells[column].text == "▼") == span.has(app.viewport.cursor)
+
+      latest = app.audit.duties.last_where(each => each.span.start < span.end)
+      if latest is some(duty) and span.start < app.audit.extent.end {
+        expect cell.style.reverse
+          and cell.style.color == plot.department_color(app, duty.department)
+      } else {
+        expect not cell.style.reverse
+      }
+    }
+  }
+}
+
+test "on-call is highlighted, and breaks her rest, just as the agreement says" {
+  (on_call, is_work, rests) = each(
+    (OnCall.work, true, "4h 3h"),
+    (OnCall.neither, false, "4h 3h"),
+    (OnCall.rest, false, "10h"),
+  )
+  is_work_limit = each(true, false)
+  limit = if is_work_limit {
+    Limit { measure: :work, amount: 14 * hour, window: 26 * hour }
+  } else {
+    samples.daily_rest
+  }
+
+  duties = [duty(:shift, 0, 14), duty(:on_call, 18, 21), duty(:shift, 24, 26)]
+  var app = App(Audit(duties, Agreement { zone: london(), on_call, limits: [limit] }))
+  app.jump_to(0)
+  expect row_named(app, "On call").text().contains("▓")
+    == if is_work_limit { is_work } else { on_call is not :rest }
+  expect row_named(app, "Unbroken rest").text().replace("·", "").words().list().join(" ") == rests
+}
