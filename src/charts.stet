@@ -33,6 +33,7 @@ pub fn draw(edit frame: Frame, app: App) {
 
 // The rows below the limit's line stand for `cap` minutes, and those above it for `excess` more.
 data Scale { rows_below: Int, cap: Int, rows_above: Int, excess: Int }
+  where rows_below > 0 and cap > 0 and rows_above > 0 and excess > 0
 
 // The line falls between two rows, so that a breach can be seen without color. The rows above it
 // have the same scale as those below, unless the peak wouldn't fit.
@@ -45,6 +46,9 @@ fn scale_for(cap: Int, peak: Int, height: Int) -> Scale {
 }
 
 fn Scale.bar_height(self, load: Int) -> Int {
+  // However small the excess, it shows above the line, and nothing else does.
+  claim (result > @rows_below * 8) == (load > @cap)
+
   if load <= @cap { return plot.eighths(load, @cap, @rows_below) }
   @rows_below * 8 + plot.eighths(load - @cap, @excess, @rows_above)
 }

@@ -1,0 +1,88 @@
+import ./agreement { Agreement, Limit }
+import ./audit { Audit }
+import ./lengths { hour }
+import ./samples { daily_rest, duty, london }
+import ./scenes { Row, Scene, expect_shading, rows_of }
+
+fn drawn(app: App, rows: Int) -> List<Row> {
+  var frame = Frame.new((plot.gutter + app.viewport.columns, rows))
+  draw(edit frame, app)
+  rows_of(frame)
+}
+
+// Goes by the limit's own words, and not by its cap.
+fn breaks(minutes: Int, limit: Limit) -> Bool {
+  if limit.measure is :work { minutes > limit.amount } else { minutes < limit.amount }
+}
+
+fn expect_chart(rows: [Row], app: App, checked: Check) {
+  limit = checked.limit
+  bound = if limit.measure is :work { "≤" } else { "≥" }
+  (amount, window) = (lengths.in_hours(limit.amount), lengths.in_hours(limit.window))
+  expect rows[0].name == "{bound}{amount} {limit.measure.name}/{window}"
+  expect (rows[0].name_style == plot.highlight) == (app.selected_breach()?.limit == limit)
+  for row in rows { expect_shading(row, app) }
+
+  peak = checked.worst_in(samples.span(-1000, 1000)).load
+  scale = scale_for(checked.cap(), peak, rows.size)
+  for column in 0..app.viewport.columns {
+    span = app.viewport.span_of(column)
+    worst = checked.worst_in(span)
+    is_broken = breaks(worst.minutes, limit)
+    cells = rows.reversed().map(row => row.cells[column])
+    on_line = cells[scale.rows_below]
+    if is_broken {
+      expect on_line.eighths() is some(eighths) and eighths > 0
+    } else {
+      expect on_line.text == "_"
+    }
+
+    expect cells.sum(cell => cell.eighths() else 0) == scale.bar_height(worst.load)
+    if worst.load > 0 {
+      expect (cells[0].style.color == plot.alarm.color) == is_broken
+    }
+
+    if span.has(app.viewport.cursor) {
+      expect rows[1].name == "{lengths.in_hours(worst.minutes)} at cursor"
+      expect (rows[1].name_style == plot.alarm) == is_broken
+    }
+  }
+}
+
+type Height = Int where least_height <= it <= most_height
+
+test "a bar crosses the line in just the columns where a window breaks the limit" (
+  scene: Scene,
+  height: Height,
+) {
+  for app in scene.views() {
+    rows = drawn(app, height * app.audit.checks.size)
+    for at, checked in app.audit.checks {
+      expect_chart(rows[at * height..(at + 1) * height], app, checked)
+    }
+  }
+}
+
+test "with room for one chart, it's the selected breach's" (scene: Scene) {
+  for app in scene.views() {
+    breach = app.selected_breach() else continue
+    checked = app.audit.checks.first_where(each => each.limit == breach.limit)
+      else panic("each limit has a chart")
+    expect_chart(drawn(app, least_height), app, checked)
+  }
+}
+
+test "bars are in proportion, for work and for lack of rest" {
+  limit = each(daily_rest, Limit { measure: :work, amount: 13 * hour, window: 24 * hour })
+  var app =
+    App(Audit([duty(:shift, 0, 20)], Agreement { zone: london(), on_call: :rest, limits: [limit] }))
+  app.resize(41)
+  app.viewport.frame(samples.hours(0, 40), 0)
+
+  // A column is an hour. Two rows hold the 13 hours that are allowed, and the third holds 7 more.
+  expect drawn(app, 3).map(row => row.text()) == [
+    "_____________▂▃▄▅▆▇██████▇▆▅▄▃▂__________",
+    "      ▁▂▄▅▆▇████████████████████▇▆▅▄▂▁   ",
+    "▂▃▄▅▇██████████████████████████████████▇▅",
+  ]
+}
