@@ -53,3 +53,18 @@ test "a duty that its offset puts before the year 0 is still on the timeline" {
   app = App(Audit(schedule.parse(rows, "Ward", london()), agreed))
   expect app.viewport.visible().has(app.audit.extent.start)
 }
+
+test "a breach in the cursor's column isn't jumped over, in either direction" {
+  var app = App(example.year())
+  app.viewport.move_cursor(11)
+  here = app.viewport.cursor_span()
+  expect app.audit.breaches.count(breach => here.has(breach.minute())) == 1
+  if each(true, false) { app.jump_to_next() } else { app.jump_to_previous() }
+  expect app.selected == 0
+}
+
+test "the cursor can reach the last minute of the last duty" {
+  var app = App(example.year())
+  app.viewport.move_cursor(1000)
+  expect app.viewport.cursor == app.audit.extent.end - 1
+}

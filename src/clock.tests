@@ -1,5 +1,6 @@
 import time
 import tzdata
+import ./samples { london }
 
 // The offsets are in minutes, and are written out here so as not to come from the zone's own data.
 data Change { zone: Str, utc: Str, before: Int, after: Int }
@@ -51,4 +52,13 @@ test "each time around a change of the clocks is its one real minute, or else is
       expect format(clocks, "%F %R", wall - offset) == text
     }
   }
+}
+
+test "a span gives the date of its end, unless that's the very same day" {
+  (end, expected) = each(
+    ("2027-01-04 17:00", "Mon 4 Jan 09:00 – 17:00"),
+    ("2027-02-04 17:00", "Mon 4 Jan 09:00 – Thu 4 Feb 17:00"),
+  )
+  span = Span { start: parse("2027-01-04 09:00", london()), end: parse(end, london()) }
+  expect format_span(london(), span) == expected
 }

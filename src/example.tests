@@ -7,7 +7,7 @@ import ./schedule
 
 const files = embed "../example/"
 
-fn text_of(name: Str) -> Str {
+pub fn text_of(name: Str) -> Str {
   (_, bytes) = files.first_where(file => file.0 == name) else panic("there's no such example")
   bytes.utf8() else panic("the examples are text")
 }

@@ -126,3 +126,19 @@ test "on-call is highlighted, and breaks her rest, just as the agreement says" {
     == if is_work_limit { is_work } else { on_call is not :rest }
   expect row_named(app, "Unbroken rest").text().replace("·", "").words().list().join(" ") == rests
 }
+
+test "the axis has each time over its own column, by the agreement's clocks" {
+  // London was an hour ahead of UTC all through 1970.
+  agreed = Agreement { zone: london(), on_call: :rest, limits: [samples.daily_rest] }
+  var app = App(Audit([duty(:shift, 8, 16, "Ward"), duty(:shift, 18, 19, "Clinic")], agreed))
+  app.resize(41)
+  rows = drawn(app)
+  expect rows[1].name == "30m a column"
+  expect rows[..4].map(row => row.text()) == [
+    "Thu 1       06:00       12:00       18:00",
+    "▼───────────┴───────────┴───────────┴────",
+    "                  ▏Ward               ▏… ",
+    "                  ████████████████    ██ ",
+  ]
+  expect rows[3].cells[18].style.color != rows[3].cells[38].style.color
+}

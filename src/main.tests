@@ -3,6 +3,7 @@ import sockets { FakeSignals }
 import system { FakeDisk, FakeEnv, FakeLog, FakeStdin, FakeStdout }
 import unix { FakeTerminal }
 import extra/tui
+import ./example
 
 const schedule_header = "kind,start,end\n"
 
@@ -59,6 +60,18 @@ test "every schedule's duties are loaded, under its file's name, even after an e
   audit = load(cli.read<Options>("rest"))
   expect audit.duties.map(duty => (duty.department, duty.span.length()))
     == [("Ward", 720), ("Clinic", 240)]
+}
+
+test "every kind of duty and every limit reaches the audit" {
+  Env.arguments = ["agreement.txt"]
+  for name in ["Emergency", "Surgery", "Medicine", "Paediatrics", "call-outs"] {
+    Env.arguments.push("{name}.csv")
+  }
+
+  for name in Env.arguments { Fs.files[name] = copy example.text_of(name).bytes }
+  (loaded, expected) = (load(cli.read<Options>("rest")), example.year())
+  expect loaded.duties == expected.duties and loaded.breaches == expected.breaches
+  expect loaded.agreement.limits == expected.agreement.limits
 }
 
 test "Ctrl-C isn't a success" {

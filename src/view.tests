@@ -114,6 +114,64 @@ test "the list has every breach, and Enter jumps to one" {
   expect screen_after("b" + down.repeat(6) + "\r").contains("Breach 7 of 15")
 }
 
+test "each row of the list is its own breach, and Enter shows that one" {
+  audit = example.year()
+  rows = screen_after("b", size: (100, 40))
+    .lines()
+    .filter(line => line.contains("h of ") or line.contains("h30 of "))
+    .map(line => line.words().list().join(" "))
+  expect rows.size == audit.breaches.size
+  for at, breach in audit.breaches {
+    end = clock.format(london(), "%-d %b %Y %R", breach.worst.window.end)
+    window = lengths.in_natural_units(breach.limit.window)
+    who = details.departments(audit.contributors(breach))
+    expect rows[at].contains("{end} {window} {details.outcome(breach)} {who}")
+    expect screen_after("b" + down.repeat(at) + "\r", audit).contains("Breach {at + 1} of 15")
+  }
+}
+
+test "the last of hundreds of breaches is counted, listed and reached" {
+  nights = List.filled_by(300, at => duty(:shift, 48 * at, 48 * at + 14))
+  audit = audit_of(nights, [samples.daily_rest])
+  screen = screen_after(each("np", "b" + down.repeat(299) + "\r"), audit)
+  expect screen.contains("300 breaches") and screen.contains("Breach 300 of 300")
+}
+
+test "a long list of duties scrolls to its end, and the next breach's starts at its top" {
+  limit = Limit { measure: :work, amount: 59 * hour, window: 28 * day }
+  departments = ["Ward", "Clinic", "Theatre"]
+  duties = List.filled_by(120, at => {
+    start = 2 * at + at / 60 * 2000
+    Duty { ..duty(:shift, start, start + 1, departments[at % 3]), note: "<{at}>" }
+  })
+
+  audit = audit_of(duties, [limit])
+  expect screen_after("n", audit).contains("60 duties in Ward + Clinic + Theatre")
+  expect screen_after("n" + down.repeat(60), audit).contains("<59>")
+  expect screen_after("n" + down.repeat(60) + "n", audit).contains("<60>")
+}
+
+test "the list opens at the selected breach, and b closes it" {
+  expect screen_after("nnnb\r").contains("Breach 3 of 15")
+  expect screen_after("nnnbb") == screen_after("nnn")
+}
+
+test "each key moves or zooms as the help says" {
+  (keys, expected) = each(
+    ("p", "Breach 15 of 15"),
+    ("nnnp", "Breach 2 of 15"),
+    ("lll\x1b[Dh", "Wed 12 Aug 2026 00:00 BST"),
+    ("\x1b[C", "Wed 12 Aug 2026 00:00 BST"),
+    ("+", "4d a column"),
+    ("=", "4d a column"),
+    ("m", "24h a column"),
+    ("w", "3h a column"),
+    ("w]]", "Thu 20 Aug 2026 06:00 BST"),
+    ("w]][", "Wed 12 Aug 2026 15:00 BST"),
+  )
+  expect screen_after(keys).contains(expected)
+}
+
 test "the list says so if there are no breaches" {
   screen = screen_after("b\r", audit_of([duty(:shift, 9, 17)], [samples.daily_rest]))
   expect screen.contains("No limit is broken")

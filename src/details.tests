@@ -1,0 +1,73 @@
+import ./samples { london }
+import ./scenes { Scene }
+
+// Returns the panel's lines, without its rule, and with single spaces between words.
+fn panel(app: App) -> List<Text> {
+  var session = ui.Session.new((120, 20))
+  frame = session.render((edit provider) => with ui.View = edit provider { show(app, 20) })
+  frame.text()
+    .lines()
+    .map(line => line.replace("─", "").words().list().join(" "))
+    .filter(line => not line.is_empty())
+}
+
+fn line_for(duty: Duty, length: Str) -> Text {
+  "{duty.kind.wording} {length} {clock.format_span(london(), duty.span)} {duty.department}"
+}
+
+fn shared_minutes(a: Span, b: Span) -> Int {
+  List.filled_by(a.length(), at => a.start + at).count(minute => b.has(minute))
+}
+
+test "a breach's panel gives its window, its hours and each duty behind it" (scene: Scene) {
+  var app = App(scene.audit())
+  for at, breach in scene.audit().breaches {
+    app.jump_to(at)
+    lines = panel(app)
+    expect lines[0] == "Breach {at + 1} of {app.audit.breaches.size}: {breach.limit.wording()}"
+
+    (found, window) = (in_hours(breach.worst.minutes), breach.worst.window)
+    margin = in_hours((breach.worst.minutes - breach.limit.amount).abs())
+    when = clock.format_span(london(), window)
+    duties = app.audit.contributors(breach)
+    expect lines[2].contains("{duties.size.with_noun("duty", "duties")} in {duties[0].department}")
+    if breach.limit.measure is :work {
+      expect lines[1] == "{found} of work, {margin} over: {when}"
+      expect lines[3..] == duties.map(each => {
+        (inside, whole) = (shared_minutes(each.span, window), each.span.length())
+        part = if inside < whole { "{in_hours(inside)} of " } else { "" }
+        line_for(each, part + in_hours(whole))
+      })
+    } else {
+      longest = app.audit.longest_break(breach.cause)
+      breaks = if longest == 0 { "no break" } else { "longest break {in_hours(longest)}" }
+      expect lines[1] == "{found} of full rest, {margin} short: {when}"
+      expect lines[2].starts_with("{in_hours(breach.cause.length())} between full rests, {breaks}.")
+      expect lines[3..] == duties.map(each => line_for(each, in_hours(each.span.length())))
+    }
+  }
+}
+
+test "the cursor's panel lists each duty in its column, or else the break that it's in" (
+  scene: Scene,
+) {
+  var views = scene.views()
+  for edit app in views {
+    app.clear_selection()
+    app.viewport.move_cursor(scene.steps)
+    here = app.viewport.cursor_span()
+    lines = panel(app)
+    expect lines[0] == clock.format_span(london(), here)
+
+    duties = app.audit.duties.filter(each => shared_minutes(each.span, here) > 0)
+    gaps = app.audit.disturbed.gaps_in(app.audit.extent)
+    expect lines[1..]
+      == if not duties.is_empty() {
+        duties.map(each => line_for(each, in_hours(each.span.length())))
+      } else if gaps.first_where(gap => gap.has(here.start)) is some(gap) {
+        ["No duties. Rest of {in_hours(gap.length())}: {clock.format_span(london(), gap)}"]
+      } else {
+        ["No duties."]
+      }
+  }
+}
