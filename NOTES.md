@@ -30,8 +30,13 @@
 - Any mistake in a file stops the program before it shows anything, with exit code 1. Mistakes
   include a time that the clocks skip or that isn't on a whole minute, a duty that doesn't end after
   it starts, and a limit that isn't less than its window. So does having no duties or no limits.
+- Files have to be UTF-8. An agreement's lines may end in LF, CR LF or CR, and a limit that it
+  repeats counts once.
 - A length in an agreement is at most 100 years, so that every window can be dated.
 - A schedule's other columns are ignored, and it may be separated by semicolons, tabs or bars.
 - The Rotation row names the department of the duty that started most recently.
-- Jumps wrap around at the ends. Once the cursor has left a breach, they go on from the cursor.
+- Jumps wrap around at the ends. Once the cursor has left a breach, they go on from the cursor, and
+  begin with any breaches in its own column.
+- The Unbroken rest row measures only from the start of the first duty to the end of the last. So if
+  one of those is on-call that counts as rest, it gives less than the limits count.
 - The terminal has to be at least 60 columns by 18 rows.

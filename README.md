@@ -53,13 +53,36 @@ the clocks go back needs its offset, as above.
 Once the files have been read into real minutes, for any duties, in any order, and any limits:
 
 - Every window that breaks a limit is part of a breach that's found, and no other window is.
-- The window given for a breach really breaks its limit, and has exactly the work or rest given.
+- Each run of such windows is exactly one breach. The window given for it is the run's worst, and
+  the earliest in a tie, and has exactly the work or rest given. Breaches are in order of time.
 - A minute counts once, however many duties overlap in it.
 - A break between two shifts or call-outs that's shorter than a limit's rest adds nothing to that
   rest, so the halves on either side of a call-out never add up.
+- A duty is blamed for too much work exactly when some of its work is in the window. It's blamed for
+  too little rest exactly when it disturbs her between the full rests on either side.
+- Every limit has totals for a chart. At any zoom, the total for a column is that of the worst
+  window that ends in it, and is over the limit exactly when one of those windows breaks it.
+- No duty is lost or invented on the way to the lanes. The minutes of each kind of duty, the breaks
+  between them and the longest break are exact, and count on-call as the agreement says.
+- A jump lands on a breach if there is one, and goes from each to its neighbor, so it reaches them
+  all. It puts the whole window in the range of time that's shown, and for rest, the whole stretch
+  between the full rests.
 
-src/check_spec.stet says what a limit means, minute by minute. The proofs don't rule out a crash.
+src/check_spec.stet says what a limit means, minute by minute, and `Audit.new` has most of the
+claims. The proofs stop at those numbers, before anything is drawn, and they don't rule out a crash.
 
-Only tested: reading the files, turning local times into real minutes when the clocks change,
-choosing which duties contribute to a breach, and everything on the screen. The time zone rules are
-built in, so a country that changes its rules needs a new build.
+## What's only tested
+
+- **Reading the files:** that every row and limit is read or else refused by its line, and that all
+  of them reach the audit.
+- **Turning local times into real minutes,** at every minute around a change of the clocks in four
+  zones. The time zone rules are built in, so a country that changes its rules needs a new build.
+- **Drawing.** On generated duties, the lanes, the charts and their shading are compared cell by
+  cell with the proved numbers, and the details line by line. The axis, the layout and the list of
+  breaches are tested on examples.
+- **The keys,** panning, zooming and resizing, and which breach a jump picks once the cursor has
+  moved.
+- **The built program,** on a real terminal, with 200,000 duties.
+
+It's checked at run time, and not proved, that the audit is given some duties and no limit twice,
+and that a window with too little rest meets just one stretch between full rests.
