@@ -82,9 +82,6 @@ pub fn Audit.new(duties: [Duty], agreement: Agreement) -> Audit {
   var checks = List<Check>(), breaches = List<Breach>()
   for at, limit in agreement.limits {
     invariant checks.size == at
-    invariant every done, checked in checks {
-      checked.limit == agreement.limits[done] and checked.is_true_of(duties, agreement.on_call)
-    }
 
     invariant every done in agreement.limits[..at] {
       every last: Int {
@@ -96,8 +93,6 @@ pub fn Audit.new(duties: [Duty], agreement: Agreement) -> Audit {
       agreement.limits[..at].has(breach.limit) and is_real(breach, duties, agreement.on_call)
     }
 
-    invariant every breach in breaches { is_whole_run(breach, duties, agreement.on_call) }
-    invariant every breach in breaches { has_true_cause(breach, duties, agreement.on_call) }
     invariant breaches.all_distinct(breach => (breach.limit, breach.lasts))
 
     (checked, found) = check_limit(duties, agreement.on_call, limit)
@@ -109,7 +104,6 @@ pub fn Audit.new(duties: [Duty], agreement: Agreement) -> Audit {
   var end = in_order[0].span.end, departments = Set<Text>()
   for at, duty in in_order {
     invariant every done in in_order[..at] { done.span.end <= end }
-    invariant any listed in in_order { listed.span.end == end }
 
     end = max(end, duty.span.end)
     departments.add(duty.department)

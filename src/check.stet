@@ -127,6 +127,8 @@ pub fn Breach.is_caused_by(self, duty: Duty, on_call: OnCall) -> Bool {
   spec first = max(duty.span.start, @cause.start)
   prove is_working([duty], on_call, first)
     == (duty.span.has(first) and counts(duty, :work, on_call))
+
+  // The same minute settles it for rest.
   prove is_disturbed([duty], on_call, first)
     == (duty.span.has(first) and counts(duty, :rest, on_call))
   duty.span.overlaps(@cause) and counts(duty, @limit.measure, on_call)

@@ -171,10 +171,6 @@ pub fn RollingTotal.peak(self, lasts: Span) -> Reading {
       }
     }
 
-    invariant every last in lasts.start..peak.last {
-      window_total(@counted.spans, @window, last) < peak.total
-    }
-
     piece = @pieces[at]
     last = if piece.trend is :rising {
       min(piece.lasts.end, lasts.end) - 1

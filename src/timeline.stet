@@ -191,7 +191,6 @@ pub fn Timeline.gaps_in(self, range: Span) -> List<Span> {
   spans = @overlapping(range)
   for at, span in spans {
     invariant start == if at == 0 { range.start } else { spans[at - 1].end }
-    invariant are_apart(gaps, 1) and every gap in gaps { gap.end < start }
     invariant every minute: Int {
       covers(gaps, minute) == (range.has(minute) and minute < start and not covers(spans, minute))
     }
@@ -217,9 +216,6 @@ pub fn Timeline.longest_gap_in(self, range: Span) -> Int {
     if gaps.first_where(gap => gap.has(start)) is some(gap) {
       // The gap is too short to hold the whole stretch, and the minute after it is covered.
       prove gap.end <= start + longest and not covers(gaps, gap.end)
-      prove covers(@spans, gap.end)
-    } else {
-      prove covers(@spans, start)
     }
   }
 
