@@ -126,3 +126,8 @@ test "every row becomes its duty, whatever the separator and the order of the co
   text = lines.map(cells => (cells[split..] + cells[..split]).join(separator)).join("\n")
   expect parse(text, "Ward", Zone.new_utc()) == expected
 }
+
+test "a night that's written as a range isn't read as a time with an offset" {
+  found = problem_in("{header}shift,2027-01-04 18:00-08:00,2027-01-05 08:00")
+  expect found.starts_with("2: ") and found.contains("one time")
+}
