@@ -62,3 +62,22 @@ test "a span gives the date of its end, unless that's the very same day" {
   span = Span { start: parse("2027-01-04 09:00", london()), end: parse(end, london()) }
   expect format_span(london(), span) == expected
 }
+
+test "a range of two times is refused, unless it reads as the first by her own clocks" {
+  name = each("Europe/London", "America/Los_Angeles", "America/St_Johns", "Asia/Kolkata")
+  clocks = tzdata.load(name) else panic("it's a real zone")
+  (date, dash) = (each("2027-01-04", "2027-07-05"), each("-", " -"))
+  times = List.filled_by(48, at => written_offset(at * 30).replace("+", ""))
+  for first in times {
+    for second in times.flat_map(time => [time, time.replace(":", ""), copy time[..2]]) {
+      minute = parse("{date} {first}{dash}{second}", clocks) catch _ { continue }
+      expect format(clocks, "%F %R", minute) == "{date} {first}"
+    }
+  }
+}
+
+test "a time that's exported in UTC, or ahead of it, is read in any zone" {
+  clocks = tzdata.load(each("Europe/London", "America/New_York")) else panic("it's a real zone")
+  text = each("1970-01-02 08:00Z", "1970-01-02T08:00:00+00:00", "1970-01-02 13:30+05:30")
+  expect parse(text, clocks) == 32 * 60
+}
