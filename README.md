@@ -46,7 +46,8 @@ as `45m`, `12h30`, `7d` or `17w`. The last limit means that every 24 hours have 
 
 It's a CSV file. `department` and `note` are optional, and the department is otherwise the file's
 name. Times are by the agreement's clocks, unless they have an offset. One that happens twice when
-the clocks go back needs its offset, as above.
+the clocks go back needs its offset, as above. An offset with a minus has to be the one that those
+clocks have at the time, so that a range such as `18:00-08:00` isn't mistaken for one.
 
 ## What's proved
 

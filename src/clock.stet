@@ -28,6 +28,13 @@ pub fn parse(text: Str, clocks: Zone) -> Int {
     }
   }
 
+  // 18:00-08:00 is more likely to be a night than a time in California, unless that's where she is.
+  if text["2026-10-25".size..].has('-') and parsed.offset != clocks.offset_at(instant).seconds {
+    fail Problem {
+      message: "{text} has to be one time, and an offset after a minus has to be your clocks' own",
+    }
+  }
+
   minute = instant.ms().floor_div(ms_per_minute)
   if moment(minute) != instant { fail Problem { message: "{text} isn't on a whole minute" } }
   minute

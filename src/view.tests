@@ -188,9 +188,12 @@ fn odd_audit() -> Audit {
   rows = "kind,start,end,department\n"
     + "shift,0000-01-01 00:00+23:59,0000-01-03 00:00Z,救急\n"
     + "on-call,1800-01-01 00:00Z,2027-01-01 00:00,\x1b[2J\n"
-    + "call-out,9999-12-31 00:00,9999-12-31 23:59-23:59,\n"
+    + "call-out,9999-12-31 00:00,9999-12-31 23:59Z,\n"
   century = Limit { measure: :work, amount: 1, window: 36_600 * day }
-  duties = schedule.parse(rows, "", london()) catch _ { panic("those are real times") }
+  var duties = schedule.parse(rows, "", london()) catch _ { panic("those are real times") }
+
+  // This is later than any zone's last time.
+  duties[2].span = span(duties[2].span.start, duties[2].span.end + day - 1)
   audit_of(duties, [century, samples.daily_rest])
 }
 
