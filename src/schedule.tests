@@ -131,3 +131,11 @@ test "a night that's written as a range isn't read as a time with an offset" {
   found = problem_in("{header}shift,2027-01-04 18:00-08:00,2027-01-05 08:00")
   expect found.starts_with("2: ") and found.contains("one time")
 }
+
+test "a call-out isn't lost between two ditto marks" {
+  text = "kind,start,end,note\n"
+    + "shift,2027-01-04 08:00,2027-01-04 17:00,ward\n"
+    + "shift,2027-01-05 08:00,2027-01-05 17:00,\"\n"
+    + "call-out,2027-01-06 01:00,2027-01-06 02:00,\"\n"
+  expect problem_in(text).starts_with("3: a quote")
+}
