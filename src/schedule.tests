@@ -139,3 +139,35 @@ test "a call-out isn't lost between two ditto marks" {
     + "call-out,2027-01-06 01:00,2027-01-06 02:00,\"\n"
   expect problem_in(text).starts_with("3: a quote")
 }
+
+test "wherever two stray quotes are, each line is a duty or the file is refused" {
+  separator = each(",", ";", "\t", "|")
+  names = ["kind", "start", "end", "department", "note", "bleep"]
+  cells = ["call-out", "2027-01-04 08:00", "2027-01-04 09:00", "Ward", "x", "7"]
+  for split in 0..names.size {
+    table_cells: List<Text> = [names, cells, cells, cells].flat_map(
+      row => (row[split..] + row[..split]).map(each => copy each)
+    )
+    for closes in 0..table_cells.size {
+      for opens in 0..closes {
+        var typed = copy table_cells
+        typed[opens] = "\"{typed[opens]}"
+        typed[closes] = "{typed[closes]}\""
+        text = typed.chunks(names.size).map(row => row.join(separator)).join("\n")
+        duties = parse(text, "Ward", Zone.new_utc()) catch _ { continue }
+        expect duties.size == 3
+      }
+    }
+  }
+}
+
+test "a note of several lines may mention a duty or a time" {
+  note = each(
+    "swapped with\nshift",
+    "bleeped\n2027-01-04 03:00\nleft\n2027-01-04 04:00",
+    "a, b, c\nshift, d, e",
+    "was shift,2027-01-04 08:00,2027-01-04 09:00",
+  )
+  text = "kind,start,end,note\nshift,2027-01-04 08:00,2027-01-04 09:00,\"{note}\""
+  expect parse(text, "Ward", london()).map(duty => duty.note) == [note]
+}
