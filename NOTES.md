@@ -34,6 +34,8 @@
   repeats counts once.
 - A length in an agreement is at most 100 years, so that every window can be dated.
 - A schedule's other columns are ignored, and it may be separated by semicolons, tabs or bars.
+- A quoted cell of several lines is refused if it holds what looks like another row, with a kind and
+  a time between separators, as happens between two ditto marks.
 - The Rotation row names the department of the duty that started most recently.
 - Jumps wrap around at the ends. Once the cursor has left a breach, they go on from the cursor, and
   begin with any breaches in its own column.

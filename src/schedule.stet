@@ -22,7 +22,9 @@ pub fn parse(text: Str, usual_department: Str, clocks: Zone) -> List<Duty> {
 }
 
 fn parse_rows(text: Str, usual_department: Str, clocks: Zone) -> List<Duty> {
-  var reader = csv.named_reader(text, csv.guess_separator(text))
+  separator = csv.guess_separator(text)
+  var reader = csv.named_reader(text, separator)
+  refuse_quoted_rows(reader.names, separator, reader.line)
   reader.rename_columns(name => name.trim().lower_ascii())
   for name in ["kind", "start", "end"] {
     if not reader.names.has(name) {
@@ -33,6 +35,7 @@ fn parse_rows(text: Str, usual_department: Str, clocks: Zone) -> List<Duty> {
   var duties = List<Duty>()
   while reader.next() {
     if reader.row.all(each => each.is_blank()) { continue }  // as a spreadsheet saves an empty row
+    refuse_quoted_rows(reader.row, separator, reader.line)
     duty = parse_duty(reader, usual_department, clocks) catch e {
       fail Problem { ..e, line: reader.line }
     }
@@ -43,9 +46,26 @@ fn parse_rows(text: Str, usual_department: Str, clocks: Zone) -> List<Duty> {
   duties
 }
 
+// Two stray quotes, such as ditto marks, make one cell of all that's between them. That's valid
+// CSV, but a duty would be lost in it.
+fn refuse_quoted_rows(cells: [Text], separator: csv.Separator, line: Int) {
+  for text in cells {
+    if not text.has('\n') { continue }
+    parts = text.lines().flat_map(each => each.split(separator).map(part => part.trim()))
+    has_kind = parts.any(part => kind_named(part) is not none)
+    if has_kind and parts.any(part => zone.parse_iso8601(part) is not none) {
+      fail Problem { line, message: "a quote in this row runs on into another duty's row" }
+    }
+  }
+}
+
+fn kind_named(word: Str) -> Kind? {
+  Kind.all.first_where(each => word.equals_no_case_ascii(each.wording))
+}
+
 fn parse_duty(reader: csv.Reader, usual_department: Str, clocks: Zone) -> Duty {
   word = cell(reader, "kind")
-  kind = Kind.all.first_where(each => word.equals_no_case_ascii(each.wording))
+  kind = kind_named(word)
     else fail Problem { message: "`{word}` has to be shift, on-call or call-out" }
   start = clock.parse(cell(reader, "start"), clocks)
   end = clock.parse(cell(reader, "end"), clocks)

@@ -140,7 +140,7 @@ test "a call-out isn't lost between two ditto marks" {
   expect problem_in(text).starts_with("3: a quote")
 }
 
-test "wherever two stray quotes are, each line is a duty or the file is refused" {
+test "two quotes are refused wherever they are, unless they're around one cell" {
   separator = each(",", ";", "\t", "|")
   names = ["kind", "start", "end", "department", "note", "bleep"]
   cells = ["call-out", "2027-01-04 08:00", "2027-01-04 09:00", "Ward", "x", "7"]
@@ -149,13 +149,16 @@ test "wherever two stray quotes are, each line is a duty or the file is refused"
       row => (row[split..] + row[..split]).map(each => copy each)
     )
     for closes in 0..table_cells.size {
-      for opens in 0..closes {
+      for opens in 0..=closes {
         var typed = copy table_cells
         typed[opens] = "\"{typed[opens]}"
         typed[closes] = "{typed[closes]}\""
         text = typed.chunks(names.size).map(row => row.join(separator)).join("\n")
-        duties = parse(text, "Ward", Zone.new_utc()) catch _ { continue }
-        expect duties.size == 3
+        if opens == closes {
+          expect parse(text, "Ward", london()).size == 3
+        } else {
+          expect parse(text, "Ward", london()) fails Problem { .. }
+        }
       }
     }
   }
