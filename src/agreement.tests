@@ -95,3 +95,8 @@ test "a comment ends with its line, however lines end, and doesn't swallow the n
   expect parse(settings + limits).limits.size == 2
   expect problem_in("{settings}{limits}{ending}nonsense").starts_with("5: ")
 }
+
+test "a limit isn't lost after a comment that ends in a word processor's line break" {
+  limits = "at most 72h of work in any 7d # clause 4\u{2028}at least 11h of rest in any 24h"
+  expect parse(settings + limits).limits.size == 2
+}
