@@ -1,3 +1,5 @@
+import extra/ucd/breaks
+
 const settings = "clocks: Europe/London\non-call: rest\n"
 
 // Returns the line at fault, or 0, and the message.
@@ -99,4 +101,15 @@ test "a comment ends with its line, however lines end, and doesn't swallow the n
 test "a limit isn't lost after a comment that ends in a word processor's line break" {
   limits = "at most 72h of work in any 7d # clause 4\u{2028}at least 11h of rest in any 24h"
   expect parse(settings + limits).limits.size == 2
+}
+
+test "a comment ends at just the characters that Unicode says end a line" {
+  for code in 0..0x3000 {
+    char = Char.of(u32(code)) else panic("the surrogates come later")
+    ends_line =
+      breaks.line_segments("a{char}b").list().count(each => each.break_kind is :mandatory) > 1
+    limits = "at most 1h of work in any 2h # a{char}at most 2h of work in any 3h"
+    expect parse("clocks: UTC\non-call: rest\n{limits}").limits.size
+      == if ends_line { 2 } else { 1 }
+  }
 }
