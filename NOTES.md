@@ -30,8 +30,8 @@
 - Any mistake in a file stops the program before it shows anything, with exit code 1. Mistakes
   include a time that the clocks skip or that isn't on a whole minute, a duty that doesn't end after
   it starts, and a limit that isn't less than its window. So does having no duties or no limits.
-- Files have to be UTF-8. An agreement's lines may end in LF, CR LF or CR, and a limit that it
-  repeats counts once.
+- Files have to be UTF-8. An agreement's lines may end in any of Unicode's line breaks, but only LF,
+  CR LF and CR count toward a line's number. A limit that it repeats counts once.
 - A length in an agreement is at most 100 years, so that every window can be dated.
 - A schedule's other columns are ignored, and it may be separated by semicolons, tabs or bars.
 - A quoted cell of several lines is refused if it holds what looks like another row, with a kind and

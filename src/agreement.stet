@@ -38,8 +38,11 @@ pub fn parse(text: Str) -> Agreement {
   plain = text.trim_prefix("\u{feff}").replace("\r\n", "\n").replace("\r", "\n")
   var draft = Draft {}
   for index, line in plain.lines() {
-    (before_comment, _) = line.cut('#')
-    draft.add_line(before_comment.words().list()) catch e { fail Problem { ..e, line: index + 1 } }
+    for part in split_at_soft_breaks(line) {
+      (before_comment, _) = part.cut('#')
+      words = before_comment.words().list()
+      draft.add_line(words) catch e { fail Problem { ..e, line: index + 1 } }
+    }
   }
 
   clocks = draft.zone else fail Problem { message: "add a line such as `clocks: Europe/London`" }
@@ -47,6 +50,15 @@ pub fn parse(text: Str) -> Agreement {
     else fail Problem { message: "add `on-call: work`, `on-call: rest` or `on-call: neither`" }
   if draft.limits.is_empty() { fail Problem { message: "add a limit, {limit_examples}" } }
   Agreement { zone: clocks, on_call, limits: draft.limits }
+}
+
+// An editor may show any of these as a new line, though it doesn't give that line a number.
+const soft_breaks = ["\u{b}", "\u{c}", "\u{85}", "\u{2028}", "\u{2029}"]
+
+fn split_at_soft_breaks(line: Str) -> List<Str> {
+  var parts: List<Str> = [line]
+  for mark in soft_breaks { parts = parts.flat_map(part => part.split_text(mark)) }
+  parts
 }
 
 const limit_examples =
