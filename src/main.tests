@@ -133,3 +133,10 @@ test "it says so if there are no duties" {
 test "a department is named after its file" {
   expect department_of(each("Surgery", "Surgery.csv", "../2026.27/Surgery.csv")) == "Surgery"
 }
+
+test "a line that isn't UTF-8 is named in an agreement whose lines end in CR" {
+  accent: [u8] = [0xe9]
+  Fs.files["mine.txt"] = concat(["clocks: UTC\ron-call: rest\r# caf", accent, "\r"])
+  Stdin.after(1s, "q")
+  expect main() == 1 and Log.lines == ["rest: mine.txt:3: this line isn't UTF-8 text"]
+}
