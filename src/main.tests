@@ -140,3 +140,16 @@ test "a line that isn't UTF-8 is named in an agreement whose lines end in CR" {
   Stdin.after(1s, "q")
   expect main() == 1 and Log.lines == ["rest: mine.txt:3: this line isn't UTF-8 text"]
 }
+
+type Ending = Int where 0 <= it <= 3
+
+test "a bad byte is given the same line as any other mistake there" (endings: List<Ending>) {
+  before = endings.map(ending => ["\n", "\r\n", "\r", "# é\n"][ending]).join("")
+  bad: [u8] = [0xe9]
+  _ = agreement.parse("{before}nonsense") catch mistake {
+    expect as_text(concat([before, bad, "\n"])) fails Problem { line: mistake.line, .. }
+    return
+  }
+
+  panic("nonsense is refused")
+}
