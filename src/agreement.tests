@@ -113,3 +113,7 @@ test "a comment ends at just the characters that Unicode says end a line" {
       == if ends_line { 2 } else { 1 }
   }
 }
+
+test "75 minutes aren't carried into the next hour" {
+  expect problem_in("{settings}at most 12h75 of work in any 24h").starts_with("3: `12h75` isn't")
+}

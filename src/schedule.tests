@@ -174,3 +174,8 @@ test "a note of several lines may mention a duty or a time" {
   text = "kind,start,end,note\nshift,2027-01-04 08:00,2027-01-04 09:00,\"{note}\""
   expect parse(text, "Ward", london()).map(duty => duty.note) == [note]
 }
+
+test "60 seconds aren't carried into the next minute" {
+  found = problem_in("{header}shift,2027-01-04 08:00:60,2027-01-04 17:00")
+  expect found.starts_with("2: ") and found.contains("isn't on a whole minute")
+}
