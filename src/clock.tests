@@ -81,3 +81,20 @@ test "a time that's exported in UTC, or ahead of it, is read in any zone" {
   text = each("1970-01-02 08:00Z", "1970-01-02T08:00:00+00:00", "1970-01-02 13:30+05:30")
   expect parse(text, clocks) == 32 * 60
 }
+
+test "a time is read as the very digits that it's written with, or else is refused" {
+  for number in 0..100 {
+    digits = number.zero_pad(2)
+    for text in [
+      "2027-{digits}-04 08:00:00",
+      "2027-02-{digits} 08:00:00",
+      "2027-02-04 {digits}:01:00",
+      "2027-02-04 08:{digits}:00",
+      "2027-02-04 08:00:{digits}",
+      "2027-02-04 23:59:{digits}",
+    ] {
+      minute = parse(text, london()) catch _ { continue }
+      expect format(london(), "%F %T", minute) == text
+    }
+  }
+}

@@ -61,3 +61,10 @@ test "a length reads back as it's written" (minutes: u16, unit: u8) {
   length = (Int(minutes) % 5000 + 1) * [1, hour, day, week][unit % 4]
   expect parse(in_hours(length)) == length and parse(in_natural_units(length)) == length
 }
+
+test "hours and minutes are read only as a total would be written" {
+  for minutes in 1..100 {
+    text = "12h{minutes.zero_pad(2)}"
+    expect parse(text).map(length => in_hours(length)) == if minutes < 60 { text } else { none }
+  }
+}
