@@ -36,7 +36,11 @@ pub fn parse(text: Str, clocks: Zone) -> Int {
   }
 
   minute = instant.ms().floor_div(ms_per_minute)
-  if moment(minute) != instant { fail Problem { message: "{text} isn't on a whole minute" } }
+  is_leap_second = text.contains(":60")  // which is read as the start of the next minute
+  if moment(minute) != instant or is_leap_second {
+    fail Problem { message: "{text} isn't on a whole minute" }
+  }
+
   minute
 }
 

@@ -21,7 +21,7 @@ pub fn parse(text: Str) -> Int? {
 
   if not rest.is_empty() {
     // A bare number is minutes only in a form such as 12h30. By itself, it could mean anything.
-    is_after_hours = text.has('h') and rest.size == 2
+    is_after_hours = text.has('h') and rest.size == 2 and rest < "60"
     digits = rest.strip_suffix("m") else if is_after_hours { rest } else { return none }
     total += try parse_count(digits)
   }
