@@ -179,3 +179,9 @@ test "60 seconds aren't carried into the next minute" {
   found = problem_in("{header}shift,2027-01-04 08:00:60,2027-01-04 17:00")
   expect found.starts_with("2: ") and found.contains("isn't on a whole minute")
 }
+
+test "a note with a semicolon on each of its lines doesn't change the separator" {
+  note = "three patients:\nbed 1; review\nbed 2; bloods\nbed 3; theatre\nhome at four"
+  text = "kind,start,end,note\ncall-out,2027-01-04 02:00,2027-01-04 04:00,\"{note}\"\n"
+  expect parse(text, "Ward", london()).map(duty => duty.note) == [note]
+}
