@@ -21,11 +21,22 @@ pub fn parse(text: Str, usual_department: Str, clocks: Zone) -> List<Duty> {
   }
 }
 
+const separators: [csv.Separator] = [',', ';', '\t', '|']
+
+fn column_name(heading: Str) -> Text { heading.trim().lower_ascii() }
+
+fn has_kind_column(text: Str, separator: csv.Separator) -> Bool {
+  reader = csv.named_reader(text, separator) catch _ { return false }
+  reader.names.any(heading => column_name(heading) == "kind")
+}
+
 fn parse_rows(text: Str, usual_department: Str, clocks: Zone) -> List<Duty> {
-  separator = csv.guess_separator(text)
+  // If none of them fits, the guess just decides which mistake is reported.
+  separator =
+    separators.first_where(each => has_kind_column(text, each)) else csv.guess_separator(text)
   var reader = csv.named_reader(text, separator)
   refuse_quoted_rows(reader.names, separator, reader.line)
-  reader.rename_columns(name => name.trim().lower_ascii())
+  reader.rename_columns(column_name)
   for name in ["kind", "start", "end"] {
     if not reader.names.has(name) {
       fail Problem { message: "the first row has to name a column `{name}`" }

@@ -189,9 +189,9 @@ test "a note with a semicolon on each of its lines doesn't change the separator"
 test "whatever separators a note has on its lines, the header decides which one is used" (
   lines: List<(Choice, Choice)>,
 ) {
-  separators: List<Text> = [",", ";", "\t", "|"]
-  note = lines.map(((which, count)) => "a" + "{separators[which]}b".repeat(count)).join("\n")
-  separator = separators[each(0..separators.size)]
+  marks: List<Text> = [",", ";", "\t", "|"]
+  note = lines.map(((which, count)) => "a" + "{marks[which]}b".repeat(count)).join("\n")
+  separator = marks[each(0..marks.size)]
   header_row = ["kind", "start", "end", "note"].join(separator)
   row = ["shift", "2027-01-04 08:00", "2027-01-04 09:00", "\"{note}\""].join(separator)
   expect parse("{header_row}\n{row}\n", "Ward", london()).map(duty => duty.note) == [note]
