@@ -215,3 +215,9 @@ test "the smallest screen still has the cursor's time and the selected breach's 
   expect screen.contains("Wed 4 Nov 2026 16:59 GMT") and screen.contains("c: 3 more charts")
   expect screen.contains("≥11h rest/24h") and screen.contains("3h of full rest, 8h short")
 }
+
+test "a rest that began before the first duty isn't given as a short one" {
+  screen =
+    screen_after("", audit_of([duty(:on_call, 22, 32), duty(:shift, 32, 41)], [samples.daily_rest]))
+  expect screen.contains("0 breaches") and row_named(screen, "Unbroken rest") == ""
+}
