@@ -5,7 +5,7 @@ import ./check {
   is_whole_run,
 }
 import ./schedule { Duty, Kind }
-import ./timeline { Span, Timeline, covers, has_gap_of }
+import ./timeline { Span, Timeline, covers, has_gap_of, is_whole_gap }
 
 pub type Audit {
   pub readonly agreement: Agreement,
@@ -153,6 +153,14 @@ pub fn Audit.contributors(self, breach: Breach) -> List<Duty> {
   claim result == @duties.filter(duty => contributes(duty, breach, @agreement.on_call))
 
   @duties.filter(duty => breach.is_caused_by(duty, @agreement.on_call))
+}
+
+// Returns each break from one disturbance to the next, so that no length that's shown is only a
+// part.
+pub fn Audit.breaks(self) -> List<Span> {
+  claim every gap: Span { result.has(gap) == is_whole_gap(@disturbed.spans, gap) }
+
+  @disturbed.gaps_in(@extent)
 }
 
 // Returns the length of the longest unbroken break in `range`, which is 0 if there's none.

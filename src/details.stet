@@ -28,8 +28,7 @@ fn show_cursor(app: App) {
   duties = app.audit.duties_in(here)
   if not duties.is_empty() { return list_duties(app, "at {here.start}", duties, none) }
 
-  if app.audit.disturbed.gaps_in(app.audit.extent).first_where(gap => gap.overlaps(here))
-      is some(rest) {
+  if app.audit.breaks().first_where(gap => gap.overlaps(here)) is some(rest) {
     ui.label(
       "No duties. Rest of {in_hours(rest.length())}: {clock.format_span(app.clocks(), rest)}"
     )

@@ -60,7 +60,7 @@ test "the cursor's panel lists each duty in its column, or else the break that i
     expect lines[0] == clock.format_span(london(), here)
 
     duties = app.audit.duties.filter(each => shared_minutes(each.span, here) > 0)
-    gaps = app.audit.disturbed.gaps_in(app.audit.extent)
+    gaps = app.audit.breaks()
     expect lines[1..]
       == if not duties.is_empty() {
         duties.map(each => line_for(each, in_hours(each.span.length())))

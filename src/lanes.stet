@@ -101,7 +101,7 @@ fn draw_duties(edit frame: Frame, app: App, kind: Kind, row: Int) {
 fn draw_rests(edit frame: Frame, app: App, row: Int) {
   plot.put_name(edit frame, row, "Unbroken rest")
   plot.clear_row(edit frame, app, row)
-  for rest in app.audit.disturbed.gaps_in(app.audit.extent) {
+  for rest in app.audit.breaks() {
     // It leaves out the columns that it shares with a duty.
     first = max(app.viewport.column_of(rest.start - 1) + 1, 0)
     end = min(app.viewport.column_of(rest.end), app.viewport.columns)

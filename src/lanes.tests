@@ -71,7 +71,7 @@ test "each break has its whole length in the columns that it fills, if there's r
     expect_shading(row, app)
 
     var unmarked = List.filled(row.cells.size, true)
-    for gap in app.audit.disturbed.gaps_in(app.audit.extent) {
+    for gap in app.audit.breaks() {
       columns = List
         .filled_by(row.cells.size, at => at)
         .filter(at => minutes_of(app.viewport.span_of(at)).all(minute => gap.has(minute)))

@@ -203,6 +203,11 @@ pub fn Timeline.gaps_in(self, range: Span) -> List<Span> {
   gaps
 }
 
+// Whether no span covers any of `gap`, and it can't be made longer at either end.
+pub spec fn is_whole_gap(spans: [Span], gap: Span) -> Bool {
+  covers(spans, gap.start - 1) and is_clear(spans, gap.start, gap.end) and covers(spans, gap.end)
+}
+
 // Returns the most minutes in a row in `range` that no span covers.
 pub fn Timeline.longest_gap_in(self, range: Span) -> Int {
   claim has_gap_of(@spans, range, result) and not has_gap_of(@spans, range, result + 1)
