@@ -39,6 +39,6 @@
 - The Rotation row names the department of the duty that started most recently.
 - Jumps wrap around at the ends. Once the cursor has left a breach, they go on from the cursor, and
   begin with any breaches in its own column.
-- The Unbroken rest row measures only from the start of the first duty to the end of the last. So if
-  one of those is on-call that counts as rest, it gives less than the limits count.
+- No length is given for the rest before she's first disturbed or after she last is, even during
+  on-call that counts as rest, since the schedules don't say where it begins or ends.
 - The terminal has to be at least 60 columns by 18 rows.

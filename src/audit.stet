@@ -160,7 +160,7 @@ pub fn Audit.contributors(self, breach: Breach) -> List<Duty> {
 pub fn Audit.breaks(self) -> List<Span> {
   claim every gap: Span { result.has(gap) == is_whole_gap(@disturbed.spans, gap) }
 
-  @disturbed.gaps_in(@extent)
+  @disturbed.whole_gaps()
 }
 
 // Returns the length of the longest unbroken break in `range`, which is 0 if there's none.

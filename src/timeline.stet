@@ -208,6 +208,26 @@ pub spec fn is_whole_gap(spans: [Span], gap: Span) -> Bool {
   covers(spans, gap.start - 1) and is_clear(spans, gap.start, gap.end) and covers(spans, gap.end)
 }
 
+// Returns the gaps between the spans, in order.
+pub fn Timeline.whole_gaps(self) -> List<Span> {
+  claim every gap: Span { result.has(gap) == is_whole_gap(@spans, gap) }
+
+  if @spans.is_empty() { return [] }
+  gaps =
+    List.filled_by(@spans.size - 1, at => Span { start: @spans[at].end, end: @spans[at + 1].start })
+  prove every gap: Span { gaps.has(gap) or not is_whole_gap(@spans, gap) } by {
+    if is_whole_gap(@spans, gap)
+        and @spans.find_where(span => span.has(gap.start - 1)) is some(at) {
+      prove not covers(@spans, gap.start) and not covers(@spans, gap.end - 1)
+      prove @spans[at].end == gap.start and at + 1 < @spans.size
+      prove covers(@spans, @spans[at + 1].start)
+      prove gaps[at] == gap
+    }
+  }
+
+  gaps
+}
+
 // Returns the most minutes in a row in `range` that no span covers.
 pub fn Timeline.longest_gap_in(self, range: Span) -> Int {
   claim has_gap_of(@spans, range, result) and not has_gap_of(@spans, range, result + 1)
