@@ -221,3 +221,8 @@ test "a rest that began before the first duty isn't given as a short one" {
     screen_after("", audit_of([duty(:on_call, 22, 32), duty(:shift, 32, 41)], [samples.daily_rest]))
   expect screen.contains("0 breaches") and row_named(screen, "Unbroken rest") == ""
 }
+
+test "minus doesn't zoom in when the screen already has more than the whole schedule" {
+  audit = audit_of([duty(:shift, 9, 17), duty(:shift, 105, 113)], [samples.daily_rest])
+  expect screen_after(each("m", "m-"), audit).contains("24h a column")
+}
