@@ -37,7 +37,7 @@ type Step =
   | frame(i16, u16)
   | resize(u8)
 
-test "the cursor stays on the screen, and what's framed is all there" (
+test "the cursor stays on the screen, zooms go the right way, and what's framed is all there" (
   length: u16,
   steps: List<Step>,
 ) {
@@ -45,11 +45,19 @@ test "the cursor stays on the screen, and what's framed is all there" (
   var viewport = Viewport(bounds, 60)
   for step in steps {
     var wanted: Span? = none
+    before = viewport.scale
     match step {
       :move(columns) => viewport.move_cursor(columns)
       :turn(pages) => viewport.turn_page(pages)
-      :zoom_in => viewport.zoom_in()
-      :zoom_out => viewport.zoom_out()
+      :zoom_in => {
+        viewport.zoom_in()
+        expect viewport.scale < before or viewport.scale == 1
+      }
+      :zoom_out => {
+        viewport.zoom_out()
+        expect viewport.scale >= before
+        if viewport.scale == before { wanted = bounds }
+      }
       :show_all => {
         viewport.show_all()
         wanted = bounds
