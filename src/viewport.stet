@@ -96,7 +96,10 @@ fn Viewport.zoom_to(edit self, scale: Int) {
 
 pub fn Viewport.zoom_in(edit self) { @zoom_to(round_scale(@scale / 2)) }
 
-pub fn Viewport.zoom_out(edit self) { @zoom_to(min(round_scale(@scale * 2), @widest_scale())) }
+// It stops once everything fits. A month or a long window may have taken it further out than that.
+pub fn Viewport.zoom_out(edit self) {
+  @zoom_to(max(@scale, min(round_scale(@scale * 2), @widest_scale())))
+}
 
 pub fn Viewport.show_all(edit self) { @zoom_to(@widest_scale()) }
 
