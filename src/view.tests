@@ -226,3 +226,9 @@ test "minus doesn't zoom in when the screen already has more than the whole sche
   audit = audit_of([duty(:shift, 9, 17), duty(:shift, 105, 113)], [samples.daily_rest])
   expect screen_after(each("m", "m-"), audit).contains("24h a column")
 }
+
+test "a window of a year doesn't seem to end before it starts" {
+  limit = Limit { measure: :work, amount: 7 * hour, window: 52 * week }
+  screen = screen_after("n", audit_of([duty(:shift, 8000, 8008)], [limit]))
+  expect screen.contains("Mon 1 Dec 1969 17:00 – Mon 30 Nov 1970 17:00")
+}
