@@ -98,3 +98,14 @@ test "a time is read as the very digits that it's written with, or else is refus
     }
   }
 }
+
+test "a span gives its years, unless the nearest date like its end is the right one" {
+  start = parse(each("2027-01-04 09:00", "2027-12-20 09:00"), london())
+  for days in 1..800 {
+    span = Span { start, end: start + days * 24 * 60 }
+    (from, to) = format_span(london(), span).cut_text(" – ")
+    has_years = from.contains("2027") and (to else "").contains(format(london(), "%Y", span.end))
+    days_to_last_years = (days - 365).abs()
+    expect has_years == (days_to_last_years < days)
+  }
+}
