@@ -41,4 +41,5 @@
   begin with any breaches in its own column.
 - No length is given for the rest before she's first disturbed or after she last is, even during
   on-call that counts as rest, since the schedules don't say where it begins or ends.
+- A window, a duty or a break of more than half a year is written with its years.
 - The terminal has to be at least 60 columns by 18 rows.

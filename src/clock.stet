@@ -1,5 +1,6 @@
 // Converts between real minutes and what a clock on the wall shows.
 import zone { Zone }
+import ./lengths { day }
 import ./problem { Problem }
 import ./timeline { Span }
 
@@ -52,11 +53,9 @@ pub fn format(clocks: Zone, pattern: Str, minute: Int) -> Text {
 pub fn format_span(clocks: Zone, span: Span) -> Text {
   (start, end) = (moment(span.start), moment(span.end))
   offset = if clocks.offset_at(start).seconds == clocks.offset_at(end).seconds { "" } else { " %Z" }
-  end_date = if clocks.to_local(start).date == clocks.to_local(end).date {
-    ""
-  } else {
-    "%a %-d %b "
-  }
 
-  clocks.format("%a %-d %b %R{offset} – ", start) + clocks.format("{end_date}%R{offset}", end)
+  // After half a year, the same date in another year would be nearer.
+  date = if span.length() > 365 * day / 2 { "%a %-d %b %Y " } else { "%a %-d %b " }
+  end_date = if clocks.to_local(start).date == clocks.to_local(end).date { "" } else { date }
+  clocks.format("{date}%R{offset} – ", start) + clocks.format("{end_date}%R{offset}", end)
 }
