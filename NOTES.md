@@ -1,10 +1,17 @@
 # Notes
 
 ## Open questions
+- **Should `clocks: GMT`, `EST` or `MST` be refused?** They're real zones whose clocks never change,
+  so they're accepted. But if a Londoner writes `GMT`, her night of 13h30 in October counts as
+  12h30, and its breach is missed with no warning. The alternative is to refuse those three names.
+- **Should a long overload be more than one breach?** Four weeks of 91 hours against a limit of 72
+  are "1 breach", shown by the first week. The chart shows the other three, but no jump goes to
+  them, and their duties aren't highlighted. The alternative is to give its length, or to split it.
 - **What does "11 hours of continuous rest in any 24" mean for a window that opens in the middle of
   a rest?** Read literally, even a nine-to-five job fails, in the window from 01:00 to 01:00. So a
   rest is judged by its whole length, and a window has to hold 11 hours that belong to rests of 11
-  unbroken hours or more. A shorter break counts for nothing.
+  unbroken hours or more. A shorter break counts for nothing. A window's 11 hours may come from two
+  such rests, one on each side of a shift or a call-out.
 - **Is an on-call period work or rest?** Agreements differ, so hers has to say. There's no default.
 - **What did she do before the first duty and after the last?** The program takes it as time off.
   To check the join with last year, she has to load the end of last year too.
@@ -33,7 +40,8 @@
 - Files have to be UTF-8. An agreement's lines may end in any of Unicode's line breaks, but only LF,
   CR LF and CR count toward a line's number. A limit that it repeats counts once.
 - A length in an agreement is at most 100 years, so that every window can be dated.
-- A schedule's other columns are ignored, and it may be separated by semicolons, tabs or bars.
+- A schedule's other columns are ignored, but no two columns may have the same name. It may be
+  separated by semicolons, tabs or bars, and its lines end in LF or CR LF.
 - A quoted cell of several lines is refused if it holds what looks like another row, with a kind and
   a time between separators, as happens between two ditto marks.
 - The Rotation row names the department of the duty that started most recently.
@@ -42,4 +50,5 @@
 - No length is given for the rest before she's first disturbed or after she last is, even during
   on-call that counts as rest, since the schedules don't say where it begins or ends.
 - A window, a duty or a break of more than half a year is written with its years.
-- The terminal has to be at least 60 columns by 18 rows.
+- The terminal has to be at least 60 columns by 18 rows. Under 80 columns, the ends of the details
+  and the departments in the list of breaches may be cut off.

@@ -33,6 +33,7 @@ worse, and a bar that crosses the line is a breach.
     at most 816h of work in any 17w    # an average of 48 hours a week
     at least 11h of rest in any 24h
 
+`clocks` should name a city, since `GMT` and `EST` are zones whose clocks never change.
 `on-call` is `work`, `rest` (until she's called out) or `neither`. Lengths are real time, written
 as `45m`, `12h30`, `7d` or `17w`. The last limit means that every 24 hours have to hold 11 hours of
 *full rest*: time that belongs to an unbroken rest of 11 hours or more. Shorter breaks don't count.
@@ -58,13 +59,15 @@ Once the files have been read into real minutes, for any duties, in any order, a
   the earliest in a tie, and has exactly the work or rest given. Breaches are in order of time.
 - A minute counts once, however many duties overlap in it.
 - A break between two shifts or call-outs that's shorter than a limit's rest adds nothing to that
-  rest, so the halves on either side of a call-out never add up.
+  rest, so two short halves on either side of a call-out never add up to a full rest. A half that's
+  long enough by itself still counts.
 - A duty is blamed for too much work exactly when some of its work is in the window. It's blamed for
   too little rest exactly when it disturbs her between the full rests on either side.
 - Every limit has totals for a chart. At any zoom, the total for a column is that of the worst
   window that ends in it, and is over the limit exactly when one of those windows breaks it.
-- No duty is lost or invented on the way to the lanes. The minutes of each kind of duty, the breaks
-  between them and the longest break are exact, and count on-call as the agreement says.
+- No duty is lost or invented on the way to the lanes. The minutes of each kind of duty and the
+  longest break are exact, and the breaks are just the whole ones, from one disturbance to the next.
+  Breaks count on-call as the agreement says.
 - A jump lands on a breach if there is one, and goes from each to its neighbor, so it reaches them
   all. It puts the whole window in the range of time that's shown, and for rest, the whole stretch
   between the full rests.
