@@ -125,6 +125,8 @@ pub fn Breach.is_caused_by(self, duty: Duty, on_call: OnCall) -> Bool {
 
   // If they share any minute, they share this one.
   spec first = max(duty.span.start, @cause.start)
+
+  // It settles whether the duty is work in the cause.
   prove is_working([duty], on_call, first)
     == (duty.span.has(first) and counts(duty, :work, on_call))
 

@@ -215,13 +215,12 @@ pub fn Timeline.whole_gaps(self) -> List<Span> {
   if @spans.is_empty() { return [] }
   gaps =
     List.filled_by(@spans.size - 1, at => Span { start: @spans[at].end, end: @spans[at + 1].start })
+
+  // A whole gap starts where some span ends, and can't reach past the start of the next.
   prove every gap: Span { gaps.has(gap) or not is_whole_gap(@spans, gap) } by {
     if is_whole_gap(@spans, gap)
         and @spans.find_where(span => span.has(gap.start - 1)) is some(at) {
-      prove not covers(@spans, gap.start) and not covers(@spans, gap.end - 1)
-      prove @spans[at].end == gap.start and at + 1 < @spans.size
       prove covers(@spans, @spans[at + 1].start)
-      prove gaps[at] == gap
     }
   }
 
