@@ -1,5 +1,3 @@
-import extra/ucd/breaks
-
 const settings = "clocks: Europe/London\non-call: rest\n"
 
 // Returns the line at fault, or 0, and the message.
@@ -106,8 +104,7 @@ test "a limit isn't lost after a comment that ends in a word processor's line br
 test "a comment ends at just the characters that Unicode says end a line" {
   for code in 0..0x3000 {
     char = Char.of(u32(code)) else panic("the surrogates come later")
-    ends_line =
-      breaks.line_segments("a{char}b").list().count(each => each.break_kind is :mandatory) > 1
+    ends_line = code is 0x0a..=0x0d | 0x85 | 0x2028 | 0x2029  // the mandatory breaks of UAX #14
     limits = "at most 1h of work in any 2h # a{char}at most 2h of work in any 3h"
     expect parse("clocks: UTC\non-call: rest\n{limits}").limits.size
       == if ends_line { 2 } else { 1 }
