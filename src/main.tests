@@ -153,3 +153,35 @@ test "a bad byte is given the same line as any other mistake there" (endings: Li
 
   panic("nonsense is refused")
 }
+
+// This night lasts 13h30 in London, and 12h30 where the clocks don't change in it.
+fn write_long_night(clocks: Str) {
+  limits = "clocks: {clocks}\non-call: rest\nat most 13h of work in any 24h\n"
+  Fs.files["mine.txt"] = copy limits.bytes
+  Fs.files["Ward.csv"] = concat([schedule_header, "shift,2026-10-24 20:00,2026-10-25 08:30\n"])
+  Env.arguments = ["mine.txt", "Ward.csv"]
+}
+
+test "clocks such as GMT are refused, and can't hide a long night" {
+  name = each("GMT", "GMT0", "EST", "MST", "Etc/GMT", "Etc/GMT+1", "Greenwich", "CET", "Japan")
+  write_long_night(name)
+  Stdin.after(1s, "q")
+  expect main() == 1 and Stdout.out.is_empty()
+
+  advice = "name your city's zone, such as Europe/London"
+  expect Log.lines == ["rest: mine.txt:1: `{name}` may not follow your clocks: {advice}"]
+}
+
+test "UTC and the zone of a place are accepted, and the night is too long only in London" {
+  run_as_written()
+  name = each("UTC", "Etc/UTC", "Atlantic/Reykjavik", "US/Eastern", "Europe/London")
+  write_long_night(name)
+  Stdin.after(1s, "n")
+  Stdin.after(2s, "q")
+  expect main() == 0
+  if name == "Europe/London" {
+    expect last_screen().contains("1 breach") and last_screen().contains("13h30 of work")
+  } else {
+    expect last_screen().contains("0 breaches")
+  }
+}
