@@ -114,3 +114,26 @@ test "a comment ends at just the characters that Unicode says end a line" {
 test "75 minutes aren't carried into the next hour" {
   expect problem_in("{settings}at most 12h75 of work in any 24h").starts_with("3: `12h75` isn't")
 }
+
+// The continents, oceans and countries that the database files its places under.
+const areas = "Africa America Antarctica Arctic Asia Atlantic Australia Europe Indian Pacific "
+  + "Brazil Canada Chile Mexico US"
+
+test "of all the known zones, just UTC and those of places can be her clocks" {
+  for name in tzdata.names() {
+    (area, place) = name.cut('/')
+    is_place = areas.words().has(area) and place is not none
+    problem = problem_in("on-call: rest\nclocks: {name}\nat most 1h of work in any 2h")
+    if is_place or name == "UTC" or name == "Etc/UTC" {
+      expect problem == "none"
+    } else {
+      expect problem.starts_with("2: `{name}`") and problem.contains("name your city's zone")
+    }
+  }
+}
+
+test "a zone that isn't known gets the same advice" {
+  name = each("BST", "utc", "London", "Europe/", "Etc/London", "europe/london")
+  expect problem_in("clocks: {name}")
+    == "1: `{name}` isn't a time zone: name your city's zone, such as Europe/London"
+}
