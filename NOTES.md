@@ -1,9 +1,6 @@
 # Notes
 
 ## Open questions
-- **Should `clocks: GMT`, `EST` or `MST` be refused?** They're real zones whose clocks never change,
-  so they're accepted. But if a Londoner writes `GMT`, her night of 13h30 in October counts as
-  12h30, and its breach is missed with no warning. The alternative is to refuse those three names.
 - **Should a long overload be more than one breach?** Four weeks of 91 hours against a limit of 72
   are "1 breach", shown by the first week. The chart shows the other three, but no jump goes to
   them, and their duties aren't highlighted. The alternative is to give its length, or to split it.

@@ -33,7 +33,9 @@ worse, and a bar that crosses the line is a breach.
     at most 816h of work in any 17w    # an average of 48 hours a week
     at least 11h of rest in any 24h
 
-`clocks` should name a city, since `GMT` and `EST` are zones whose clocks never change.
+`clocks` is her city's zone. It has to be a known name with a slash that doesn't begin with `Etc/`,
+or else `UTC` or `Etc/UTC`. Any other is refused, since one such as `GMT` leaves out summer time.
+
 `on-call` is `work`, `rest` (until she's called out) or `neither`. Lengths are real time, written
 as `45m`, `12h30`, `7d` or `17w`. The last limit means that every 24 hours have to hold 11 hours of
 *full rest*: time that belongs to an unbroken rest of 11 hours or more. Shorter breaks don't count.

@@ -69,8 +69,7 @@ fn Draft.add_line(edit self, words: [Str]) {
     [] => {}
     ["clocks:", name] => {
       if @zone is not none { fail Problem { message: "the clocks are given twice" } }
-      @zone = tzdata.load(name)
-        else fail Problem { message: "`{name}` isn't a time zone, such as Europe/London" }
+      @zone = parse_zone(name)
     }
     ["on-call:", name] => {
       if @on_call is not none { fail Problem { message: "on-call is given twice" } }
@@ -85,6 +84,18 @@ fn Draft.add_line(edit self, words: [Str]) {
       message: "expected `clocks: ZONE`, `on-call: KIND` or a limit, {limit_examples}",
     }
   }
+}
+
+// A name such as GMT or EST sounds like her clocks, but leaves out their summer time.
+fn parse_zone(name: Str) -> Zone {
+  advice = "name your city's zone, such as Europe/London"
+  clocks = tzdata.load(name) else fail Problem { message: "`{name}` isn't a time zone: {advice}" }
+  is_place = name.has('/') and not name.starts_with("Etc/")
+  if not (is_place or name == "UTC" or name == "Etc/UTC") {
+    fail Problem { message: "`{name}` may not follow your clocks: {advice}" }
+  }
+
+  clocks
 }
 
 fn parse_limit(measure: Measure, amount_text: Str, window_text: Str) -> Limit {
