@@ -232,3 +232,61 @@ test "a window of a year doesn't seem to end before it starts" {
   screen = screen_after("n", audit_of([duty(:shift, 8000, 8008)], [limit]))
   expect screen.contains("Mon 1 Dec 1969 17:00 – Mon 30 Nov 1970 17:00")
 }
+
+// Reads one limit, and rows of a schedule, by London's clocks.
+fn audit_from(limit: Str, rows: Str) -> Audit {
+  agreed = agreement.parse("clocks: Europe/London\non-call: rest\n{limit}")
+  Audit(schedule.parse("kind,start,end,department\n{rows}", "", agreed.zone), agreed)
+}
+
+// She works 91 hours a week, for two weeks in each of two departments.
+fn four_long_weeks() -> Audit {
+  var rows = ""
+  for number in 4..=31 {
+    date = "2027-01-{number.zero_pad(2)}"
+    department = if number <= 17 { "Ward" } else { "ICU" }
+    rows.add("shift,{date} 08:00,{date} 21:00,{department}\n")
+  }
+
+  audit_from("at most 72h of work in any 7d", rows)
+}
+
+fn one_minute_over() -> Audit {
+  audit_from(
+    "at most 13h of work in any 24h",
+    "shift,2027-01-04 08:00,2027-01-04 15:00,Ward\nshift,2027-01-05 01:59,2027-01-05 08:00,Ward",
+  )
+}
+
+const long_night = "shift,2026-10-24 20:00,2026-10-25 08:30,Ward"
+
+test "four weeks of overload are one breach, which says how long it lasts" {
+  screen = screen_after("n", four_long_weeks())
+  expect screen.contains("Breach 1 of 1")
+  expect screen.contains("91h of work, 19h over: Sun 3 Jan 21:00 – Sun 10 Jan 21:00")
+  expect screen.contains("Broken for 574h59: Sat 9 Jan 15:01 – Tue 2 Feb 14:00")
+}
+
+test "a breach of one window is broken for a minute" {
+  screen = screen_after("n", one_minute_over())
+  expect screen.contains("Breach 1 of 1") and screen.contains("13h01 of work")
+  expect screen.contains("Broken for 1m: Tue 5 Jan 08:00 – 08:01")
+}
+
+test "a limit stays broken after the work has ended" {
+  expect screen_after("n", audit_from("at most 13h of work in any 24h", long_night))
+    .contains("Broken for 11h29: Sun 25 Oct 08:01 – 19:30")
+}
+
+test "a long lack of rest says how long it lasts too" {
+  days = [4, 5, 6, 7, 8].map(date => "shift,2027-01-0{date} 08:00,2027-01-0{date} 22:00,Ward")
+  screen = screen_after("n", audit_from("at least 11h of rest in any 24h", days.join("\n")))
+  expect screen.contains("Breach 1 of 1") and screen.contains("5 duties in Ward:")
+  expect screen.contains("Broken for 107h59: Mon 4 Jan 21:01 – Sat 9 Jan 09:00")
+}
+
+test "the example's longest overload shows all of itself" {
+  screen = screen_after("n".repeat(9))
+  expect screen.contains("Breach 9 of 15") and screen.contains("238h of work")
+  expect screen.contains("Broken for 424h29: Thu 4 Feb 17:01 – Mon 22 Feb 09:30")
+}
