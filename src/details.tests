@@ -1,3 +1,4 @@
+import ./agreement { Limit }
 import ./samples { london }
 import ./scenes { Scene }
 
@@ -45,6 +46,28 @@ test "a breach's panel gives its window, its hours and each duty behind it" (sce
       expect lines[2].starts_with("{in_hours(breach.cause.length())} between full rests, {breaks}.")
       expect lines[3..] == duties.map(each => line_for(each, in_hours(each.span.length())))
     }
+  }
+}
+
+// Judges the one window that ends at this time, by the limit's own words.
+fn is_broken_at(app: App, limit: Limit, end: Int) -> Bool {
+  checked = app.audit.checks.first_where(each => each.limit == limit) else panic("it's checked")
+  minutes = checked.worst_in(samples.span(end - 1, end)).minutes
+  if limit.measure is :work { minutes > limit.amount } else { minutes < limit.amount }
+}
+
+test "a breach is broken from the end of its first window to the end of the next good one" (
+  scene: Scene,
+) {
+  var app = App(scene.audit())
+  for at, breach in scene.audit().breaches {
+    var from = breach.worst.window.end, until = breach.worst.window.end
+    while is_broken_at(app, breach.limit, from - 1) { from -= 1 }
+    while is_broken_at(app, breach.limit, until) { until += 1 }
+
+    app.jump_to(at)
+    when = clock.format_span(london(), samples.span(from, until))
+    expect panel(app)[2] == "Broken for {in_hours(until - from)}: {when}"
   }
 }
 
