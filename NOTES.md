@@ -27,6 +27,8 @@
 ## Other rules
 - Consecutive windows that break one limit are one breach, shown by its worst window, and by the
   earliest in a tie. Meeting a limit exactly isn't a breach.
+- A breach is "Broken for" the real time from the end of its first window to the end of the next
+  window that keeps the limit. That may be after her last duty.
 - A duty contributes to too much work if any of its work is in that window. It contributes to too
   little rest if it interrupts her rest anywhere between the full rests on either side, even outside
   the window.

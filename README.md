@@ -59,6 +59,7 @@ Once the files have been read into real minutes, for any duties, in any order, a
 - Every window that breaks a limit is part of a breach that's found, and no other window is.
 - Each run of such windows is exactly one breach. The window given for it is the run's worst, and
   the earliest in a tie, and has exactly the work or rest given. Breaches are in order of time.
+- "Broken for" covers exactly the minutes at which one of that breach's windows ends.
 - A minute counts once, however many duties overlap in it.
 - A break between two shifts or call-outs that's shorter than a limit's rest adds nothing to that
   rest, so two short halves on either side of a call-out never add up to a full rest. A half that's

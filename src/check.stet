@@ -120,6 +120,9 @@ fn Check.cause_of(self, window: Span) -> Span {
 // Where the breach is on the timeline, which is the last minute of its worst window.
 pub fn Breach.minute(self) -> Int { @worst.window.end - 1 }
 
+// From the end of the breach's first window to the end of the next one that keeps the limit.
+pub fn Breach.broken_span(self) -> Span { Span { start: @lasts.start + 1, end: @lasts.end + 1 } }
+
 pub fn Breach.is_caused_by(self, duty: Duty, on_call: OnCall) -> Bool {
   claim result == contributes(duty, self, on_call)
 

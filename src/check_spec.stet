@@ -159,6 +159,21 @@ pub proof fn columns_are_true(checked: Check, duties: [Duty], on_call: OnCall, c
     == any last in column.start..column.end { is_broken(duties, on_call, checked.limit, last) }
 }
 
+// "Broken for" has just the times at which the breach's windows end, and can't be made longer at
+// either end. So no overload looks shorter than it is, or longer.
+pub proof fn broken_span_is_true(breach: Breach, duties: [Duty], on_call: OnCall) {
+  require is_whole_run(breach, duties, on_call)
+
+  spec span = breach.broken_span()
+  claim every last: Int {
+    (span.start <= last + 1 < span.end) == (breach.lasts.start <= last < breach.lasts.end)
+  }
+
+  claim every end in span.start - 1..span.end + 1 {
+    is_broken(duties, on_call, breach.limit, end - 1) == (span.start <= end < span.end)
+  }
+}
+
 // The harm to rule out: if a break before or after a call-out is too short by itself, none of it is
 // rest, however long the break on the call-out's other side is.
 pub proof fn halves_are_not_rest(

@@ -45,6 +45,9 @@ fn show_breach(app: App, at: Size) {
     style: Style { bold: true },
   )
 
+  broken = breach.broken_span()
+  ui.label("Broken for {in_hours(broken.length())}: {clock.format_span(app.clocks(), broken)}")
+
   duties = app.audit.contributors(breach)
   who = "{duties.size.with_noun("duty", "duties")} in {departments(duties)}"
   match breach.limit.measure {

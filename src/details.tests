@@ -31,10 +31,10 @@ test "a breach's panel gives its window, its hours and each duty behind it" (sce
     margin = in_hours((breach.worst.minutes - breach.limit.amount).abs())
     when = clock.format_span(london(), window)
     duties = app.audit.contributors(breach)
-    expect lines[2].contains("{duties.size.with_noun("duty", "duties")} in {duties[0].department}")
+    expect lines[3].contains("{duties.size.with_noun("duty", "duties")} in {duties[0].department}")
     if breach.limit.measure is :work {
       expect lines[1] == "{found} of work, {margin} over: {when}"
-      expect lines[3..] == duties.map(each => {
+      expect lines[4..] == duties.map(each => {
         (inside, whole) = (shared_minutes(each.span, window), each.span.length())
         part = if inside < whole { "{in_hours(inside)} of " } else { "" }
         line_for(each, part + in_hours(whole))
@@ -43,8 +43,8 @@ test "a breach's panel gives its window, its hours and each duty behind it" (sce
       longest = app.audit.longest_break(breach.cause)
       breaks = if longest == 0 { "no break" } else { "longest break {in_hours(longest)}" }
       expect lines[1] == "{found} of full rest, {margin} short: {when}"
-      expect lines[2].starts_with("{in_hours(breach.cause.length())} between full rests, {breaks}.")
-      expect lines[3..] == duties.map(each => line_for(each, in_hours(each.span.length())))
+      expect lines[3].starts_with("{in_hours(breach.cause.length())} between full rests, {breaks}.")
+      expect lines[4..] == duties.map(each => line_for(each, in_hours(each.span.length())))
     }
   }
 }

@@ -86,7 +86,7 @@ test "a breach at a join names both departments, and its duties can be scrolled"
   expect screen.contains("80h of work, 8h over: Fri 30 Oct 20:30 – Fri 6 Nov 20:30")
   expect screen.contains("7 duties in Emergency + Surgery")
   expect screen.contains("Sat 31 Oct 20:00 – Sun 1 Nov 08:30") and not screen.contains("long day")
-  expect screen_after("nnn" + down.repeat(4)).contains("long day")
+  expect screen_after("nnn" + down.repeat(5)).contains("long day")
 }
 
 test "a breach of rest gives the longest break, and a night's real length" {
