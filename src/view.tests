@@ -267,10 +267,35 @@ test "four weeks of overload are one breach, which says how long it lasts" {
   expect screen.contains("Broken for 574h59: Sat 9 Jan 15:01 – Tue 2 Feb 14:00")
 }
 
+fn listed_duties(screen: Str) -> List<Text> {
+  screen.lines()
+    .filter(line => line.starts_with("▓ ") or line.starts_with("░ "))
+    .map(line => copy line)
+}
+
+fn marks_of(rows: [Text]) -> Text { rows.map(row => row.cut(' ').0).join("") }
+
+test "four weeks of overload show every shift, and name both departments" {
+  audit = four_long_weeks()
+  screen = screen_after("n", audit, (each(60, 80), 60))
+  expect row_named(screen, "Shifts") == "▓".repeat(7) + "░".repeat(21)  // at a day a column
+  expect screen.contains("Sun 10 Jan 2027 20:59 GMT")
+  expect screen.contains("7 duties in Ward, and 21 others in Ward + ICU")
+  expect marks_of(listed_duties(screen)) == "▓".repeat(7) + "░".repeat(21)
+  expect screen_after("b", audit).contains("Ward + ICU")
+}
+
+test "the help explains both marks, and fits on the smallest screen" {
+  screen = screen_after("?", size: (60, 18))
+  expect screen.contains(each("move the cursor", "▓  ", "░  ", "as the limit asks.", "q quit"))
+}
+
 test "a breach of one window is broken for a minute" {
   screen = screen_after("n", one_minute_over())
   expect screen.contains("Breach 1 of 1") and screen.contains("13h01 of work")
   expect screen.contains("Broken for 1m: Tue 5 Jan 08:00 – 08:01")
+  expect row_named(screen, "Shifts").words().map(run => run.replace("▓", "")) == ["", ""]
+  expect marks_of(listed_duties(screen)) == "▓▓"
 }
 
 test "a limit stays broken after the work has ended" {
@@ -289,4 +314,9 @@ test "the example's longest overload shows all of itself" {
   screen = screen_after("n".repeat(9))
   expect screen.contains("Breach 9 of 15") and screen.contains("238h of work")
   expect screen.contains("Broken for 424h29: Thu 4 Feb 17:01 – Mon 22 Feb 09:30")
+  expect screen.contains("21 duties in Surgery + Medicine, and 10 others in Surgery + Medicine")
+
+  rows = listed_duties(screen_after("n".repeat(9), size: (80, 80)))
+  expect marks_of(rows) == "▓".repeat(21) + "░".repeat(10)
+  expect rows[21].contains("Fri 8 Jan 08:00 – 17:00")
 }
