@@ -52,8 +52,14 @@ pub fn App.selected_breach(self) -> read Breach? { @audit.breaches[try @selected
 
 pub fn App.clear_selection(edit self) { @selected = none }
 
-// Whether this breach is selected, with the cursor on it, and with its whole window, the stretch
-// that has its duties, and its chart in sight.
+spec fn App.shows_windows_of(self, breach: Breach) -> Bool {
+  every last in breach.lasts.start..breach.lasts.end {
+    @viewport.shows_between(last + 1 - breach.limit.window, last + 1)
+  }
+}
+
+// Whether this breach is selected, with the cursor on it, and with its worst window, the stretch
+// that caused that, and its chart in sight. For too much work, all of its windows have to be.
 spec fn App.is_showing(self, at: Int) -> Bool {
   breach = @audit.breaches.get(at) else return false
   @selected is some(selected)
@@ -62,6 +68,7 @@ spec fn App.is_showing(self, at: Int) -> Bool {
     and @viewport.shows(breach.worst.window)
     and @viewport.shows(breach.cause)
     and @audit.agreement.limits.get(@first_chart) == breach.limit
+    and (breach.limit.measure is :rest or @shows_windows_of(breach))
 }
 
 // Selects a breach, and brings its window, its duties and its chart into sight.

@@ -128,13 +128,19 @@ pub spec fn has_true_cause(breach: Breach, duties: [Duty], on_call: OnCall) -> B
   }
 }
 
-// Whether this duty, by itself, has her working or keeps her from resting in some minute of the
-// breach's `cause`.
+spec fn has_work_in(duty: Duty, on_call: OnCall, from: Int, to: Int) -> Bool {
+  any minute in from..to { is_working([duty], on_call, minute) }
+}
+
+// Whether this duty, by itself, has her working in one of the breach's windows, or keeps her from
+// resting in some minute of its `cause`.
 pub spec fn contributes(duty: Duty, breach: Breach, on_call: OnCall) -> Bool {
-  any minute in breach.cause.start..breach.cause.end {
-    match breach.limit.measure {
-      :work => is_working([duty], on_call, minute)
-      :rest => is_disturbed([duty], on_call, minute)
+  match breach.limit.measure {
+    :work => any last in breach.lasts.start..breach.lasts.end {
+      has_work_in(duty, on_call, last + 1 - breach.limit.window, last + 1)
+    }
+    :rest => any minute in breach.cause.start..breach.cause.end {
+      is_disturbed([duty], on_call, minute)
     }
   }
 }

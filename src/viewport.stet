@@ -17,9 +17,11 @@ pub type Viewport {
 }
   claim @scale > 0
 
-pub spec fn Viewport.shows(self, span: Span) -> Bool {
-  @start <= span.start and span.end <= @start + @columns * @scale
+pub spec fn Viewport.shows_between(self, from: Int, to: Int) -> Bool {
+  @start <= from and to <= @start + @columns * @scale
 }
+
+pub spec fn Viewport.shows(self, span: Span) -> Bool { @shows_between(span.start, span.end) }
 
 // Returns a viewport that shows all of `bounds`.
 pub fn Viewport.new(bounds: Span, columns: Columns) -> Viewport {
