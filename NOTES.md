@@ -1,9 +1,6 @@
 # Notes
 
 ## Open questions
-- **Should a long overload be more than one breach?** Four weeks of 91 hours against a limit of 72
-  are "1 breach", shown by the first week. The chart shows the other three, but no jump goes to
-  them, and their duties aren't highlighted. The alternative is to give its length, or to split it.
 - **What does "11 hours of continuous rest in any 24" mean for a window that opens in the middle of
   a rest?** Read literally, even a nine-to-five job fails, in the window from 01:00 to 01:00. So a
   rest is judged by its whole length, and a window has to hold 11 hours that belong to rests of 11
@@ -23,15 +20,22 @@
 4. A call-out breaks my rest, and the two halves never count as continuous rest.
 5. None of my duties or limits is dropped or guessed at. If a line can't be read, I'm told which.
 6. I can jump to every breach, and see its window and the duties behind it.
+7. "Broken for" covers exactly the minutes at which one of that breach's windows ends.
+8. A duty is blamed for too much work exactly when some of its work is in one of that breach's
+   windows.
 
 ## Other rules
 - Consecutive windows that break one limit are one breach, shown by its worst window, and by the
   earliest in a tie. Meeting a limit exactly isn't a breach.
-- A breach is "Broken for" the real time from the end of its first window to the end of the next
-  window that keeps the limit. That may be after her last duty.
-- A duty contributes to too much work if any of its work is in that window. It contributes to too
-  little rest if it interrupts her rest anywhere between the full rests on either side, even outside
-  the window.
+- "Broken for" runs from the end of a breach's first window to the end of the next window that keeps
+  the limit, which may be after her last duty. Its length is real time, in hours and minutes.
+- A duty contributes to too little rest if it interrupts her rest anywhere between the full rests on
+  either side of the worst window, even outside that window.
+- For too much work, the duties with work in the worst window are counted and listed first, with
+  `▓`. The others follow in order of time, with `░`. A lane's column that holds both shows `▓`.
+  Only a duty that's partly in the worst window says how much is inside, as in "4h of 10h".
+- The details and the list of breaches name the departments of all the duties that contribute.
+- A jump to too much work shows all of its windows, with the cursor in the worst one's last minute.
 - A call-out is work, whether or not an on-call period is listed around it.
 - Any mistake in a file stops the program before it shows anything, with exit code 1. Mistakes
   include a time that the clocks skip or that isn't on a whole minute, a duty that doesn't end after

@@ -12,7 +12,7 @@ times to see an overload at the join between Emergency and Surgery.
 
 | Key | What it does |
 |-|-|
-| `n` `p` | Jump to the next or previous breach. `╞══` marks its window, and `▓` its duties |
+| `n` `p` | Jump to the next or previous breach. `╞══` marks its worst window, `▓` the duties behind that, and `░` the rest of a longer overload |
 | `b` | List all the breaches |
 | `y` `m` `w` `d` | Show everything, a month, a week or one night |
 | `+` `-` | Zoom in or out |
@@ -64,16 +64,17 @@ Once the files have been read into real minutes, for any duties, in any order, a
 - A break between two shifts or call-outs that's shorter than a limit's rest adds nothing to that
   rest, so two short halves on either side of a call-out never add up to a full rest. A half that's
   long enough by itself still counts.
-- A duty is blamed for too much work exactly when some of its work is in the window. It's blamed for
-  too little rest exactly when it disturbs her between the full rests on either side.
+- A duty is blamed for too much work exactly when some of its work is in one of that breach's
+  windows, and for the worst window exactly when it has work in that one. It's blamed for too little
+  rest exactly when it disturbs her between the full rests on either side.
 - Every limit has totals for a chart. At any zoom, the total for a column is that of the worst
   window that ends in it, and is over the limit exactly when one of those windows breaks it.
 - No duty is lost or invented on the way to the lanes. The minutes of each kind of duty and the
   longest break are exact, and the breaks are just the whole ones, from one disturbance to the next.
   Breaks count on-call as the agreement says.
 - A jump lands on a breach if there is one, and goes from each to its neighbor, so it reaches them
-  all. It puts the whole window in the range of time that's shown, and for rest, the whole stretch
-  between the full rests.
+  all. The range of time that it shows has the whole worst window. For work it has all of the
+  breach's windows, and for rest, the whole stretch between the full rests.
 
 src/check_spec.stet says what a limit means, minute by minute, and `Audit.new` has most of the
 claims. The proofs stop at those numbers, before anything is drawn, and they don't rule out a crash.

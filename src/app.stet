@@ -58,26 +58,28 @@ spec fn App.shows_windows_of(self, breach: Breach) -> Bool {
   }
 }
 
-// Whether this breach is selected, with the cursor on it, and with its worst window, the stretch
-// that caused that, and its chart in sight. For too much work, all of its windows have to be.
+// Whether this breach is selected, with the cursor on it, and with its worst window, its chart
+// and the whole stretch that has its duties in sight.
 spec fn App.is_showing(self, at: Int) -> Bool {
   breach = @audit.breaches.get(at) else return false
   @selected is some(selected)
     and selected == at
     and @viewport.cursor == breach.worst.window.end - 1
     and @viewport.shows(breach.worst.window)
-    and @viewport.shows(breach.cause)
     and @audit.agreement.limits.get(@first_chart) == breach.limit
-    and (breach.limit.measure is :rest or @shows_windows_of(breach))
+    and match breach.limit.measure {
+      :work => @shows_windows_of(breach)
+      :rest => @viewport.shows(breach.cause)
+    }
 }
 
-// Selects a breach, and brings its window, its duties and its chart into sight.
+// Selects a breach, and brings its worst window, its duties and its chart into sight.
 pub fn App.jump_to(edit self, at: Size) {
   claim @is_showing(at) and identical(@audit, old @audit)
 
   breach = @audit.breaches[at]
   @selected = at
-  @viewport.frame(breach.worst.window.hull(breach.cause), breach.minute())
+  @viewport.frame(breach.worst.window.hull(breach.reach()), breach.minute())
   @first_chart = @audit.agreement.limits.find(breach.limit) else panic("it breaks an agreed limit")
 }
 

@@ -1,7 +1,7 @@
 // All of the worker's duties, checked together against all of her limits.
 import ./agreement { Agreement, Limit, OnCall }
 import ./check {
-  Breach, Check, contributes, has_true_cause, is_broken, is_disturbed, is_listed, is_real,
+  Blame, Breach, Check, contributes, has_true_cause, is_broken, is_disturbed, is_listed, is_real,
   is_whole_run,
 }
 import ./schedule { Duty, Kind }
@@ -56,7 +56,7 @@ pub fn Audit.new(duties: [Duty], agreement: Agreement) -> Audit {
     result.breaches[at - 1].worst.window.end <= result.breaches[at].worst.window.end
   }
 
-  // The duties that are blamed are looked for in the right stretch of time (see `contributors`).
+  // The duties that are blamed are looked for in the right stretch of time (see `worst_is_blamed`).
   claim every breach in result.breaches { has_true_cause(breach, duties, agreement.on_call) }
 
   // Each limit has its chart, which is true of the duties (see `columns_are_true`).
@@ -153,6 +153,10 @@ pub fn Audit.contributors(self, breach: Breach) -> List<Duty> {
   claim result == @duties.filter(duty => contributes(duty, breach, @agreement.on_call))
 
   @duties.filter(duty => breach.is_caused_by(duty, @agreement.on_call))
+}
+
+pub fn Audit.blamed(self, breach: Breach, blame: Blame) -> List<Duty> {
+  @duties.filter(duty => breach.blame(duty, @agreement.on_call) == blame)
 }
 
 // Returns each break from one disturbance to the next, so that no length that's shown is only a

@@ -58,9 +58,10 @@ test "breaches are found when a check by hand finds them" (
   audit = audit_of(duties, limit, on_call)
   expect audit.breaches.is_empty() == not is_broken_by_hand(duties, on_call, limit)
 
-  // The duties that are blamed for a breach are enough to cause it.
+  // The duties that are blamed for a breach are enough to cause it, and likewise its worst window.
   for breach in audit.breaches {
-    alone = audit_of(audit.contributors(breach), limit, on_call)
+    expect audit_of(audit.contributors(breach), limit, on_call).breaches.has(breach)
+    alone = audit_of(audit.blamed(breach, :worst), limit, on_call)
     expect alone.checks[0].worst_in(breach.lasts) == breach.worst
   }
 }

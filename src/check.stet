@@ -123,18 +123,42 @@ pub fn Breach.minute(self) -> Int { @worst.window.end - 1 }
 // From the end of the breach's first window to the end of the next one that keeps the limit.
 pub fn Breach.broken_span(self) -> Span { Span { start: @lasts.start + 1, end: @lasts.end + 1 } }
 
+// The time in which a duty can contribute to the breach. For work, that's all of its windows.
+pub fn Breach.reach(self) -> Span {
+  match @limit.measure {
+    :work => Span { start: @lasts.start + 1 - @limit.window, end: @lasts.end }
+    :rest => @cause
+  }
+}
+
 pub fn Breach.is_caused_by(self, duty: Duty, on_call: OnCall) -> Bool {
   claim result == contributes(duty, self, on_call)
 
-  // If they share any minute, they share this one.
-  spec first = max(duty.span.start, @cause.start)
+  reach = @reach()
 
-  // It settles whether the duty is work in the cause.
+  // If they share any minute, they share this one.
+  spec first = max(duty.span.start, reach.start)
+
+  // For work, the earliest window that has that minute settles it.
+  spec last = max(first, @lasts.start)
   prove is_working([duty], on_call, first)
     == (duty.span.has(first) and counts(duty, :work, on_call))
+  prove if @limit.measure is :work and duty.span.overlaps(reach) and counts(duty, :work, on_call) {
+    has_work_in(duty, on_call, last + 1 - @limit.window, last + 1)
+  }
 
   // The same minute settles it for rest.
   prove is_disturbed([duty], on_call, first)
     == (duty.span.has(first) and counts(duty, :rest, on_call))
-  duty.span.overlaps(@cause) and counts(duty, @limit.measure, on_call)
+  duty.span.overlaps(reach) and counts(duty, @limit.measure, on_call)
+}
+
+// Whether a duty contributes to a breach's worst window, or only to others.
+pub type Blame = worst | other
+
+pub fn Breach.blame(self, duty: Duty, on_call: OnCall) -> Blame? {
+  claim (result is not none) == contributes(duty, self, on_call)
+
+  if not @is_caused_by(duty, on_call) { return none }
+  if duty.span.overlaps(@cause) { :worst } else { :other }
 }

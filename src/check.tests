@@ -48,12 +48,21 @@ test "on-call counts as the agreement says" {
   expect breaches(duties, daily_rest, on_call).size == rest_breaches
 }
 
-test "a duty that only touches the window isn't blamed, and one with a minute in it is" {
+test "a duty that only touches the worst window isn't blamed for it, unlike one with a minute in it" {
   [breach] = breaches([duty(:shift, 0, 14)], daily_work) else panic("there's one breach")
   expect breach.worst.window == hours(-10, 14)
 
   inside = each(0, 1)
   touching = each(span(-12 * hour, -10 * hour + inside), span(14 * hour - inside, 15 * hour))
+  other = Duty { kind: :shift, span: touching, department: "Ward" }
+  expect breach.blame(other, :rest) == if inside == 1 { Blame.worst } else { :other }
+}
+
+test "a minute in the first or the last window is enough to be blamed, and touching isn't" {
+  [breach] = breaches([duty(:shift, 0, 14)], daily_work) else panic("there's one breach")
+  (start, end) = (-11 * hour + 1, 25 * hour - 1)
+  inside = each(0, 1)
+  touching = each(span(start - hour, start + inside), span(end - inside, end + hour))
   other = Duty { kind: :shift, span: touching, department: "Ward" }
   expect breach.is_caused_by(other, :rest) == (inside == 1)
 }

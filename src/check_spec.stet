@@ -180,6 +180,21 @@ pub proof fn broken_span_is_true(breach: Breach, duties: [Duty], on_call: OnCall
   }
 }
 
+// A duty is blamed for the worst window exactly when it has work there. For too little rest, every
+// duty that contributes is.
+pub proof fn worst_is_blamed(breach: Breach, duties: [Duty], on_call: OnCall, duty: Duty) {
+  require is_whole_run(breach, duties, on_call), has_true_cause(breach, duties, on_call)
+  claim (breach.blame(duty, on_call) == :worst) == match breach.limit.measure {
+    :work => has_work_in(duty, on_call, breach.worst.window.start, breach.worst.window.end)
+    :rest => contributes(duty, breach, on_call)
+  }
+
+  // If the duty has any minute in the window, it has this one.
+  first = max(duty.span.start, breach.worst.window.start)
+  prove is_working([duty], on_call, first)
+    == (duty.span.has(first) and counts(duty, :work, on_call))
+}
+
 // The harm to rule out: if a break before or after a call-out is too short by itself, none of it is
 // rest, however long the break on the call-out's other side is.
 pub proof fn halves_are_not_rest(

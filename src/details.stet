@@ -48,12 +48,17 @@ fn show_breach(app: App, at: Size) {
   broken = breach.broken_span()
   ui.label("Broken for {in_hours(broken.length())}: {clock.format_span(app.clocks(), broken)}")
 
-  duties = app.audit.contributors(breach)
-  who = "{duties.size.with_noun("duty", "duties")} in {departments(duties)}"
+  duties = app.audit.blamed(breach, :worst)
+  var who = "{duties.size.with_noun("duty", "duties")} in {departments(duties)}"
   match breach.limit.measure {
     :work => {
+      others = app.audit.blamed(breach, :other)
+      if not others.is_empty() {
+        who.add(", and {others.size.with_noun("other", "others")} in {departments(others)}")
+      }
+
       ui.label("{who}, with any overlaps counted once:")
-      list_duties(app, "breach {at}", duties, breach.worst.window)
+      list_duties(app, "breach {at}", duties + others, breach)
     }
     :rest => {
       longest = app.audit.longest_break(breach.cause)
@@ -77,19 +82,24 @@ pub fn departments(duties: [Duty]) -> Text {
   Set.of(duties.map(duty => duty.department)).keys().join(" + ")
 }
 
-// A list with a new name starts at its top. If there's a window, a duty that's partly outside it
-// says how much is inside.
-fn list_duties(app: App, name: Str, duties: [Duty], window: Span?) {
+// A list with a new name starts at its top. If it's for a breach of too much work, each duty has
+// its mark, and one that's partly in the worst window says how much is inside.
+fn list_duties(app: App, name: Str, duties: [Duty], overload: Breach?) {
   ui.scroll_list(name, duties.size, at => {
     duty = duties[at]
-    var length = in_hours(duty.span.length())
-    if window is some(range) and range.hull(duty.span) != range {
-      inside = min(range.end, duty.span.end) - max(range.start, duty.span.start)
-      length = "{in_hours(inside)} of {length}"
+    var mark = "", length = in_hours(duty.span.length())
+    if overload is some(breach) and breach.blame(duty, app.audit.agreement.on_call) is some(blame) {
+      mark = plot.mark(blame)
+      window = breach.worst.window
+      if blame is :worst and window.hull(duty.span) != window {
+        inside = min(window.end, duty.span.end) - max(window.start, duty.span.start)
+        length = "{in_hours(inside)} of {length}"
+      }
     }
 
     when = clock.format_span(app.clocks(), duty.span)
     runs: List<Run> = [
+      Run { text: mark, style: plot.highlight },
       Run { text: " {duty.kind.wording.pad_end(8)} {length.pad_start(5)}  {when.pad_end(35)}  " },
       Run {
         text: duty.department,

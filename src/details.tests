@@ -16,6 +16,12 @@ fn line_for(duty: Duty, length: Str) -> Text {
   "{duty.kind.wording} {length} {clock.format_span(london(), duty.span)} {duty.department}"
 }
 
+fn count_of(duties: [Duty], one: Str, many: Str) -> Text {
+  var names = List<Text>()
+  for duty in duties { names.push_unique(duty.department) }
+  "{duties.size.with_noun(one, many)} in {names.join(" + ")}"
+}
+
 fn shared_minutes(a: Span, b: Span) -> Int {
   List.filled_by(a.length(), at => a.start + at).count(minute => b.has(minute))
 }
@@ -31,19 +37,27 @@ test "a breach's panel gives its window, its hours and each duty behind it" (sce
     margin = in_hours((breach.worst.minutes - breach.limit.amount).abs())
     when = clock.format_span(london(), window)
     duties = app.audit.contributors(breach)
-    expect lines[3].contains("{duties.size.with_noun("duty", "duties")} in {duties[0].department}")
     if breach.limit.measure is :work {
+      worst = duties.filter(each => shared_minutes(each.span, window) > 0)
+      others = duties.filter(each => not worst.has(each))
+      more = if others.is_empty() { "" } else { ", and " + count_of(others, "other", "others") }
       expect lines[1] == "{found} of work, {margin} over: {when}"
-      expect lines[4..] == duties.map(each => {
+      expect lines[3]
+        == "{count_of(worst, "duty", "duties")}{more}, with any overlaps counted once:"
+      expect lines[4..4 + worst.size] == worst.map(each => {
         (inside, whole) = (shared_minutes(each.span, window), each.span.length())
         part = if inside < whole { "{in_hours(inside)} of " } else { "" }
-        line_for(each, part + in_hours(whole))
+        "▓ " + line_for(each, part + in_hours(whole))
       })
+
+      expect lines[4 + worst.size..]
+        == others.map(each => "░ " + line_for(each, in_hours(each.span.length())))
     } else {
       longest = app.audit.longest_break(breach.cause)
       breaks = if longest == 0 { "no break" } else { "longest break {in_hours(longest)}" }
       expect lines[1] == "{found} of full rest, {margin} short: {when}"
       expect lines[3].starts_with("{in_hours(breach.cause.length())} between full rests, {breaks}.")
+      expect lines[3].ends_with(". {count_of(duties, "duty", "duties")}:")
       expect lines[4..] == duties.map(each => line_for(each, in_hours(each.span.length())))
     }
   }

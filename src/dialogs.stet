@@ -20,8 +20,9 @@ const help_text = """
   ↑ ↓       scroll the duties   Esc    clear the breach
 
   !         a breach, at the end of its worst window
-  ╞═══      the selected breach's window
+  ╞═══      the selected breach's worst window
   ▓         the duties that contribute to it
+  ░         duties with work in its other windows only
   ____      a limit, which a bar crosses if it's broken
 
   A bar shows the worst window that ends in its column.

@@ -2,6 +2,7 @@
 import extra/tui { Frame, Style }
 import ./app { App }
 import ./axis
+import ./check { Blame }
 import ./lengths
 import ./plot { faint, gutter }
 import ./schedule { Kind }
@@ -65,23 +66,22 @@ fn draw_duties(edit frame: Frame, app: App, kind: Kind, row: Int) {
   plot.put_name(edit frame, row, lane_name(kind))
   viewport = app.viewport
   var owners = List<Str?>.filled(viewport.columns, none)
-  var contributes = List.filled(viewport.columns, false)
+  var blames = List<Blame?>.filled(viewport.columns, none)
   for duty in app.audit.duties {
     if duty.kind != kind { continue }
-    is_contributor = app.selected_breach() is some(breach)
-      and breach.is_caused_by(duty, app.audit.agreement.on_call)
+    blame = app.selected_breach()?.blame(duty, app.audit.agreement.on_call)
     (first, end) = viewport.columns_of(duty.span)
     for column in first..end {
       owners[column] = duty.department
-      if is_contributor { contributes[column] = true }
+      if blame is not none and blames[column] != :worst { blames[column] = blame }
     }
   }
 
   plot.clear_row(edit frame, app, row)
   for column, owner in owners {
     department = owner else continue
-    if contributes[column] {
-      plot.put(edit frame, app, column, row, "▓", plot.highlight)
+    if blames[column] is some(blame) {
+      plot.put(edit frame, app, column, row, plot.mark(blame), plot.highlight)
     } else {
       minutes = app.audit.timeline_of(kind).minutes_in(viewport.span_of(column))
       style = Style { color: plot.department_color(app, department) }

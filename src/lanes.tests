@@ -27,11 +27,16 @@ test "a lane shows each duty of its kind, and highlights just those behind the b
 
     duties = app.audit.duties.filter(each => each.kind == kind)
     blamed = app.selected_breach().map(breach => app.audit.contributors(breach)) else []
+    worst = blamed.filter(
+      each => app.selected_breach() is some(breach)
+        and (breach.limit.measure is :rest or each.span.overlaps(breach.worst.window))
+    )
     for column, cell in row.cells {
       minutes = minutes_of(app.viewport.span_of(column))
       here = duties.filter(each => minutes.any(minute => each.span.has(minute)))
       if here.any(each => blamed.has(each)) {
-        expect cell.text == "▓" and cell.style.color == plot.highlight.color
+        mark = if here.any(each => worst.has(each)) { "▓" } else { "░" }
+        expect cell.text == mark and cell.style.color == plot.highlight.color
       } else {
         busy = minutes.count(minute => here.any(each => each.span.has(minute)))
         expect cell.eighths() == (8 * busy).ceil_div(minutes.size)

@@ -1,6 +1,7 @@
 // What the timeline and the charts share: names on the left, and columns of time on the right.
 import extra/tui { Color, Frame, Style }
 import ./app { App }
+import ./check { Blame }
 
 // The columns that the names take.
 pub const gutter = 19
@@ -11,6 +12,11 @@ pub const alarm = Style { color: :red, bold: true }
 
 const blocks = [" ", "▁", "▂", "▃", "▄", "▅", "▆", "▇", "█"]
 const department_colors: [Color] = [:cyan, :green, :magenta, :numbered(75), :numbered(180)]
+
+pub table mark(blame: Blame) -> Str {
+  :worst => "▓"
+  :other => "░"
+}
 
 pub fn department_color(app: App, department: Text) -> Color {
   at = app.audit.departments.find(department) else panic("every department is listed")
