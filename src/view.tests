@@ -320,3 +320,17 @@ test "the example's longest overload shows all of itself" {
   expect marks_of(rows) == "▓".repeat(21) + "░".repeat(10)
   expect rows[21].contains("Fri 8 Jan 08:00 – 17:00")
 }
+
+test "the smallest screen has all of a window in which the clocks change" {
+  screen = screen_after("n", audit_from("at least 11h of rest in any 24h", long_night), (60, 18))
+  expect screen.contains("10h30 of full rest, 30m short")
+  expect screen.contains("Sat 24 Oct 09:30 BST – Sun 25 Oct 08:30 GMT")
+  expect screen.contains("Broken for 11h29: Sun 25 Oct 08:01 – 19:30")
+  expect screen.contains("shift    13h30  Sat 24 Oct 20:00")
+}
+
+test "the list gives a window of 12h30 in full" {
+  rows = "shift,2026-10-01 08:00,2026-10-01 22:00,Ward"
+  audit = audit_from("at most 10h30 of work in any 12h30", rows)
+  expect screen_after("b", audit, (each(60, 80), 24)).contains("1 Oct 2026 20:30 12h30 ")
+}
