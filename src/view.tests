@@ -1,5 +1,6 @@
 // A Session runs the view with no terminal.
-import ./agreement { Agreement, Limit }
+import tzdata
+import ./agreement { Agreement, Limit, Measure }
 import ./audit { Audit }
 import ./example
 import ./lengths { hour }
@@ -333,4 +334,43 @@ test "the list gives a window of 12h30 in full" {
   rows = "shift,2026-10-01 08:00,2026-10-01 22:00,Ward"
   audit = audit_from("at most 10h30 of work in any 12h30", rows)
   expect screen_after("b", audit, (each(60, 80), 24)).contains("1 Oct 2026 20:30 12h30 ")
+}
+
+// From a minute to 50 years, so that a span may need its years, its offsets or both.
+data AnyLength { count: u16, unit: u8 }
+
+fn AnyLength.minutes(self) -> Int { (Int(@count) + 1) * [1, 31, 401][@unit % 3] }
+
+type Spare = Int where 0 <= it <= 30
+
+test "at any size, a breach's hours and times are all there, with a duty in sight" (
+  measure: Measure,
+  amount: AnyLength,
+  slack: AnyLength,
+  extra: AnyLength,
+  spare: (Spare, Spare),
+) {
+  // No offset has a longer name than Chatham's +1245.
+  clocks = tzdata.load(each("Europe/London", "Pacific/Chatham")) else panic("it's a real zone")
+  limit = Limit { measure, amount: amount.minutes(), window: amount.minutes() + slack.minutes() }
+  start = clock.parse("2026-10-24 20:00", clocks)
+  length = max(amount.minutes(), slack.minutes()) + extra.minutes()
+  shift = Duty { kind: :shift, span: span(start, start + length), department: "Ward" }
+  audit = Audit([shift], Agreement { zone: clocks, on_call: :rest, limits: [limit] })
+  [breach] = audit.breaches else panic("the shift is too long")
+  broken = breach.broken_span()
+
+  for size in [(60, 18), (60 + spare.0, 18), (60 + spare.0, 18 + spare.1)] {
+    screen = screen_after("n", audit, size).words().list().join(" ")
+    expect screen.contains(
+      "{details.outcome(breach)}: {clock.format_span(clocks, breach.worst.window)} "
+        + "Broken for {lengths.in_hours(broken.length())}: {clock.format_span(clocks, broken)} "
+    )
+    expect screen.contains(" shift ")
+    expect screen.contains(if measure is :work { "1 duty in Ward" } else { "between full rests" })
+
+    end = clock.format(clocks, "%-d %b %Y %R", breach.worst.window.end)
+    listed = screen_after("b", audit, size).words().list().join(" ")
+    expect listed.contains("{end} {lengths.in_natural_units(limit.window)} ")
+  }
 }
