@@ -53,5 +53,7 @@
 - No length is given for the rest before she's first disturbed or after she last is, even during
   on-call that counts as rest, since the schedules don't say where it begins or ends.
 - A window, a duty or a break of more than half a year is written with its years.
-- The terminal has to be at least 60 columns by 18 rows. Under 80 columns, the ends of the details
-  and the departments in the list of breaches may be cut off.
+- The terminal has to be at least 60 columns by 18 rows. At any such size, the details give a
+  breach's hours, worst window and "Broken for" in full, with a duty in sight, and the list of
+  breaches gives each window's length in full. Other text may be cut off. The line of keys is left
+  out while the details need its row.

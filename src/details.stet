@@ -9,10 +9,16 @@ import ./plot
 import ./schedule { Duty }
 import ./timeline { Span }
 
-pub fn show(app: App, rows: Size) {
+pub fn show(app: App, columns: Size, rows: Size) {
   ui.column(height: :fixed(rows), () => {
-    if app.selected is some(at) { show_breach(app, at) } else { show_cursor(app) }
+    if app.selected is some(at) { show_breach(app, at, columns) } else { show_cursor(app) }
   })
+}
+
+// Whether there's room for the selected breach's title, summary, count of duties and first duty.
+pub fn fits(app: App, columns: Size, rows: Int) -> Bool {
+  breach = app.selected_breach() else return true
+  summary(app, breach, columns).size + 3 <= rows
 }
 
 fn title(text: Str, style: Style) {
@@ -37,16 +43,10 @@ fn show_cursor(app: App) {
   }
 }
 
-fn show_breach(app: App, at: Size) {
+fn show_breach(app: App, at: Size, columns: Size) {
   breach = app.audit.breaches[at]
   title("Breach {at + 1} of {app.audit.breaches.size}: {breach.limit.wording()}", plot.highlight)
-  ui.label(
-    "{outcome(breach)}: {clock.format_span(app.clocks(), breach.worst.window)}",
-    style: Style { bold: true },
-  )
-
-  broken = breach.broken_span()
-  ui.label("Broken for {in_hours(broken.length())}: {clock.format_span(app.clocks(), broken)}")
+  for line in summary(app, breach, columns) { ui.label(line, style: Style { bold: true }) }
 
   duties = app.audit.blamed(breach, :worst)
   var who = "{duties.size.with_noun("duty", "duties")} in {departments(duties)}"
@@ -67,6 +67,23 @@ fn show_breach(app: App, at: Size) {
       list_duties(app, "breach {at}", duties, none)
     }
   }
+}
+
+// Returns the lines that give the worst window, and how long the limit is broken. A span that
+// doesn't fit after its heading gets a line of its own, which is always wide enough.
+fn summary(app: App, breach: Breach, columns: Size) -> List<Text> {
+  broken = breach.broken_span()
+  var lines = List<Text>()
+  for (heading, span) in [
+    (outcome(breach), breach.worst.window),
+    ("Broken for {in_hours(broken.length())}", broken),
+  ] {
+    when = clock.format_span(app.clocks(), span)
+    line = "{heading}: {when}"
+    lines.append(if tui.display_width(line) <= columns { [line] } else { ["{heading}:", when] })
+  }
+
+  lines
 }
 
 // Says what the breach's worst window holds, and how far that is from the limit.

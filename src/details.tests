@@ -5,7 +5,7 @@ import ./scenes { Scene }
 // Returns the panel's lines, without its rule, and with single spaces between words.
 fn panel(app: App) -> List<Text> {
   var session = ui.Session.new((120, 20))
-  frame = session.render((edit provider) => with ui.View = edit provider { show(app, 20) })
+  frame = session.render((edit provider) => with ui.View = edit provider { show(app, 120, 20) })
   frame.text()
     .lines()
     .map(line => line.replace("─", "").words().list().join(" "))

@@ -5,13 +5,6 @@ import ./clock
 import ./details
 import ./lengths
 
-const breach_columns = [
-  ui.TableColumn { title: "Window ends", width: :fixed(17), align: :right },
-  ui.TableColumn { title: "In", width: :fixed(4), align: :right },
-  ui.TableColumn { title: "Found", width: :fixed(31) },
-  ui.TableColumn { title: "Departments", width: :fill },
-]
-
 const help_text = """
   ← → h l   move the cursor     [ ]    turn the page
   + -       zoom in and out     y m w  year, month, week
@@ -42,14 +35,29 @@ pub fn show(edit app: App) {
   }
 }
 
+fn breach_columns(app: App) -> List<ui.TableColumn> {
+  var window_width = 4
+  for limit in app.audit.agreement.limits {
+    window_width = max(window_width, lengths.in_natural_units(limit.window).size)
+  }
+
+  [
+    ui.TableColumn { title: "Window ends", width: :fixed(17), align: :right },
+    ui.TableColumn { title: "In", width: :fixed(window_width), align: :right },
+    ui.TableColumn { title: "Found", width: :fixed(31) },
+    ui.TableColumn { title: "Departments", width: :fill },
+  ]
+}
+
 fn breach_list(edit app: App, row: Size) {
   count = app.audit.breaches.size
   ui.dialog("breaches", "Breaches", width: :percent(100), height: :percent(80), () => {
     if count == 0 {
       ui.label("No limit is broken in any window.")
     } else {
-      chosen = ui.table_list("list", breach_columns, count, row, (at, column) => {
-        ui.label(breach_cell(app, at, column), align: breach_columns[column].align)
+      columns = breach_columns(app)
+      chosen = ui.table_list("list", columns, count, row, (at, column) => {
+        ui.label(breach_cell(app, at, column), align: columns[column].align)
       })
 
       app.dialog = :breaches(chosen)

@@ -32,8 +32,15 @@ pub fn show(edit app: App) {
     header(app, columns, hidden_charts: app.audit.checks.size - charts.count_shown(app, chart_rows))
     ui.canvas(height: :fixed(lanes.height), (edit frame) => lanes.draw(edit frame, app))
     ui.canvas(height: :fixed(chart_rows), (edit frame) => charts.draw(edit frame, app))
-    details.show(app, free_rows - chart_rows)
-    ui.label(key_summary, style: plot.faint)
+
+    // The keys give up their row if the details would otherwise have no duty in sight.
+    detail_rows = free_rows - chart_rows
+    if details.fits(app, columns, detail_rows) {
+      details.show(app, columns, detail_rows)
+      ui.label(key_summary, style: plot.faint)
+    } else {
+      details.show(app, columns, detail_rows + 1)
+    }
   })
 
   handle_keys(edit app)

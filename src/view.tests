@@ -374,3 +374,14 @@ test "at any size, a breach's hours and times are all there, with a duty in sigh
     expect listed.contains("{end} {lengths.in_natural_units(limit.window)} ")
   }
 }
+
+test "if both spans need lines of their own, the keys make way on a short screen, and not the chart" {
+  audit =
+    audit_from("at most 900h01 of work in any 30w", "shift,2026-06-20 08:00,2027-10-20 08:00,Ward")
+  rows = each(18, 40)
+  screen = screen_after("n", audit, (60, rows))
+  expect screen.contains("over:\nSat 20 Jun 2026 08:00 BST – Sat 16 Jan 2027 07:00 GMT\n")
+  expect screen.contains(":\nMon 27 Jul 2026 20:02 – Sun 9 Apr 2028 19:59\n")
+  expect screen.contains("≤900h01 work/30w") and listed_duties(screen).size == 1
+  expect screen.contains("? help") == (rows == 40)
+}
