@@ -385,3 +385,9 @@ test "if both spans need lines of their own, the keys make way on a short screen
   expect screen.contains("≤900h01 work/30w") and listed_duties(screen).size == 1
   expect screen.contains("? help") == (rows == 40)
 }
+
+test "a breach that outlasts the year 9999 has its real end" {
+  audit =
+    audit_from("at most 13h of work in any 24h", "shift,9999-12-31 08:00,9999-12-31 22:00,Ward")
+  expect screen_after("n", audit).contains("Broken for 11h59: Fri 31 Dec 21:01 – Sat 1 Jan 09:00")
+}
