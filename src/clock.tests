@@ -109,3 +109,19 @@ test "a span gives its years, unless the nearest date like its end is the right 
     expect has_years == (days_to_last_years < days)
   }
 }
+
+test "a span is dated up to a century before the year 0 or after 9999" {
+  (utc, week) = (Zone.new_utc(), ["Sat", "Sun", "Mon", "Tue", "Wed", "Thu", "Fri"])
+
+  // 1 January of the year 0 was a Saturday, and the hundred years before it had 24 leap days.
+  first_day = parse("0000-01-01 09:30", utc)
+  var days = -36_524
+  for year in -100..10_101 {
+    is_leap = year % 4 == 0 and (year % 100 != 0 or year % 400 == 0)
+    next = days + if is_leap { 366 } else { 365 }
+    expect format_span(utc, Span { start: first_day + days * day, end: first_day + next * day })
+      == "{week[days.floor_mod(7)]} 1 Jan {year.zero_pad(4)} 09:30 – "
+        + "{week[next.floor_mod(7)]} 1 Jan {(year + 1).zero_pad(4)} 09:30"
+    days = next
+  }
+}
