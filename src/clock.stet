@@ -49,13 +49,34 @@ pub fn format(clocks: Zone, pattern: Str, minute: Int) -> Text {
   clocks.format(pattern, moment(minute))
 }
 
+const four_centuries = 146_097 * day
+
+// A zone can only date the years 0 to 9999, and a window may reach beyond them. The calendar
+// repeats every 400 years, so this returns a moment that differs in nothing else, and the real
+// year.
+fn dated(clocks: Zone, minute: Int) -> (Moment, Int) {
+  cycles = match clocks.to_local(moment(minute)).date.year {
+    0 => -1
+    9999 => 1
+    else => 0
+  }
+
+  alike = moment(minute - cycles * four_centuries)
+  (alike, clocks.to_local(alike).date.year + cycles * 400)
+}
+
 // Names the offsets only if they differ, to explain why the clock's times don't give the length.
 pub fn format_span(clocks: Zone, span: Span) -> Text {
-  (start, end) = (moment(span.start), moment(span.end))
+  (start, start_year) = dated(clocks, span.start)
+  (end, end_year) = dated(clocks, span.end)
   offset = if clocks.offset_at(start).seconds == clocks.offset_at(end).seconds { "" } else { " %Z" }
+  is_one_day = start_year == end_year and clocks.to_local(start).date == clocks.to_local(end).date
+  end_date = if is_one_day { "" } else { date_pattern(span, end_year) }
+  clocks.format("{date_pattern(span, start_year)}%R{offset} – ", start)
+    + clocks.format("{end_date}%R{offset}", end)
+}
 
-  // After half a year, the same date in another year would be nearer.
-  date = if span.length() > 365 * day / 2 { "%a %-d %b %Y " } else { "%a %-d %b " }
-  end_date = if clocks.to_local(start).date == clocks.to_local(end).date { "" } else { date }
-  clocks.format("{date}%R{offset} – ", start) + clocks.format("{end_date}%R{offset}", end)
+// After half a year, the same date in another year would be nearer.
+fn date_pattern(span: Span, year: Int) -> Text {
+  if span.length() > 365 * day / 2 { "%a %-d %b {year.zero_pad(4)} " } else { "%a %-d %b " }
 }
