@@ -15,9 +15,10 @@ fn wait_for(terminal: net.Conn, edit screen: tui.Pane, text: Str) {
   }
 }
 
-// Runs the program on this schedule. Each step has keys to type, and what they should bring up.
-fn play(schedule: Str, steps: [(Str, Str)]) {
-  io.save("mine.txt", "clocks: Europe/London\non-call: rest\nat least 11h of rest in any 24h\n")
+// Runs the program on this limit and schedule. Each step has keys to type, and what they should
+// bring up.
+fn play(limit: Str, schedule: Str, steps: [(Str, Str)]) {
+  io.save("mine.txt", "clocks: Europe/London\non-call: rest\n{limit}\n")
   io.save("Ward.csv", "kind,start,end\n{schedule}")
   program = settings.program("PROGRAM") else panic("PROGRAM isn't set")
   options = exec.Start {
@@ -56,10 +57,21 @@ fn huge_schedule() -> Text {
 }
 
 fn main() {
-  play("shift,2026-10-24 20:00,2026-10-25 08:30\n", [("n", "30m short"), ("d", "01:00 GMT")])
-  play(huge_schedule(), [
+  daily_rest = "at least 11h of rest in any 24h"
+  long_night = "shift,2026-10-24 20:00,2026-10-25 08:30\n"
+  play(daily_rest, long_night, [("n", "30m short"), ("d", "01:00 GMT")])
+
+  huge = huge_schedule()
+  play(daily_rest, huge, [
     ("n", "longest break 8h"),
     ("y", "3334d a column"),
     ("b", "10 Jan 2300 09:00"),
+  ])
+
+  // Every duty is part of this one breach. The End key scrolls to the last of them.
+  play("at most 40h of work in any 7d", huge, [
+    ("n", "others in Ward"),
+    ("\x1b[F", "░ shift"),
+    ("b", "Window ends"),
   ])
 }
