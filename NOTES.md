@@ -1,16 +1,7 @@
 # Notes
 
 ## Open questions
-- **What does "11 hours of continuous rest in any 24" mean for a window that opens in the middle of
-  a rest?** Read literally, even a nine-to-five job fails, in the window from 01:00 to 01:00. So a
-  rest is judged by its whole length, and a window has to hold 11 hours that belong to rests of 11
-  unbroken hours or more. A shorter break counts for nothing. A window's 11 hours may come from two
-  such rests, one on each side of a shift or a call-out.
-- **Is an on-call period work or rest?** Agreements differ, so hers has to say. There's no default.
-- **What did she do before the first duty and after the last?** The program takes it as time off.
-  To check the join with last year, she has to load the end of last year too.
-- **Is a day in a limit 24 real hours, or a day on the clock?** It's 24 real hours, so that a window
-  is the same length all year.
+None.
 
 ## Rules that must always hold
 1. No overload is hidden from me. Every window is checked, whichever minute it starts at and however
@@ -25,6 +16,14 @@
    windows.
 
 ## Other rules
+- A rest is judged by its whole length. For "11h of rest in any 24h", a window has to hold 11 hours
+  that belong to rests of 11 unbroken hours or more, and a shorter break counts for nothing. Those
+  hours may come from two such rests, one on each side of a shift or a call-out.
+- The agreement says whether on-call is work, rest or neither. There's no default.
+- Time outside the duties is time off, even before the first and after the last. To check the join
+  with last year, she has to load the end of last year too.
+- A day in a limit is 24 real hours, so a window is the same length all year.
+- An offset with a minus has to be her clocks' own.
 - Consecutive windows that break one limit are one breach, shown by its worst window, and by the
   earliest in a tie. Meeting a limit exactly isn't a breach.
 - "Broken for" runs from the end of a breach's first window to the end of the next window that keeps
@@ -43,7 +42,7 @@
 - Files have to be UTF-8. An agreement's lines may end in any of Unicode's line breaks, but only LF,
   CR LF and CR count toward a line's number. A limit that it repeats counts once.
 - A length in an agreement is at most 100 years, so that every window can be dated.
-- A schedule's other columns are ignored, but no two columns may have the same name. It may be
+- A schedule's other columns are ignored, but two columns with one name are refused. It may be
   separated by semicolons, tabs or bars, and its lines end in LF or CR LF.
 - A quoted cell of several lines is refused if it holds what looks like another row, with a kind and
   a time between separators, as happens between two ditto marks.

@@ -82,7 +82,7 @@ claims. The proofs stop at those numbers, before anything is drawn, and they don
 ## What's only tested
 
 - **Reading the files:** that every row and limit is read or else refused by its line, and that all
-  of them reach the audit.
+  of them reach the audit. Every known zone's name is tried as the clocks.
 - **Turning local times into real minutes,** at every minute around a change of the clocks in four
   zones. The time zone rules are built in, so a country that changes its rules needs a new build.
 - **Drawing.** On generated duties, the lanes, the charts and their shading are compared cell by
