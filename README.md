@@ -86,9 +86,9 @@ claims. The proofs stop at those numbers, before anything is drawn, and they don
 - **Turning local times into real minutes,** at every minute around a change of the clocks in four
   zones. The time zone rules are built in, so a country that changes its rules needs a new build.
 - **Drawing.** On generated duties, the lanes, the charts and their shading are compared cell by
-  cell with the proved numbers, and the details line by line. Breaches of generated lengths are read
-  back whole at generated sizes. The axis, the rest of the layout and the list of breaches are tested
-  on examples.
+  cell with the proved numbers, and the details line by line, including which duties they count and
+  list first. Breaches of generated lengths are read back whole at generated sizes. The axis, the
+  rest of the layout and the list of breaches are tested on examples.
 - **The keys,** panning, zooming and resizing, and which breach a jump picks once the cursor has
   moved.
 - **The built program,** on a real terminal, with 200,000 duties.
