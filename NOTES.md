@@ -14,6 +14,11 @@ None.
 7. "Broken for" covers exactly the minutes at which one of that breach's windows ends.
 8. A duty is blamed for too much work exactly when some of its work is in one of that breach's
    windows.
+9. Every run that's too long, or is followed by too little rest, is one breach of that limit, however
+   many rotations it spans. No other run is.
+10. Splitting my work into rows or departments, or listing it twice, never changes a run or the rest
+    after it.
+11. A limit on runs never changes the breaches of my other limits.
 
 ## Other rules
 - A rest is judged by its whole length. For "11h of rest in any 24h", a window has to hold 11 hours
@@ -28,13 +33,29 @@ None.
   earliest in a tie. Meeting a limit exactly isn't a breach.
 - "Broken for" runs from the end of a breach's first window to the end of the next window that keeps
   the limit, which may be after her last duty. Its length is real time, in hours and minutes.
-- A duty contributes to too little rest if it interrupts her rest anywhere between the full rests on
-  either side of the worst window, even outside that window.
+- A duty contributes to too little rest in a rolling window if it interrupts her rest anywhere between
+  the full rests on either side of the worst window, even outside that window.
 - For too much work, the duties with work in the worst window are counted and listed first, with
   `▓`. The others follow in order of time, with `░`. A lane's column that holds both shows `▓`.
   Only a duty that's partly in the worst window says how much is inside, as in "4h of 10h".
 - The details and the list of breaches name the departments of all the duties that contribute.
 - A jump to too much work shows all of its windows, with the cursor in the worst one's last minute.
+- Each end of a date's period is the first moment at which her clocks show that time or later. A
+  change of the clocks can leave a period too short for its work, and then that date doesn't count,
+  even if she works right through it.
+- A run's duties are those with work in one of its periods. One that only lengthens its first or last
+  stretch of work moves the run's start or end, but isn't marked or counted.
+- A run that's too long gives `▓` to its duties. Too little rest after a run gives `▓` to the duties
+  that disturb her in the window, which are listed first, and `░` to the run's. Each gives its whole
+  length. Neither kind of breach has a "Broken for".
+- Breaches go in order of their windows' ends, and ties in the agreement's order of limits.
+- A jump to a breach of a limit on runs shows the whole run and the window, with the cursor in the
+  window's last minute. A "rest after" limit has no chart, so a jump to it doesn't turn the charts.
+- The timeline goes on past her last duty if a breach's window does.
+- A name in an agreement is matched exactly, capitals included. It may be defined after it's used, or
+  never used. Defining it twice is refused, even in the same words. So are a name that's never
+  defined, a time that isn't HH:MM from 00:00 to 23:59, more work than the period lasts on an
+  ordinary day, and a number of dates that isn't a whole one from 1 to 1000.
 - A call-out is work, whether or not an on-call period is listed around it.
 - Any mistake in a file stops the program before it shows anything, with exit code 1. Mistakes
   include a time that the clocks skip or that isn't on a whole minute, a duty that doesn't end after
@@ -53,6 +74,6 @@ None.
   on-call that counts as rest, since the schedules don't say where it begins or ends.
 - A window, a duty or a break of more than half a year is written with its years.
 - The terminal has to be at least 60 columns by 18 rows. At any such size, the details give a
-  breach's hours, worst window and "Broken for" in full, with a duty in sight, and the list of
-  breaches gives each window's length in full. Other text may be cut off. The line of keys is left
-  out while the details need its row.
+  breach's finding, window and any "Broken for" in full, with a duty in sight. The list of breaches
+  gives each window's length in full, or for a run the name, as far as the screen has room. Other
+  text may be cut off. The line of keys is left out while the details need its row.
