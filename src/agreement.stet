@@ -14,13 +14,13 @@ pub type Measure = work | rest
 
 // At most `amount` minutes of work, or at least `amount` minutes of continuous rest, in any
 // `window` minutes.
-pub data Limit { measure: Measure, amount: Int, window: Int } where 0 < amount < window
+pub data RollingLimit { measure: Measure, amount: Int, window: Int } where 0 < amount < window
 
-pub data Agreement { zone: Zone, on_call: OnCall, limits: List<Limit> }
+pub data Agreement { zone: Zone, on_call: OnCall, limits: List<RollingLimit> }
   // A limit that was listed twice would have each of its breaches listed twice.
   where every later in 0..limits.size { not limits[..later].has(limits[later]) }
 
-pub fn Limit.wording(self) -> Text {
+pub fn RollingLimit.wording(self) -> Text {
   bound = match @measure {
     :work => "at most"
     :rest => "at least"
@@ -31,7 +31,7 @@ pub fn Limit.wording(self) -> Text {
 }
 
 // What the lines so far have said.
-type Draft { zone: Zone? = none, on_call: OnCall? = none, limits: List<Limit> = [] }
+type Draft { zone: Zone? = none, on_call: OnCall? = none, limits: List<RollingLimit> = [] }
 
 pub fn parse(text: Str) -> Agreement {
   // A CR by itself ends a line too, or a comment would swallow the limit after it.
@@ -98,14 +98,14 @@ fn parse_zone(name: Str) -> Zone {
   clocks
 }
 
-fn parse_limit(measure: Measure, amount_text: Str, window_text: Str) -> Limit {
+fn parse_limit(measure: Measure, amount_text: Str, window_text: Str) -> RollingLimit {
   amount = parse_length(amount_text)
   window = parse_length(window_text)
   if amount >= window {
     fail Problem { message: "{amount_text} has to be less than its window, {window_text}" }
   }
 
-  Limit { measure, amount, window }
+  RollingLimit { measure, amount, window }
 }
 
 fn parse_length(text: Str) -> Int {

@@ -11,8 +11,8 @@ test "an agreement is read, past comments, blank lines and a byte-order mark" {
   agreed = parse(text + "at least 35h of rest in any 7d")
   expect agreed.zone.name() == "Europe/London" and agreed.on_call == :rest
   expect agreed.limits == [
-    Limit { measure: :work, amount: 750, window: 1440 },
-    Limit { measure: :rest, amount: 2100, window: 10_080 },
+    RollingLimit { measure: :work, amount: 750, window: 1440 },
+    RollingLimit { measure: :rest, amount: 2100, window: 10_080 },
   ]
 }
 
@@ -58,7 +58,7 @@ test "every limit is read, in order, and only an exact repeat is left out" (
   first: LimitLine,
   others: List<LimitLine>,
 ) {
-  var text = copy settings, expected = List<Limit>()
+  var text = copy settings, expected = List<RollingLimit>()
   for line in [first] + others {
     (amount_text, amount) = [("1m", 1), ("11h", 660), ("11h01", 661)][line.amount]
     (window_text, window) = [("24h", 1440), ("1d", 1440), ("17w", 171_360)][line.window]
@@ -66,7 +66,7 @@ test "every limit is read, in order, and only an exact repeat is left out" (
     text.add("{bound} {amount_text} of {line.measure.name} in any {window_text}")
     text.add(if line.has_comment { "# at most 1h of work in any 2h\n\n" } else { "\n" })
 
-    limit = Limit { measure: line.measure, amount, window }
+    limit = RollingLimit { measure: line.measure, amount, window }
     if not expected.has(limit) { expected.push(limit) }
   }
 

@@ -1,7 +1,7 @@
 // What the user is looking at, and what she can do. This module knows nothing about the screen.
 import zone { Zone }
 import ./audit { Audit }
-import ./check { Breach }
+import ./check { RollingBreach }
 import ./clock
 import ./lengths { hour }
 import ./timeline { Span }
@@ -48,11 +48,11 @@ pub fn App.show_night(edit self) {
   @viewport.frame(night, if night.has(@viewport.cursor) { @viewport.cursor } else { midnight })
 }
 
-pub fn App.selected_breach(self) -> read Breach? { @audit.breaches[try @selected] }
+pub fn App.selected_breach(self) -> read RollingBreach? { @audit.breaches[try @selected] }
 
 pub fn App.clear_selection(edit self) { @selected = none }
 
-spec fn App.shows_windows_of(self, breach: Breach) -> Bool {
+spec fn App.shows_windows_of(self, breach: RollingBreach) -> Bool {
   every last in breach.lasts.start..breach.lasts.end {
     @viewport.shows_between(last + 1 - breach.limit.window, last + 1)
   }

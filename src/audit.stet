@@ -1,25 +1,29 @@
 // All of the worker's duties, checked together against all of her limits.
-import ./agreement { Agreement, Limit, OnCall }
+import ./agreement { Agreement, RollingLimit, OnCall }
 import ./check {
-  Blame, Breach, Check, contributes, has_true_cause, is_broken, is_disturbed, is_listed, is_real,
-  is_whole_run,
+  Blame, RollingBreach, RollingCheck, contributes, has_true_cause, is_broken, is_disturbed,
+  is_listed, is_real, is_whole_run,
 }
 import ./schedule { Duty, Kind }
 import ./timeline { Span, Timeline, covers, has_gap_of, is_whole_gap }
 
 pub type Audit {
   pub readonly agreement: Agreement,
-  pub readonly duties: List<Duty>,       // in order of their starts
+  pub readonly duties: List<Duty>,  // in order of their starts
   pub readonly departments: List<Text>,  // in order of their first duties
-  pub readonly extent: Span,             // from the start of the first duty to the end of the last
-  pub readonly disturbed: Timeline,      // the minutes in which she can't rest
-  pub readonly checks: List<Check>,      // one for each limit
-  pub readonly breaches: List<Breach>,   // in order of their minutes
+  pub readonly extent: Span,  // from the start of the first duty to the end of the last
+  pub readonly disturbed: Timeline,  // the minutes in which she can't rest
+  pub readonly checks: List<RollingCheck>,  // one for each limit
+  pub readonly breaches: List<RollingBreach>,  // in order of their minutes
   by_kind: List<Timeline>,
 }
 
 // Checks one limit, and lists its breaches.
-fn check_limit(duties: [Duty], on_call: OnCall, limit: Limit) -> (Check, List<Breach>) {
+fn check_limit(
+  duties: [Duty],
+  on_call: OnCall,
+  limit: RollingLimit,
+) -> (RollingCheck, List<RollingBreach>) {
   claim result.0.limit == limit and result.0.is_true_of(duties, on_call)
   claim every last: Int {
     is_listed(result.1, limit, last) == is_broken(duties, on_call, limit, last)
@@ -30,7 +34,7 @@ fn check_limit(duties: [Duty], on_call: OnCall, limit: Limit) -> (Check, List<Br
   claim every breach in result.1 { has_true_cause(breach, duties, on_call) }
   claim result.1.all_distinct(breach => (breach.limit, breach.lasts))
 
-  checked = Check(duties, on_call, limit)
+  checked = RollingCheck(duties, on_call, limit)
   breaches = checked.breaches()
   (checked, breaches)
 }
@@ -79,7 +83,7 @@ pub fn Audit.new(duties: [Duty], agreement: Agreement) -> Audit {
 
   claim every kind: Kind { is_lane(result.timeline_of(kind), duties, kind) }
 
-  var checks = List<Check>(), breaches = List<Breach>()
+  var checks = List<RollingCheck>(), breaches = List<RollingBreach>()
   for at, limit in agreement.limits {
     invariant checks.size == at
 
@@ -149,13 +153,13 @@ pub fn Audit.duties_in(self, range: Span) -> List<Duty> {
   @duties.filter(duty => duty.span.overlaps(range))
 }
 
-pub fn Audit.contributors(self, breach: Breach) -> List<Duty> {
+pub fn Audit.contributors(self, breach: RollingBreach) -> List<Duty> {
   claim result == @duties.filter(duty => contributes(duty, breach, @agreement.on_call))
 
   @duties.filter(duty => breach.is_caused_by(duty, @agreement.on_call))
 }
 
-pub fn Audit.blamed(self, breach: Breach, blame: Blame) -> List<Duty> {
+pub fn Audit.blamed(self, breach: RollingBreach, blame: Blame) -> List<Duty> {
   @duties.filter(duty => breach.blame(duty, @agreement.on_call) == blame)
 }
 

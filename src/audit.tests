@@ -1,13 +1,13 @@
-import ./agreement { Limit, OnCall }
+import ./agreement { RollingLimit, OnCall }
 import ./lengths { hour }
 import ./samples { SmallDuty, SmallLimit, daily_rest, duty, hours, london, span }
 
-fn audit_of(duties: [Duty], limit: Limit, on_call: OnCall = :rest) -> Audit {
+fn audit_of(duties: [Duty], limit: RollingLimit, on_call: OnCall = :rest) -> Audit {
   Audit(duties, Agreement { zone: london(), on_call, limits: [limit] })
 }
 
 test "two schedules that are each within a limit break it where they join" {
-  weekly = Limit { measure: :work, amount: 72 * hour, window: 168 * hour }
+  weekly = RollingLimit { measure: :work, amount: 72 * hour, window: 168 * hour }
   surgery = [0, 1, 2, 3].map(day => duty(:shift, 24 * day + 8, 24 * day + 20, "Surgery"))
   medicine = [4, 5, 6].map(day => duty(:shift, 24 * day + 8, 24 * day + 20, "Medicine"))
   expect audit_of(surgery, weekly).breaches == [] and audit_of(medicine, weekly).breaches == []
@@ -27,7 +27,7 @@ test "the longest break is the longer half of a broken rest" {
 
 // Whether some window breaks the limit, worked out another way. For rest, this is how a person
 // would check: whenever work resumes after a full rest, another has to fit in the next window.
-fn is_broken_by_hand(duties: [Duty], on_call: OnCall, limit: Limit) -> Bool {
+fn is_broken_by_hand(duties: [Duty], on_call: OnCall, limit: RollingLimit) -> Bool {
   on_call_counts = on_call is :work or (on_call is :neither and limit.measure is :rest)
   var busy = List.filled(400, false)
   for each in duties {
@@ -87,7 +87,7 @@ test "another duty never hides a breach, and loading the same ones twice changes
 }
 
 test "a run of broken windows is one breach, shown by the earliest of its worst" {
-  limit = Limit { measure: :work, amount: 10 * hour, window: 24 * hour }
+  limit = RollingLimit { measure: :work, amount: 10 * hour, window: 24 * hour }
   audit = audit_of([duty(:shift, 100, 112), duty(:shift, 0, 11), duty(:shift, 20, 23)], limit)
   expect audit.breaches.map(breach => (breach.lasts, breach.worst.window)) == [
     (span(10 * hour, 28 * hour - 1), hours(-1, 23)),

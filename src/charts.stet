@@ -2,7 +2,7 @@
 // no zoom can hide a breach. Taller is always worse, which for rest means less of it.
 import extra/tui { Frame, Style }
 import ./app { App }
-import ./check { Check }
+import ./check { RollingCheck }
 import ./lengths
 import ./plot { faint }
 
@@ -53,7 +53,7 @@ fn Scale.bar_height(self, load: Int) -> Int {
   @rows_below * 8 + plot.eighths(load - @cap, @excess, @rows_above)
 }
 
-fn draw_chart(edit frame: Frame, app: App, checked: Check, top: Int, height: Int) {
+fn draw_chart(edit frame: Frame, app: App, checked: RollingCheck, top: Int, height: Int) {
   draw_names(edit frame, app, checked, top, height)
   scale = scale_for(checked.cap(), checked.worst_in(app.audit.extent).load, height)
   for column in 0..app.viewport.columns {
@@ -71,7 +71,7 @@ fn draw_chart(edit frame: Frame, app: App, checked: Check, top: Int, height: Int
   }
 }
 
-fn draw_names(edit frame: Frame, app: App, checked: Check, top: Int, height: Int) {
+fn draw_names(edit frame: Frame, app: App, checked: RollingCheck, top: Int, height: Int) {
   limit = checked.limit
   bound = match limit.measure {
     :work => "≤"

@@ -1,4 +1,4 @@
-import ./agreement { Agreement, Limit }
+import ./agreement { Agreement, RollingLimit }
 import ./audit { Audit }
 import ./lengths { hour }
 import ./samples { daily_rest, duty, london }
@@ -11,11 +11,11 @@ fn drawn(app: App, rows: Int) -> List<Row> {
 }
 
 // Goes by the limit's own words, and not by its cap.
-fn breaks(minutes: Int, limit: Limit) -> Bool {
+fn breaks(minutes: Int, limit: RollingLimit) -> Bool {
   if limit.measure is :work { minutes > limit.amount } else { minutes < limit.amount }
 }
 
-fn expect_chart(rows: [Row], app: App, checked: Check) {
+fn expect_chart(rows: [Row], app: App, checked: RollingCheck) {
   limit = checked.limit
   bound = if limit.measure is :work { "≤" } else { "≥" }
   (amount, window) = (lengths.in_hours(limit.amount), lengths.in_hours(limit.window))
@@ -73,7 +73,7 @@ test "with room for one chart, it's the selected breach's" (scene: Scene) {
 }
 
 test "bars are in proportion, for work and for lack of rest" {
-  limit = each(daily_rest, Limit { measure: :work, amount: 13 * hour, window: 24 * hour })
+  limit = each(daily_rest, RollingLimit { measure: :work, amount: 13 * hour, window: 24 * hour })
   var app =
     App(Audit([duty(:shift, 0, 20)], Agreement { zone: london(), on_call: :rest, limits: [limit] }))
   app.resize(41)

@@ -5,7 +5,7 @@
 // in 24 is the same as no more than 13 without it.
 part check_spec
 
-import ./agreement { Limit, Measure, OnCall }
+import ./agreement { RollingLimit, Measure, OnCall }
 import ./rolling { RollingTotal }
 import ./schedule { Duty }
 import ./timeline { Span, Timeline, covers }
@@ -32,10 +32,10 @@ pub fn merge(duties: [Duty], measure: Measure, on_call: OnCall) -> Timeline {
   Timeline.of(duties.filter(duty => counts(duty, measure, on_call)).map(duty => duty.span))
 }
 
-pub type Check { pub readonly limit: Limit, totals: RollingTotal }
+pub type RollingCheck { pub readonly limit: RollingLimit, totals: RollingTotal }
   claim @totals.window == @limit.window
 
-pub fn Check.new(duties: [Duty], on_call: OnCall, limit: Limit) -> Check {
+pub fn RollingCheck.new(duties: [Duty], on_call: OnCall, limit: RollingLimit) -> RollingCheck {
   claim result.limit == limit and result.is_true_of(duties, on_call)
 
   merged = merge(duties, limit.measure, on_call)
@@ -50,11 +50,11 @@ pub fn Check.new(duties: [Duty], on_call: OnCall, limit: Limit) -> Check {
     totals_agree(counted.spans, duties, on_call, limit, last)
   }
 
-  Check { limit, totals: RollingTotal(counted, limit.window) }
+  RollingCheck { limit, totals: RollingTotal(counted, limit.window) }
 }
 
 // The most that a window's `load` can be without breaking the limit.
-pub fn Check.cap(self) -> Int {
+pub fn RollingCheck.cap(self) -> Int {
   match @limit.measure {
     :work => @limit.amount
     :rest => @limit.window - @limit.amount
@@ -66,7 +66,7 @@ pub fn Check.cap(self) -> Int {
 pub data Finding { window: Span, minutes: Int, load: Int }
 
 // Returns the worst of the windows whose last minutes are in `lasts`, and the earliest in a tie.
-pub fn Check.worst_in(self, lasts: Span) -> Finding {
+pub fn RollingCheck.worst_in(self, lasts: Span) -> Finding {
   claim @is_worst(result, lasts)
 
   peak = @totals.peak(lasts)
@@ -82,9 +82,9 @@ pub fn Check.worst_in(self, lasts: Span) -> Finding {
 
 // A run of windows, each a minute after the last, that all break a limit. `lasts` has their last
 // minutes. The duties in `cause` are the ones that contribute to the worst of them.
-pub data Breach { limit: Limit, lasts: Span, worst: Finding, cause: Span }
+pub data RollingBreach { limit: RollingLimit, lasts: Span, worst: Finding, cause: Span }
 
-pub fn Check.breaches(self) -> List<Breach> {
+pub fn RollingCheck.breaches(self) -> List<RollingBreach> {
   claim every last: Int { is_listed(result, @limit, last) == (@load_at(last) > @cap()) }
   claim every breach in result {
     breach.limit == @limit and @is_worst(breach.worst, breach.lasts)
@@ -99,13 +99,13 @@ pub fn Check.breaches(self) -> List<Breach> {
 
   @totals.above(@cap()).spans.map(lasts => {
     worst = @worst_in(lasts)
-    Breach { limit: @limit, lasts, worst, cause: @cause_of(worst.window) }
+    RollingBreach { limit: @limit, lasts, worst, cause: @cause_of(worst.window) }
   })
 }
 
 // A lack of rest is caused by the whole stretch between two full rests, including the duty that
 // cut the last break short, which may be outside the window.
-fn Check.cause_of(self, window: Span) -> Span {
+fn RollingCheck.cause_of(self, window: Span) -> Span {
   claim @is_cause(result, window)
 
   match @limit.measure {
@@ -118,20 +118,22 @@ fn Check.cause_of(self, window: Span) -> Span {
 }
 
 // Where the breach is on the timeline, which is the last minute of its worst window.
-pub fn Breach.minute(self) -> Int { @worst.window.end - 1 }
+pub fn RollingBreach.minute(self) -> Int { @worst.window.end - 1 }
 
 // From the end of the breach's first window to the end of the next one that keeps the limit.
-pub fn Breach.broken_span(self) -> Span { Span { start: @lasts.start + 1, end: @lasts.end + 1 } }
+pub fn RollingBreach.broken_span(self) -> Span {
+  Span { start: @lasts.start + 1, end: @lasts.end + 1 }
+}
 
 // The time in which a duty can contribute to the breach. For work, that's all of its windows.
-pub fn Breach.reach(self) -> Span {
+pub fn RollingBreach.reach(self) -> Span {
   match @limit.measure {
     :work => Span { start: @lasts.start + 1 - @limit.window, end: @lasts.end }
     :rest => @cause
   }
 }
 
-pub fn Breach.is_caused_by(self, duty: Duty, on_call: OnCall) -> Bool {
+pub fn RollingBreach.is_caused_by(self, duty: Duty, on_call: OnCall) -> Bool {
   claim result == contributes(duty, self, on_call)
 
   reach = @reach()
@@ -156,7 +158,7 @@ pub fn Breach.is_caused_by(self, duty: Duty, on_call: OnCall) -> Bool {
 // Whether a duty contributes to a breach's worst window, or only to others.
 pub type Blame = worst | other
 
-pub fn Breach.blame(self, duty: Duty, on_call: OnCall) -> Blame? {
+pub fn RollingBreach.blame(self, duty: Duty, on_call: OnCall) -> Blame? {
   claim (result is not none) == contributes(duty, self, on_call)
 
   if not @is_caused_by(duty, on_call) { return none }

@@ -1,11 +1,11 @@
 import ./lengths { hour }
 import ./samples { daily_rest, duty, hours, span }
 
-fn breaches(duties: [Duty], limit: Limit, on_call: OnCall = :rest) -> List<Breach> {
-  Check(duties, on_call, limit).breaches()
+fn breaches(duties: [Duty], limit: RollingLimit, on_call: OnCall = :rest) -> List<RollingBreach> {
+  RollingCheck(duties, on_call, limit).breaches()
 }
 
-const daily_work = Limit { measure: :work, amount: 13 * hour, window: 24 * hour }
+const daily_work = RollingLimit { measure: :work, amount: 13 * hour, window: 24 * hour }
 
 test "a limit can be met exactly, and one minute more breaks it" {
   limit = each(daily_work, daily_rest)

@@ -22,7 +22,7 @@ spec fn is_resting(duties: [Duty], on_call: OnCall, length: Int, minute: Int) ->
 }
 
 // The minutes of work or of rest in the limit's window that has this last minute.
-spec fn measured(duties: [Duty], on_call: OnCall, limit: Limit, last: Int) -> Int {
+spec fn measured(duties: [Duty], on_call: OnCall, limit: RollingLimit, last: Int) -> Int {
   window = range_list(last + 1 - limit.window, last + 1)
   match limit.measure {
     :work => window.count(minute => is_working(duties, on_call, minute))
@@ -30,38 +30,38 @@ spec fn measured(duties: [Duty], on_call: OnCall, limit: Limit, last: Int) -> In
   }
 }
 
-pub spec fn is_broken(duties: [Duty], on_call: OnCall, limit: Limit, last: Int) -> Bool {
+pub spec fn is_broken(duties: [Duty], on_call: OnCall, limit: RollingLimit, last: Int) -> Bool {
   match limit.measure {
     :work => measured(duties, on_call, limit, last) > limit.amount
     :rest => measured(duties, on_call, limit, last) < limit.amount
   }
 }
 
-spec fn load(duties: [Duty], on_call: OnCall, limit: Limit, last: Int) -> Int {
+spec fn load(duties: [Duty], on_call: OnCall, limit: RollingLimit, last: Int) -> Int {
   match limit.measure {
     :work => measured(duties, on_call, limit, last)
     :rest => limit.window - measured(duties, on_call, limit, last)
   }
 }
 
-spec fn adds_to_load(duties: [Duty], on_call: OnCall, limit: Limit, minute: Int) -> Bool {
+spec fn adds_to_load(duties: [Duty], on_call: OnCall, limit: RollingLimit, minute: Int) -> Bool {
   match limit.measure {
     :work => is_working(duties, on_call, minute)
     :rest => not is_resting(duties, on_call, limit.amount, minute)
   }
 }
 
-spec fn Check.load_at(self, last: Int) -> Int {
+spec fn RollingCheck.load_at(self, last: Int) -> Int {
   rolling.window_total(@totals.counted.spans, @limit.window, last)
 }
 
-pub spec fn Check.is_true_of(self, duties: [Duty], on_call: OnCall) -> Bool {
+pub spec fn RollingCheck.is_true_of(self, duties: [Duty], on_call: OnCall) -> Bool {
   every last: Int { @load_at(last) == load(duties, on_call, @limit, last) } and every minute: Int {
     covers(@totals.counted.spans, minute) == adds_to_load(duties, on_call, @limit, minute)
   }
 }
 
-spec fn Check.is_worst(self, finding: Finding, lasts: Span) -> Bool {
+spec fn RollingCheck.is_worst(self, finding: Finding, lasts: Span) -> Bool {
   lasts.start < finding.window.end <= lasts.end
     and finding.window.end - finding.window.start == @limit.window
     and finding.load == @load_at(finding.window.end - 1)
@@ -71,14 +71,14 @@ spec fn Check.is_worst(self, finding: Finding, lasts: Span) -> Bool {
     and every last in lasts.start..finding.window.end - 1 { @load_at(last) < finding.load }
 }
 
-pub spec fn is_listed(breaches: [Breach], limit: Limit, last: Int) -> Bool {
+pub spec fn is_listed(breaches: [RollingBreach], limit: RollingLimit, last: Int) -> Bool {
   any breach in breaches {
     breach.limit == limit and breach.lasts.start <= last < breach.lasts.end
   }
 }
 
 // Whether the breach's worst window really breaks its limit, and has the hours that it gives.
-pub spec fn is_real(breach: Breach, duties: [Duty], on_call: OnCall) -> Bool {
+pub spec fn is_real(breach: RollingBreach, duties: [Duty], on_call: OnCall) -> Bool {
   window = breach.worst.window
   window.end - window.start == breach.limit.window
     and is_broken(duties, on_call, breach.limit, window.end - 1)
@@ -92,7 +92,7 @@ pub spec fn is_worst_of(
   lasts: Span,
   duties: [Duty],
   on_call: OnCall,
-  limit: Limit,
+  limit: RollingLimit,
 ) -> Bool {
   found = finding.window.end - 1
   lasts.start <= found < lasts.end
@@ -104,7 +104,7 @@ pub spec fn is_worst_of(
 }
 
 // Whether the breach is a whole run of broken windows, and is shown by the worst of them.
-pub spec fn is_whole_run(breach: Breach, duties: [Duty], on_call: OnCall) -> Bool {
+pub spec fn is_whole_run(breach: RollingBreach, duties: [Duty], on_call: OnCall) -> Bool {
   (limit, lasts) = (breach.limit, breach.lasts)
   is_worst_of(breach.worst, lasts, duties, on_call, limit) and every last: Int {
     if lasts.start - 1 <= last <= lasts.end {
@@ -115,7 +115,7 @@ pub spec fn is_whole_run(breach: Breach, duties: [Duty], on_call: OnCall) -> Boo
 
 // Whether the breach's `cause` is its window, for work. For rest, it has to be the whole stretch
 // between two full rests, and the only such stretch that the window meets.
-pub spec fn has_true_cause(breach: Breach, duties: [Duty], on_call: OnCall) -> Bool {
+pub spec fn has_true_cause(breach: RollingBreach, duties: [Duty], on_call: OnCall) -> Bool {
   (window, cause) = (breach.worst.window, breach.cause)
   match breach.limit.measure {
     :work => cause == window
@@ -134,7 +134,7 @@ spec fn has_work_in(duty: Duty, on_call: OnCall, from: Int, to: Int) -> Bool {
 
 // Whether this duty, by itself, has her working in one of the breach's windows, or keeps her from
 // resting in some minute of its `cause`.
-pub spec fn contributes(duty: Duty, breach: Breach, on_call: OnCall) -> Bool {
+pub spec fn contributes(duty: Duty, breach: RollingBreach, on_call: OnCall) -> Bool {
   match breach.limit.measure {
     :work => any last in breach.lasts.start..breach.lasts.end {
       has_work_in(duty, on_call, last + 1 - breach.limit.window, last + 1)
@@ -145,7 +145,7 @@ pub spec fn contributes(duty: Duty, breach: Breach, on_call: OnCall) -> Bool {
   }
 }
 
-spec fn Check.is_cause(self, cause: Span, window: Span) -> Bool {
+spec fn RollingCheck.is_cause(self, cause: Span, window: Span) -> Bool {
   match @limit.measure {
     :work => cause == window
     :rest => cause.start < window.end and window.start < cause.end and every minute: Int {
@@ -158,7 +158,12 @@ spec fn Check.is_cause(self, cause: Span, window: Span) -> Bool {
 
 // What a chart's column is drawn from: the worst of the windows that end in it, whose load is over
 // the cap exactly when one of them breaks the limit. So no zoom hides a breach, or invents one.
-pub proof fn columns_are_true(checked: Check, duties: [Duty], on_call: OnCall, column: Span) {
+pub proof fn columns_are_true(
+  checked: RollingCheck,
+  duties: [Duty],
+  on_call: OnCall,
+  column: Span,
+) {
   require checked.is_true_of(duties, on_call)
   claim is_worst_of(checked.worst_in(column), column, duties, on_call, checked.limit)
   claim (checked.worst_in(column).load > checked.cap())
@@ -167,7 +172,7 @@ pub proof fn columns_are_true(checked: Check, duties: [Duty], on_call: OnCall, c
 
 // "Broken for" has just the times at which the breach's windows end, and can't be made longer at
 // either end. So no overload looks shorter than it is, or longer.
-pub proof fn broken_span_is_true(breach: Breach, duties: [Duty], on_call: OnCall) {
+pub proof fn broken_span_is_true(breach: RollingBreach, duties: [Duty], on_call: OnCall) {
   require is_whole_run(breach, duties, on_call)
 
   spec span = breach.broken_span()
@@ -182,7 +187,7 @@ pub proof fn broken_span_is_true(breach: Breach, duties: [Duty], on_call: OnCall
 
 // A duty is blamed for the worst window exactly when it has work there. For too little rest, every
 // duty that contributes is.
-pub proof fn worst_is_blamed(breach: Breach, duties: [Duty], on_call: OnCall, duty: Duty) {
+pub proof fn worst_is_blamed(breach: RollingBreach, duties: [Duty], on_call: OnCall, duty: Duty) {
   require is_whole_run(breach, duties, on_call), has_true_cause(breach, duties, on_call)
   claim (breach.blame(duty, on_call) == :worst) == match breach.limit.measure {
     :work => has_work_in(duty, on_call, breach.worst.window.start, breach.worst.window.end)
@@ -217,7 +222,13 @@ pub proof fn halves_are_not_rest(
     and is_disturbed(duties, on_call, after.span.start)
 }
 
-proof fn totals_agree(counted: [Span], duties: [Duty], on_call: OnCall, limit: Limit, last: Int) {
+proof fn totals_agree(
+  counted: [Span],
+  duties: [Duty],
+  on_call: OnCall,
+  limit: RollingLimit,
+  last: Int,
+) {
   require every minute in last + 1 - limit.window..last + 1 {
     covers(counted, minute) == match limit.measure {
       :work => is_working(duties, on_call, minute)

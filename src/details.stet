@@ -2,7 +2,7 @@
 import extra/term_ui as ui
 import extra/tui { Run, Style }
 import ./app { App }
-import ./check { Breach }
+import ./check { RollingBreach }
 import ./clock
 import ./lengths { in_hours }
 import ./plot
@@ -71,7 +71,7 @@ fn show_breach(app: App, at: Size, columns: Size) {
 
 // Returns the lines that give the worst window, and how long the limit is broken. A span that
 // doesn't fit after its heading gets a line of its own, which is always wide enough.
-fn summary(app: App, breach: Breach, columns: Size) -> List<Text> {
+fn summary(app: App, breach: RollingBreach, columns: Size) -> List<Text> {
   broken = breach.broken_span()
   var lines = List<Text>()
   for (heading, span) in [
@@ -87,7 +87,7 @@ fn summary(app: App, breach: Breach, columns: Size) -> List<Text> {
 }
 
 // Says what the breach's worst window holds, and how far that is from the limit.
-pub fn outcome(breach: Breach) -> Text {
+pub fn outcome(breach: RollingBreach) -> Text {
   (minutes, amount) = (breach.worst.minutes, breach.limit.amount)
   match breach.limit.measure {
     :work => "{in_hours(minutes)} of work, {in_hours(minutes - amount)} over"
@@ -101,7 +101,7 @@ pub fn departments(duties: [Duty]) -> Text {
 
 // A list with a new name starts at its top. If it's for a breach of too much work, each duty has
 // its mark, and one that's partly in the worst window says how much is inside.
-fn list_duties(app: App, name: Str, duties: [Duty], overload: Breach?) {
+fn list_duties(app: App, name: Str, duties: [Duty], overload: RollingBreach?) {
   ui.scroll_list(name, duties.size, at => {
     duty = duties[at]
     var mark = "", length = in_hours(duty.span.length())

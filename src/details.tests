@@ -1,4 +1,4 @@
-import ./agreement { Limit }
+import ./agreement { RollingLimit }
 import ./samples { london }
 import ./scenes { Scene }
 
@@ -64,7 +64,7 @@ test "a breach's panel gives its window, its hours and each duty behind it" (sce
 }
 
 // Judges the one window that ends at this time, by the limit's own words.
-fn is_broken_at(app: App, limit: Limit, end: Int) -> Bool {
+fn is_broken_at(app: App, limit: RollingLimit, end: Int) -> Bool {
   checked = app.audit.checks.first_where(each => each.limit == limit) else panic("it's checked")
   minutes = checked.worst_in(samples.span(end - 1, end)).minutes
   if limit.measure is :work { minutes > limit.amount } else { minutes < limit.amount }

@@ -1,4 +1,4 @@
-import ./agreement { Agreement, Limit, OnCall }
+import ./agreement { Agreement, RollingLimit, OnCall }
 import ./audit { Audit }
 import ./lengths { hour }
 import ./samples { duty, london }
@@ -119,7 +119,7 @@ test "on-call is highlighted, and breaks her rest, just as the agreement says" {
   )
   is_work_limit = each(true, false)
   limit = if is_work_limit {
-    Limit { measure: :work, amount: 14 * hour, window: 26 * hour }
+    RollingLimit { measure: :work, amount: 14 * hour, window: 26 * hour }
   } else {
     samples.daily_rest
   }

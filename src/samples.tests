@@ -1,7 +1,7 @@
 // Values that several modules' tests share.
 import tzdata
 import zone { Zone }
-import ./agreement { Limit, Measure }
+import ./agreement { RollingLimit, Measure }
 import ./lengths { hour }
 import ./schedule { Duty, Kind }
 import ./timeline { Span }
@@ -20,8 +20,8 @@ pub data SmallLimit { measure: Measure, amount: SmallLength, slack: SmallLength 
 
 pub fn SmallDuty.duty(self) -> Duty { Duty { kind: @kind, span: @span.span(), department: "Ward" } }
 
-pub fn SmallLimit.limit(self) -> Limit {
-  Limit { measure: @measure, amount: @amount, window: @amount + @slack }
+pub fn SmallLimit.limit(self) -> RollingLimit {
+  RollingLimit { measure: @measure, amount: @amount, window: @amount + @slack }
 }
 
 pub fn london() -> Zone {
@@ -35,4 +35,4 @@ pub fn duty(kind: Kind, start: Int, end: Int, department: Str = "Ward") -> Duty 
   Duty { kind, span: hours(start, end), department }
 }
 
-pub const daily_rest = Limit { measure: :rest, amount: 11 * hour, window: 24 * hour }
+pub const daily_rest = RollingLimit { measure: :rest, amount: 11 * hour, window: 24 * hour }

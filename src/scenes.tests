@@ -1,7 +1,7 @@
 // Generated things to look at, and a way to read the screen cell by cell. The audit is proved, so
 // the tests that use these check that each cell says what the audit does.
 import extra/tui { Frame, Style }
-import ./agreement { Agreement, Limit, OnCall }
+import ./agreement { Agreement, RollingLimit, OnCall }
 import ./app { App }
 import ./audit { Audit }
 import ./plot
@@ -24,7 +24,7 @@ pub fn Scene.audit(self) -> Audit {
     Duty { ..each.duty(), department: if is_in_clinic { "Clinic" } else { "Ward" } }
   })
 
-  var limits: List<Limit> = [@limits.0.limit()]
+  var limits: List<RollingLimit> = [@limits.0.limit()]
   limits.push_unique(@limits.1.limit())
   Audit([@first.duty()] + others, Agreement { zone: london(), on_call: @on_call, limits })
 }

@@ -1,6 +1,6 @@
 // A Session runs the view with no terminal.
 import tzdata
-import ./agreement { Agreement, Limit, Measure }
+import ./agreement { Agreement, RollingLimit, Measure }
 import ./audit { Audit }
 import ./example
 import ./lengths { hour }
@@ -46,12 +46,12 @@ test "a terminal that's too small says so" {
   expect screen_after("", size: each((59, 24), (80, 17))).contains("at least 60 by 18")
 }
 
-fn audit_of(duties: [Duty], take limits: List<Limit>) -> Audit {
+fn audit_of(duties: [Duty], take limits: List<RollingLimit>) -> Audit {
   Audit(duties, Agreement { zone: london(), on_call: :rest, limits })
 }
 
 test "a breach of one minute crosses the line, even with the whole year on the screen" {
-  limit = Limit { measure: :work, amount: 13 * hour, window: 24 * hour }
+  limit = RollingLimit { measure: :work, amount: 13 * hour, window: 24 * hour }
   extra = each(0, 1)
   long_day = Duty { ..duty(:shift, 0, 1), span: span(4000 * hour, 4013 * hour + extra) }
   screen =
@@ -61,8 +61,12 @@ test "a breach of one minute crosses the line, even with the whole year on the s
 }
 
 test "charts that don't fit can be turned to" {
-  limits =
-    List.filled_by(9, at => Limit { measure: :work, amount: (at + 1) * hour, window: 24 * hour })
+  limits = List.filled_by(9, at => RollingLimit {
+    measure: :work,
+    amount: (at + 1) * hour,
+    window: 24 * hour,
+  })
+
   audit = audit_of([duty(:shift, 0, 1)], limits)
   expect screen_after("", audit).contains("more charts")
     and not screen_after("", audit).contains("≤9h")
@@ -96,7 +100,7 @@ test "a breach of rest gives the longest break, and a night's real length" {
 }
 
 test "a shift that's partly in the window says how much counts" {
-  limit = Limit { measure: :work, amount: 13 * hour, window: 24 * hour }
+  limit = RollingLimit { measure: :work, amount: 13 * hour, window: 24 * hour }
   screen = screen_after("n", audit_of([duty(:shift, 0, 10), duty(:shift, 20, 30)], [limit]))
   expect screen.contains("14h of work, 1h over") and screen.contains("4h of 10h")
 }
@@ -139,7 +143,7 @@ test "the last of hundreds of breaches is counted, listed and reached" {
 }
 
 test "a long list of duties scrolls to its end, and the next breach's starts at its top" {
-  limit = Limit { measure: :work, amount: 59 * hour, window: 28 * day }
+  limit = RollingLimit { measure: :work, amount: 59 * hour, window: 28 * day }
   departments = ["Ward", "Clinic", "Theatre"]
   duties = List.filled_by(120, at => {
     start = 2 * at + at / 60 * 2000
@@ -190,7 +194,7 @@ fn odd_audit() -> Audit {
     + "shift,0000-01-01 00:00+23:59,0000-01-03 00:00Z,救急\n"
     + "on-call,1800-01-01 00:00Z,2027-01-01 00:00,\x1b[2J\n"
     + "call-out,9999-12-31 00:00,9999-12-31 23:59Z,\n"
-  century = Limit { measure: :work, amount: 1, window: 36_600 * day }
+  century = RollingLimit { measure: :work, amount: 1, window: 36_600 * day }
   var duties = schedule.parse(rows, "", london()) catch _ { panic("those are real times") }
 
   // This is later than any zone's last time.
@@ -229,7 +233,7 @@ test "minus doesn't zoom in when the screen already has more than the whole sche
 }
 
 test "a window of a year doesn't seem to end before it starts" {
-  limit = Limit { measure: :work, amount: 7 * hour, window: 52 * week }
+  limit = RollingLimit { measure: :work, amount: 7 * hour, window: 52 * week }
   screen = screen_after("n", audit_of([duty(:shift, 8000, 8008)], [limit]))
   expect screen.contains("Mon 1 Dec 1969 17:00 – Mon 30 Nov 1970 17:00")
 }
@@ -352,7 +356,12 @@ test "at any size, a breach's hours and times are all there, with a duty in sigh
 ) {
   // No offset has a longer name than Chatham's +1245.
   clocks = tzdata.load(each("Europe/London", "Pacific/Chatham")) else panic("it's a real zone")
-  limit = Limit { measure, amount: amount.minutes(), window: amount.minutes() + slack.minutes() }
+  limit = RollingLimit {
+    measure,
+    amount: amount.minutes(),
+    window: amount.minutes() + slack.minutes(),
+  }
+
   start = clock.parse("2026-10-24 20:00", clocks)
   length = max(amount.minutes(), slack.minutes()) + extra.minutes()
   shift = Duty { kind: :shift, span: span(start, start + length), department: "Ward" }
