@@ -1,7 +1,7 @@
 // The worker's own agreement: her clocks, what being on call counts as, and her limits.
 import tzdata
 import zone { Zone }
-import ./lengths
+import ./lengths { day }
 import ./problem { Problem }
 
 pub table OnCall | is_work: Bool | breaks_rest: Bool | wording: Str {
@@ -15,6 +15,18 @@ pub type Measure = work | rest
 // At most `amount` minutes of work, or at least `amount` minutes of continuous rest, in any
 // `window` minutes.
 pub data RollingLimit { measure: Measure, amount: Int, window: Int } where 0 < amount < window
+
+// Minutes after midnight, by her clocks.
+pub type TimeOfDay = Int where 0 <= it < day
+
+// A kind of date, such as "nights". A date counts as one if its period, between the times `from`
+// and `until`, holds at least `work` real minutes of work.
+pub data DateKind { name: Text, work: Int, from: TimeOfDay, until: TimeOfDay } where work > 0
+
+// How long a period lasts on an ordinary day.
+pub fn DateKind.usual_length(self) -> Int {
+  if @until > @from { @until - @from } else { @until + day - @from }
+}
 
 pub data Agreement { zone: Zone, on_call: OnCall, limits: List<RollingLimit> }
   // A limit that was listed twice would have each of its breaches listed twice.

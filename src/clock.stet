@@ -13,6 +13,20 @@ pub fn start_of_day(clocks: Zone, minute: Int) -> Int {
   clocks.start_of_day(clocks.to_local(moment(minute)).date).ms().floor_div(ms_per_minute)
 }
 
+// Returns the first minute at which the clocks show `wall` or later, whether they show it once,
+// twice or never. `wall` is in minutes since they showed the start of 1970.
+pub fn first_showing(clocks: Zone, wall: Int) -> Int {
+  var from = moment(wall - day)  // No clocks are a day ahead of UTC.
+  loop {
+    reached = max(from, moment(wall) - Duration.from_seconds(clocks.offset_at(from).seconds))
+    if clocks.next_change(from) is some(change) and change <= reached {
+      from = change
+    } else {
+      return reached.ms().ceil_div(ms_per_minute)
+    }
+  }
+}
+
 // Reads a time such as 2026-10-25 08:00, or 2026-10-25 01:30+01:00 with its offset from UTC.
 pub fn parse(text: Str, clocks: Zone) -> Int {
   // ISO 8601 also allows a date alone, but nobody could say when such a duty starts or ends.

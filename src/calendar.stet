@@ -1,0 +1,35 @@
+// The period that each date has, such as from 23:00 to 06:00 by her clocks, in real minutes.
+import zone { Zone }
+import ./agreement { DateKind }
+import ./clock
+import ./lengths { day }
+import ./timeline { Span }
+
+// It's empty if the clocks skip all of it.
+pub data Period { start: Int, end: Int } where start <= end
+
+// The periods of consecutive dates. A date is known by its position here.
+pub data Calendar { periods: List<Period> }
+  where every date in 1..periods.size { periods[date - 1].end <= periods[date].start }
+
+// A period ends within two days of its date's midnight, which is within a day of UTC's.
+const spare_dates = 3
+
+// Returns every period that shares a minute with `range`, and a few on either side.
+pub fn Calendar.new(clocks: Zone, kind: DateKind, range: Span) -> Calendar {
+  first_day = range.start.floor_div(day) - spare_dates
+  last_day = range.end.floor_div(day) + spare_dates
+  periods = List.filled_by(last_day + 1 - first_day, date => {
+    wall = (first_day + date) * day + kind.from
+    Period {
+      start: clock.first_showing(clocks, wall),
+      end: clock.first_showing(clocks, wall + kind.usual_length()),
+    }
+  })
+
+  if periods[0].end > range.start or periods[periods.size - 1].start < range.end {
+    panic("the spare dates are outside the range")
+  }
+
+  Calendar { periods }
+}
