@@ -28,6 +28,15 @@ pub fn DateKind.usual_length(self) -> Int {
   if @until > @from { @until - @from } else { @until + day - @from }
 }
 
+pub type DateCount = Int where 1 <= it <= 1000
+pub type RestLength = Int where it > 0
+
+// A run may have at most `most` dates, or else one of `least` or more is owed `rest` minutes.
+pub type RunRule = in_a_row(most: DateCount) | rest_after(least: DateCount, rest: RestLength)
+
+// A limit on runs of consecutive dates of one kind.
+pub data RunLimit { kind: DateKind, rule: RunRule }
+
 pub data Agreement { zone: Zone, on_call: OnCall, limits: List<RollingLimit> }
   // A limit that was listed twice would have each of its breaches listed twice.
   where every later in 0..limits.size { not limits[..later].has(limits[later]) }

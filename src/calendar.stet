@@ -8,6 +8,12 @@ import ./timeline { Span }
 // It's empty if the clocks skip all of it.
 pub data Period { start: Int, end: Int } where start <= end
 
+pub fn Period.span(self) -> Span {
+  require @start < @end
+
+  Span { start: @start, end: @end }
+}
+
 // The periods of consecutive dates. A date is known by its position here.
 pub data Calendar { periods: List<Period> }
   where every date in 1..periods.size { periods[date - 1].end <= periods[date].start }

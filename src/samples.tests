@@ -1,7 +1,7 @@
 // Values that several modules' tests share.
 import tzdata
 import zone { Zone }
-import ./agreement { RollingLimit, Measure }
+import ./agreement { DateKind, Measure, RollingLimit, RunLimit }
 import ./lengths { hour }
 import ./schedule { Duty, Kind }
 import ./timeline { Span }
@@ -36,3 +36,25 @@ pub fn duty(kind: Kind, start: Int, end: Int, department: Str = "Ward") -> Duty 
 }
 
 pub const daily_rest = RollingLimit { measure: :rest, amount: 11 * hour, window: 24 * hour }
+
+// Generated rotas keep to whole hours of about ten days, so that dates often count in a row, and
+// duties often start or end just where a period does.
+pub data RotaDuty { kind: Kind, date: RotaDate, start: Hour, hours: RotaHours }
+pub type RotaDate = Int where 0 <= it <= 6
+pub type Hour = Int where 0 <= it <= 23
+pub type RotaHours = Int where 1 <= it <= 60
+
+pub fn RotaDuty.duty(self) -> Duty {
+  start = 24 * @date + @start
+  duty(@kind, start, start + @hours)
+}
+
+pub data RotaLimit { work: Few, from: Hour, until: Hour, dates: Few, rest: RotaHours? }
+pub type Few = Int where 1 <= it <= 3
+
+pub fn RotaLimit.limit(self) -> RunLimit {
+  RunLimit {
+    kind: DateKind { name: "lates", work: @work * hour, from: @from * hour, until: @until * hour },
+    rule: if @rest is some(rest) { :rest_after(@dates, rest * hour) } else { :in_a_row(@dates) },
+  }
+}
