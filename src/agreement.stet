@@ -37,11 +37,19 @@ pub type RunRule = in_a_row(most: DateCount) | rest_after(least: DateCount, rest
 // A limit on runs of consecutive dates of one kind.
 pub data RunLimit { kind: DateKind, rule: RunRule }
 
-pub data Agreement { zone: Zone, on_call: OnCall, limits: List<RollingLimit> }
+pub type Limit = rolling(RollingLimit)
+
+pub data Agreement { zone: Zone, on_call: OnCall, limits: List<Limit> }
   // A limit that was listed twice would have each of its breaches listed twice.
   where every later in 0..limits.size { not limits[..later].has(limits[later]) }
 
-pub fn RollingLimit.wording(self) -> Text {
+pub fn Limit.wording(self) -> Text {
+  match self {
+    :rolling(limit) => limit.wording()
+  }
+}
+
+fn RollingLimit.wording(self) -> Text {
   bound = match @measure {
     :work => "at most"
     :rest => "at least"
@@ -52,7 +60,7 @@ pub fn RollingLimit.wording(self) -> Text {
 }
 
 // What the lines so far have said.
-type Draft { zone: Zone? = none, on_call: OnCall? = none, limits: List<RollingLimit> = [] }
+type Draft { zone: Zone? = none, on_call: OnCall? = none, limits: List<Limit> = [] }
 
 pub fn parse(text: Str) -> Agreement {
   // A CR by itself ends a line too, or a comment would swallow the limit after it.
@@ -119,14 +127,14 @@ fn parse_zone(name: Str) -> Zone {
   clocks
 }
 
-fn parse_limit(measure: Measure, amount_text: Str, window_text: Str) -> RollingLimit {
+fn parse_limit(measure: Measure, amount_text: Str, window_text: Str) -> Limit {
   amount = parse_length(amount_text)
   window = parse_length(window_text)
   if amount >= window {
     fail Problem { message: "{amount_text} has to be less than its window, {window_text}" }
   }
 
-  RollingLimit { measure, amount, window }
+  :rolling(RollingLimit { measure, amount, window })
 }
 
 fn parse_length(text: Str) -> Int {

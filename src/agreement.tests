@@ -1,3 +1,5 @@
+import ./samples { rolling_limit }
+
 const settings = "clocks: Europe/London\non-call: rest\n"
 
 // Returns the line at fault, or 0, and the message.
@@ -10,10 +12,7 @@ test "an agreement is read, past comments, blank lines and a byte-order mark" {
   text = "\u{feff}# Mine\r\n{settings}\r\n  at most 12h30 of work in any 24h # clause 4\r\n"
   agreed = parse(text + "at least 35h of rest in any 7d")
   expect agreed.zone.name() == "Europe/London" and agreed.on_call == :rest
-  expect agreed.limits == [
-    RollingLimit { measure: :work, amount: 750, window: 1440 },
-    RollingLimit { measure: :rest, amount: 2100, window: 10_080 },
-  ]
+  expect agreed.limits == [rolling_limit(:work, 750, 1440), rolling_limit(:rest, 2100, 10_080)]
 }
 
 test "a limit is shown in the words that it's read from, and once" {
@@ -58,7 +57,7 @@ test "every limit is read, in order, and only an exact repeat is left out" (
   first: LimitLine,
   others: List<LimitLine>,
 ) {
-  var text = copy settings, expected = List<RollingLimit>()
+  var text = copy settings, expected = List<Limit>()
   for line in [first] + others {
     (amount_text, amount) = [("1m", 1), ("11h", 660), ("11h01", 661)][line.amount]
     (window_text, window) = [("24h", 1440), ("1d", 1440), ("17w", 171_360)][line.window]
@@ -66,7 +65,7 @@ test "every limit is read, in order, and only an exact repeat is left out" (
     text.add("{bound} {amount_text} of {line.measure.name} in any {window_text}")
     text.add(if line.has_comment { "# at most 1h of work in any 2h\n\n" } else { "\n" })
 
-    limit = RollingLimit { measure: line.measure, amount, window }
+    limit = rolling_limit(line.measure, amount, window)
     if not expected.has(limit) { expected.push(limit) }
   }
 

@@ -4,6 +4,7 @@ import ./audit { Audit }
 import ./check { RollingBreach }
 import ./clock
 import ./lengths { hour }
+import ./limits { Breach }
 import ./timeline { Span }
 import ./viewport { Columns, Viewport }
 
@@ -48,7 +49,7 @@ pub fn App.show_night(edit self) {
   @viewport.frame(night, if night.has(@viewport.cursor) { @viewport.cursor } else { midnight })
 }
 
-pub fn App.selected_breach(self) -> read RollingBreach? { @audit.breaches[try @selected] }
+pub fn App.selected_breach(self) -> read Breach? { @audit.breaches[try @selected] }
 
 pub fn App.clear_selection(edit self) { @selected = none }
 
@@ -64,12 +65,14 @@ spec fn App.is_showing(self, at: Int) -> Bool {
   breach = @audit.breaches.get(at) else return false
   @selected is some(selected)
     and selected == at
-    and @viewport.cursor == breach.worst.window.end - 1
-    and @viewport.shows(breach.worst.window)
-    and @audit.agreement.limits.get(@first_chart) == breach.limit
-    and match breach.limit.measure {
-      :work => @shows_windows_of(breach)
-      :rest => @viewport.shows(breach.cause)
+    and @viewport.cursor == breach.window().end - 1
+    and @viewport.shows(breach.window())
+    and @audit.agreement.limits.get(@first_chart) == breach.limit()
+    and match breach {
+      :rolling(found) => match found.limit.measure {
+        :work => @shows_windows_of(found)
+        :rest => @viewport.shows(found.cause)
+      }
     }
 }
 
@@ -79,8 +82,9 @@ pub fn App.jump_to(edit self, at: Size) {
 
   breach = @audit.breaches[at]
   @selected = at
-  @viewport.frame(breach.worst.window.hull(breach.reach()), breach.minute())
-  @first_chart = @audit.agreement.limits.find(breach.limit) else panic("it breaks an agreed limit")
+  @viewport.frame(breach.window().hull(breach.reach()), breach.minute())
+  @first_chart =
+    @audit.agreement.limits.find(breach.limit()) else panic("it breaks an agreed limit")
 }
 
 // Returns the selected breach's position, unless she has moved the cursor away from it.

@@ -15,9 +15,9 @@ test "every breach can be reached in either direction, with all of its window an
 
     breach = app.audit.breaches[at]
     visible = app.viewport.visible()
-    expect visible.hull(breach.worst.window) == visible
+    expect visible.hull(breach.window()) == visible
     expect app.audit.contributors(breach).all(each => each.span.overlaps(visible))
-    expect app.audit.checks[app.first_chart].limit == breach.limit
+    expect app.audit.checks[app.first_chart].limit() == breach.limit()
   }
 }
 
@@ -36,11 +36,11 @@ test "a narrower terminal still shows the selected breach" {
   app.resize(200)
   app.jump_to(8)
   app.resize(41)
-  expect app.viewport.visible().has(app.audit.breaches[8].worst.window.start)
+  expect app.viewport.visible().has(app.audit.breaches[8].window().start)
 }
 
 test "with no breaches, a jump does nothing" {
-  agreed = Agreement { zone: london(), on_call: :rest, limits: [daily_rest] }
+  agreed = Agreement { zone: london(), on_call: :rest, limits: [:rolling(daily_rest)] }
   var app = App(Audit([duty(:shift, 9, 17)], agreed))
   app.jump_to_next()
   app.jump_to_previous()
@@ -49,7 +49,7 @@ test "with no breaches, a jump does nothing" {
 
 test "a duty that its offset puts before the year 0 is still on the timeline" {
   rows = "kind,start,end\nshift,0000-01-01 00:00+23:00,0000-01-01 01:00+23:00"
-  agreed = Agreement { zone: london(), on_call: :rest, limits: [daily_rest] }
+  agreed = Agreement { zone: london(), on_call: :rest, limits: [:rolling(daily_rest)] }
   app = App(Audit(schedule.parse(rows, "Ward", london()), agreed))
   expect app.viewport.visible().has(app.audit.extent.start)
 }

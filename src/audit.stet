@@ -1,72 +1,43 @@
 // All of the worker's duties, checked together against all of her limits.
-import ./agreement { Agreement, RollingLimit, OnCall }
-import ./check {
-  Blame, RollingBreach, RollingCheck, contributes, has_true_cause, is_broken, is_disturbed,
-  is_listed, is_real, is_whole_run,
-}
+import ./agreement { Agreement }
+import ./check { Blame, is_disturbed }
+import ./limits { Breach, Check }
 import ./schedule { Duty, Kind }
 import ./timeline { Span, Timeline, covers, has_gap_of, is_whole_gap }
 
 pub type Audit {
   pub readonly agreement: Agreement,
-  pub readonly duties: List<Duty>,  // in order of their starts
+  pub readonly duties: List<Duty>,       // in order of their starts
   pub readonly departments: List<Text>,  // in order of their first duties
-  pub readonly extent: Span,  // from the start of the first duty to the end of the last
-  pub readonly disturbed: Timeline,  // the minutes in which she can't rest
-  pub readonly checks: List<RollingCheck>,  // one for each limit
-  pub readonly breaches: List<RollingBreach>,  // in order of their minutes
+  pub readonly extent: Span,             // from the start of the first duty to the end of the last
+  pub readonly disturbed: Timeline,      // the minutes in which she can't rest
+  pub readonly checks: List<Check>,      // one for each limit
+  pub readonly breaches: List<Breach>,   // in order of their minutes
   by_kind: List<Timeline>,
-}
-
-// Checks one limit, and lists its breaches.
-fn check_limit(
-  duties: [Duty],
-  on_call: OnCall,
-  limit: RollingLimit,
-) -> (RollingCheck, List<RollingBreach>) {
-  claim result.0.limit == limit and result.0.is_true_of(duties, on_call)
-  claim every last: Int {
-    is_listed(result.1, limit, last) == is_broken(duties, on_call, limit, last)
-  }
-
-  claim every breach in result.1 { breach.limit == limit and is_real(breach, duties, on_call) }
-  claim every breach in result.1 { is_whole_run(breach, duties, on_call) }
-  claim every breach in result.1 { has_true_cause(breach, duties, on_call) }
-  claim result.1.all_distinct(breach => (breach.limit, breach.lasts))
-
-  checked = RollingCheck(duties, on_call, limit)
-  breaches = checked.breaches()
-  (checked, breaches)
 }
 
 pub fn Audit.new(duties: [Duty], agreement: Agreement) -> Audit {
   require not duties.is_empty()
 
-  // A window is part of a breach exactly when it breaks a limit.
-  claim every limit in agreement.limits {
-    every last: Int {
-      is_listed(result.breaches, limit, last) == is_broken(duties, agreement.on_call, limit, last)
-    }
-  }
-
-  claim every breach in result.breaches {
-    agreement.limits.has(breach.limit) and is_real(breach, duties, agreement.on_call)
-  }
-
-  // Each run of broken windows is one breach, and they're in the order that jumps rely on.
-  claim every breach in result.breaches { is_whole_run(breach, duties, agreement.on_call) }
-  claim result.breaches.all_distinct(breach => (breach.limit, breach.lasts))
-  claim every at in 1..result.breaches.size {
-    result.breaches[at - 1].worst.window.end <= result.breaches[at].worst.window.end
-  }
-
-  // The duties that are blamed are looked for in the right stretch of time (see `worst_is_blamed`).
-  claim every breach in result.breaches { has_true_cause(breach, duties, agreement.on_call) }
-
-  // Each limit has its chart, which is true of the duties (see `columns_are_true`).
+  // Each limit has its check, which is true of the duties (see `columns_are_true`), and all that
+  // breaks the limit is among the breaches.
   claim result.checks.size == agreement.limits.size
   claim every at, checked in result.checks {
-    checked.limit == agreement.limits[at] and checked.is_true_of(duties, agreement.on_call)
+    checked.limit() == agreement.limits[at] and checked.is_true_of(duties, agreement.on_call)
+  }
+
+  claim every checked in result.checks {
+    checked.is_listed_in(result.breaches, duties, agreement.on_call)
+  }
+
+  // Each breach is real and is listed once, and they're in the order that jumps rely on.
+  claim every breach in result.breaches {
+    agreement.limits.has(breach.limit()) and breach.is_true_of(duties, agreement.on_call)
+  }
+
+  claim result.breaches.all_distinct(breach => breach.key())
+  claim every at in 1..result.breaches.size {
+    result.breaches[at - 1].window().end <= result.breaches[at].window().end
   }
 
   // The rest of what's drawn comes from these, so none of them may lose or invent a duty.
@@ -83,23 +54,18 @@ pub fn Audit.new(duties: [Duty], agreement: Agreement) -> Audit {
 
   claim every kind: Kind { is_lane(result.timeline_of(kind), duties, kind) }
 
-  var checks = List<RollingCheck>(), breaches = List<RollingBreach>()
+  var checks = List<Check>(), breaches = List<Breach>()
   for at, limit in agreement.limits {
     invariant checks.size == at
 
-    invariant every done in agreement.limits[..at] {
-      every last: Int {
-        is_listed(breaches, done, last) == is_broken(duties, agreement.on_call, done, last)
-      }
-    }
-
+    invariant every done in checks { done.is_listed_in(breaches, duties, agreement.on_call) }
     invariant every breach in breaches {
-      agreement.limits[..at].has(breach.limit) and is_real(breach, duties, agreement.on_call)
+      agreement.limits[..at].has(breach.limit()) and breach.is_true_of(duties, agreement.on_call)
     }
 
-    invariant breaches.all_distinct(breach => (breach.limit, breach.lasts))
+    invariant breaches.all_distinct(breach => breach.key())
 
-    (checked, found) = check_limit(duties, agreement.on_call, limit)
+    (checked, found) = limits.check_limit(duties, agreement.on_call, limit)
     checks.push(checked)
     breaches.append(found)
   }
@@ -153,13 +119,13 @@ pub fn Audit.duties_in(self, range: Span) -> List<Duty> {
   @duties.filter(duty => duty.span.overlaps(range))
 }
 
-pub fn Audit.contributors(self, breach: RollingBreach) -> List<Duty> {
-  claim result == @duties.filter(duty => contributes(duty, breach, @agreement.on_call))
+pub fn Audit.contributors(self, breach: Breach) -> List<Duty> {
+  claim result == @duties.filter(duty => breach.is_due_to(duty, @agreement.on_call))
 
-  @duties.filter(duty => breach.is_caused_by(duty, @agreement.on_call))
+  @duties.filter(duty => breach.blame(duty, @agreement.on_call) is not none)
 }
 
-pub fn Audit.blamed(self, breach: RollingBreach, blame: Blame) -> List<Duty> {
+pub fn Audit.blamed(self, breach: Breach, blame: Blame) -> List<Duty> {
   @duties.filter(duty => breach.blame(duty, @agreement.on_call) == blame)
 }
 

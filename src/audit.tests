@@ -1,9 +1,16 @@
 import ./agreement { RollingLimit, OnCall }
+import ./check { RollingBreach }
 import ./lengths { hour }
-import ./samples { SmallDuty, SmallLimit, daily_rest, duty, hours, london, span }
+import ./samples {
+  SmallDuty, SmallLimit, daily_rest, duty, hours, london, rolling_breach, rolling_check, span,
+}
 
 fn audit_of(duties: [Duty], limit: RollingLimit, on_call: OnCall = :rest) -> Audit {
-  Audit(duties, Agreement { zone: london(), on_call, limits: [limit] })
+  Audit(duties, Agreement { zone: london(), on_call, limits: [:rolling(limit)] })
+}
+
+fn breaches_of(audit: Audit) -> List<RollingBreach> {
+  audit.breaches.map(breach => rolling_breach(breach))
 }
 
 test "two schedules that are each within a limit break it where they join" {
@@ -14,15 +21,15 @@ test "two schedules that are each within a limit break it where they join" {
 
   later = duty(:shift, 400, 408, "Medicine")
   joined = audit_of(medicine + [later] + surgery, weekly)
-  [breach] = joined.breaches else panic("there's one breach")
+  [breach] = breaches_of(joined) else panic("there's one breach")
   expect breach.worst.window == hours(-4, 164) and breach.worst.minutes == 84 * hour
-  expect joined.contributors(breach) == surgery + medicine
+  expect joined.contributors(:rolling(breach)) == surgery + medicine
   expect joined.departments == ["Surgery", "Medicine"] and joined.extent == hours(8, 408)
 }
 
 test "the longest break is the longer half of a broken rest" {
   audit = audit_of([duty(:shift, 9, 17), duty(:call_out, 23, 24), duty(:shift, 33, 41)], daily_rest)
-  expect audit.breaches.map(breach => audit.longest_break(breach.cause)) == [9 * hour]
+  expect breaches_of(audit).map(breach => audit.longest_break(breach.cause)) == [9 * hour]
 }
 
 // Whether some window breaks the limit, worked out another way. For rest, this is how a person
@@ -61,8 +68,9 @@ test "breaches are found when a check by hand finds them" (
   // The duties that are blamed for a breach are enough to cause it, and likewise its worst window.
   for breach in audit.breaches {
     expect audit_of(audit.contributors(breach), limit, on_call).breaches.has(breach)
+    found = rolling_breach(breach)
     alone = audit_of(audit.blamed(breach, :worst), limit, on_call)
-    expect alone.checks[0].worst_in(breach.lasts) == breach.worst
+    expect rolling_check(alone.checks[0]).worst_in(found.lasts) == found.worst
   }
 }
 
@@ -75,10 +83,10 @@ test "another duty never hides a breach, and loading the same ones twice changes
 ) {
   duties = [first.duty()] + others.map(each => each.duty())
   limit = drawn_limit.limit()
-  breaches = audit_of(duties, limit, on_call).breaches
-  expect audit_of(duties + duties.reversed(), limit, on_call).breaches == breaches
+  breaches = breaches_of(audit_of(duties, limit, on_call))
+  expect breaches_of(audit_of(duties + duties.reversed(), limit, on_call)) == breaches
 
-  more = audit_of(duties + [extra.duty()], limit, on_call).breaches
+  more = breaches_of(audit_of(duties + [extra.duty()], limit, on_call))
   for breach in breaches {
     expect more.any(
       each => each.lasts.start <= breach.lasts.start and breach.lasts.end <= each.lasts.end
@@ -89,7 +97,7 @@ test "another duty never hides a breach, and loading the same ones twice changes
 test "a run of broken windows is one breach, shown by the earliest of its worst" {
   limit = RollingLimit { measure: :work, amount: 10 * hour, window: 24 * hour }
   audit = audit_of([duty(:shift, 100, 112), duty(:shift, 0, 11), duty(:shift, 20, 23)], limit)
-  expect audit.breaches.map(breach => (breach.lasts, breach.worst.window)) == [
+  expect breaches_of(audit).map(breach => (breach.lasts, breach.worst.window)) == [
     (span(10 * hour, 28 * hour - 1), hours(-1, 23)),
     (span(110 * hour, 126 * hour - 1), hours(88, 112)),
   ]
@@ -99,5 +107,5 @@ test "on-call is a break only if the agreement counts it as rest" {
   (on_call, longest) = each((OnCall.rest, 10 * hour), (:neither, 2 * hour), (:work, 2 * hour))
   duties = [duty(:shift, 0, 14), duty(:on_call, 16, 23), duty(:shift, 24, 30)]
   audit = audit_of(duties, daily_rest, on_call)
-  expect audit.breaches.map(breach => audit.longest_break(breach.cause)) == [longest]
+  expect breaches_of(audit).map(breach => audit.longest_break(breach.cause)) == [longest]
 }

@@ -27,7 +27,9 @@ pub fn draw(edit frame: Frame, app: App) {
   first = if shown == checks.size { 0 } else { app.first_chart }
   for at in 0..shown {
     height = frame.rows / shown
-    draw_chart(edit frame, app, checks[(first + at) % checks.size], at * height, height)
+    match checks[(first + at) % checks.size] {
+      :rolling(checked) => draw_chart(edit frame, app, checked, at * height, height)
+    }
   }
 }
 
@@ -83,7 +85,7 @@ fn draw_names(edit frame: Frame, app: App, checked: RollingCheck, top: Int, heig
     edit frame,
     top,
     "{bound}{lengths.in_hours(limit.amount)} {limit.measure.name}/{window}",
-    if app.selected_breach()?.limit == limit { plot.highlight } else { Style {} },
+    if app.selected_breach()?.limit() == :rolling(limit) { plot.highlight } else { Style {} },
   )
 
   here = checked.worst_in(app.viewport.cursor_span())

@@ -1,7 +1,7 @@
 import ./agreement { Agreement, RollingLimit }
 import ./audit { Audit }
 import ./lengths { hour }
-import ./samples { daily_rest, duty, london }
+import ./samples { daily_rest, duty, london, rolling_check }
 import ./scenes { Row, Scene, expect_shading, rows_of }
 
 fn drawn(app: App, rows: Int) -> List<Row> {
@@ -20,7 +20,8 @@ fn expect_chart(rows: [Row], app: App, checked: RollingCheck) {
   bound = if limit.measure is :work { "≤" } else { "≥" }
   (amount, window) = (lengths.in_hours(limit.amount), lengths.in_hours(limit.window))
   expect rows[0].name == "{bound}{amount} {limit.measure.name}/{window}"
-  expect (rows[0].name_style == plot.highlight) == (app.selected_breach()?.limit == limit)
+  expect (rows[0].name_style == plot.highlight)
+    == (app.selected_breach()?.limit() == :rolling(limit))
   for row in rows { expect_shading(row, app) }
 
   peak = checked.worst_in(samples.span(-1000, 1000)).load
@@ -58,7 +59,7 @@ test "a bar crosses the line in just the columns where a window breaks the limit
   for app in scene.views() {
     rows = drawn(app, height * app.audit.checks.size)
     for at, checked in app.audit.checks {
-      expect_chart(rows[at * height..(at + 1) * height], app, checked)
+      expect_chart(rows[at * height..(at + 1) * height], app, rolling_check(checked))
     }
   }
 }
@@ -66,16 +67,20 @@ test "a bar crosses the line in just the columns where a window breaks the limit
 test "with room for one chart, it's the selected breach's" (scene: Scene) {
   for app in scene.views() {
     breach = app.selected_breach() else continue
-    checked = app.audit.checks.first_where(each => each.limit == breach.limit)
+    checked = app.audit.checks.first_where(each => each.limit() == breach.limit())
       else panic("each limit has a chart")
-    expect_chart(drawn(app, least_height), app, checked)
+    expect_chart(drawn(app, least_height), app, rolling_check(checked))
   }
 }
 
 test "bars are in proportion, for work and for lack of rest" {
   limit = each(daily_rest, RollingLimit { measure: :work, amount: 13 * hour, window: 24 * hour })
-  var app =
-    App(Audit([duty(:shift, 0, 20)], Agreement { zone: london(), on_call: :rest, limits: [limit] }))
+  var app = App(Audit([duty(:shift, 0, 20)], Agreement {
+    zone: london(),
+    on_call: :rest,
+    limits: [:rolling(limit)],
+  }))
+
   app.resize(41)
   app.viewport.frame(samples.hours(0, 40), 0)
 

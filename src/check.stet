@@ -117,9 +117,6 @@ fn RollingCheck.cause_of(self, window: Span) -> Span {
   }
 }
 
-// Where the breach is on the timeline, which is the last minute of its worst window.
-pub fn RollingBreach.minute(self) -> Int { @worst.window.end - 1 }
-
 // From the end of the breach's first window to the end of the next one that keeps the limit.
 pub fn RollingBreach.broken_span(self) -> Span {
   Span { start: @lasts.start + 1, end: @lasts.end + 1 }

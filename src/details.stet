@@ -5,6 +5,7 @@ import ./app { App }
 import ./check { RollingBreach }
 import ./clock
 import ./lengths { in_hours }
+import ./limits { Breach }
 import ./plot
 import ./schedule { Duty }
 import ./timeline { Span }
@@ -45,39 +46,42 @@ fn show_cursor(app: App) {
 
 fn show_breach(app: App, at: Size, columns: Size) {
   breach = app.audit.breaches[at]
-  title("Breach {at + 1} of {app.audit.breaches.size}: {breach.limit.wording()}", plot.highlight)
+  title("Breach {at + 1} of {app.audit.breaches.size}: {breach.limit().wording()}", plot.highlight)
   for line in summary(app, breach, columns) { ui.label(line, style: Style { bold: true }) }
 
   duties = app.audit.blamed(breach, :worst)
-  var who = "{duties.size.with_noun("duty", "duties")} in {departments(duties)}"
-  match breach.limit.measure {
-    :work => {
-      others = app.audit.blamed(breach, :other)
-      if not others.is_empty() {
-        who.add(", and {others.size.with_noun("other", "others")} in {departments(others)}")
-      }
-
-      ui.label("{who}, with any overlaps counted once:")
-      list_duties(app, "breach {at}", duties + others, breach)
-    }
-    :rest => {
-      longest = app.audit.longest_break(breach.cause)
+  who = "{duties.size.with_noun("duty", "duties")} in {departments(duties)}"
+  match breach {
+    :rolling(found) if found.limit.measure is :rest => {
+      longest = app.audit.longest_break(found.cause)
       breaks = if longest == 0 { "no break" } else { "longest break {in_hours(longest)}" }
-      ui.label("{in_hours(breach.cause.length())} between full rests, {breaks}. {who}:")
+      ui.label("{in_hours(found.cause.length())} between full rests, {breaks}. {who}:")
       list_duties(app, "breach {at}", duties, none)
+    }
+    :rolling(_) => {
+      others = app.audit.blamed(breach, :other)
+      ui.label("{who}{and_others(others)}, with any overlaps counted once:")
+      list_duties(app, "breach {at}", duties + others, breach)
     }
   }
 }
 
+fn and_others(others: [Duty]) -> Text {
+  if others.is_empty() { return "" }
+  ", and {others.size.with_noun("other", "others")} in {departments(others)}"
+}
+
 // Returns the lines that give the worst window, and how long the limit is broken. A span that
 // doesn't fit after its heading gets a line of its own, which is always wide enough.
-fn summary(app: App, breach: RollingBreach, columns: Size) -> List<Text> {
-  broken = breach.broken_span()
+fn summary(app: App, breach: Breach, columns: Size) -> List<Text> {
+  var spans: List<(Text, Span)> = [(outcome(breach), breach.window())]
+  if breach is :rolling(found) {
+    broken = found.broken_span()
+    spans.push(("Broken for {in_hours(broken.length())}", broken))
+  }
+
   var lines = List<Text>()
-  for (heading, span) in [
-    (outcome(breach), breach.worst.window),
-    ("Broken for {in_hours(broken.length())}", broken),
-  ] {
+  for (heading, span) in spans {
     when = clock.format_span(app.clocks(), span)
     line = "{heading}: {when}"
     lines.append(if tui.display_width(line) <= columns { [line] } else { ["{heading}:", when] })
@@ -87,7 +91,13 @@ fn summary(app: App, breach: RollingBreach, columns: Size) -> List<Text> {
 }
 
 // Says what the breach's worst window holds, and how far that is from the limit.
-pub fn outcome(breach: RollingBreach) -> Text {
+pub fn outcome(breach: Breach) -> Text {
+  match breach {
+    :rolling(found) => rolling_outcome(found)
+  }
+}
+
+fn rolling_outcome(breach: RollingBreach) -> Text {
   (minutes, amount) = (breach.worst.minutes, breach.limit.amount)
   match breach.limit.measure {
     :work => "{in_hours(minutes)} of work, {in_hours(minutes - amount)} over"
@@ -101,13 +111,13 @@ pub fn departments(duties: [Duty]) -> Text {
 
 // A list with a new name starts at its top. If it's for a breach of too much work, each duty has
 // its mark, and one that's partly in the worst window says how much is inside.
-fn list_duties(app: App, name: Str, duties: [Duty], overload: RollingBreach?) {
+fn list_duties(app: App, name: Str, duties: [Duty], overload: Breach?) {
   ui.scroll_list(name, duties.size, at => {
     duty = duties[at]
     var mark = "", length = in_hours(duty.span.length())
     if overload is some(breach) and breach.blame(duty, app.audit.agreement.on_call) is some(blame) {
       mark = plot.mark(blame)
-      window = breach.worst.window
+      window = breach.window()
       if blame is :worst and window.hull(duty.span) != window {
         inside = min(window.end, duty.span.end) - max(window.start, duty.span.start)
         length = "{in_hours(inside)} of {length}"

@@ -1,5 +1,5 @@
 import ./agreement { RollingLimit }
-import ./samples { london }
+import ./samples { london, rolling_breach, rolling_check }
 import ./scenes { Scene }
 
 // Returns the panel's lines, without its rule, and with single spaces between words.
@@ -28,15 +28,16 @@ fn shared_minutes(a: Span, b: Span) -> Int {
 
 test "a breach's panel gives its window, its hours and each duty behind it" (scene: Scene) {
   var app = App(scene.audit())
-  for at, breach in scene.audit().breaches {
+  for at, listed in scene.audit().breaches {
+    breach = rolling_breach(listed)
     app.jump_to(at)
     lines = panel(app)
-    expect lines[0] == "Breach {at + 1} of {app.audit.breaches.size}: {breach.limit.wording()}"
+    expect lines[0] == "Breach {at + 1} of {app.audit.breaches.size}: {listed.limit().wording()}"
 
     (found, window) = (in_hours(breach.worst.minutes), breach.worst.window)
     margin = in_hours((breach.worst.minutes - breach.limit.amount).abs())
     when = clock.format_span(london(), window)
-    duties = app.audit.contributors(breach)
+    duties = app.audit.contributors(listed)
     if breach.limit.measure is :work {
       worst = duties.filter(each => shared_minutes(each.span, window) > 0)
       others = duties.filter(each => not worst.has(each))
@@ -65,8 +66,9 @@ test "a breach's panel gives its window, its hours and each duty behind it" (sce
 
 // Judges the one window that ends at this time, by the limit's own words.
 fn is_broken_at(app: App, limit: RollingLimit, end: Int) -> Bool {
-  checked = app.audit.checks.first_where(each => each.limit == limit) else panic("it's checked")
-  minutes = checked.worst_in(samples.span(end - 1, end)).minutes
+  checked =
+    app.audit.checks.first_where(each => each.limit() == :rolling(limit)) else panic("it's checked")
+  minutes = rolling_check(checked).worst_in(samples.span(end - 1, end)).minutes
   if limit.measure is :work { minutes > limit.amount } else { minutes < limit.amount }
 }
 
@@ -74,7 +76,7 @@ test "a breach is broken from the end of its first window to the end of the next
   scene: Scene,
 ) {
   var app = App(scene.audit())
-  for at, breach in scene.audit().breaches {
+  for at, breach in scene.audit().breaches.map(each => rolling_breach(each)) {
     var from = breach.worst.window.end, until = breach.worst.window.end
     while is_broken_at(app, breach.limit, from - 1) { from -= 1 }
     while is_broken_at(app, breach.limit, until) { until += 1 }

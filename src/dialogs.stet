@@ -1,5 +1,6 @@
 // The list of all the breaches, and the help.
 import extra/term_ui as ui
+import ./agreement { Limit }
 import ./app { App }
 import ./clock
 import ./details
@@ -35,11 +36,16 @@ pub fn show(edit app: App) {
   }
 }
 
+// What a limit's breaches are found in.
+fn scope(limit: Limit) -> Text {
+  match limit {
+    :rolling(rolling) => lengths.in_natural_units(rolling.window)
+  }
+}
+
 fn breach_columns(app: App) -> List<ui.TableColumn> {
   var window_width = 4
-  for limit in app.audit.agreement.limits {
-    window_width = max(window_width, lengths.in_natural_units(limit.window).size)
-  }
+  for limit in app.audit.agreement.limits { window_width = max(window_width, scope(limit).size) }
 
   [
     ui.TableColumn { title: "Window ends", width: :fixed(17), align: :right },
@@ -75,8 +81,8 @@ fn breach_list(edit app: App, row: Size) {
 fn breach_cell(app: App, at: Size, column: Size) -> Text {
   breach = app.audit.breaches[at]
   match column {
-    0 => clock.format(app.clocks(), "%-d %b %Y %R", breach.worst.window.end)
-    1 => lengths.in_natural_units(breach.limit.window)
+    0 => clock.format(app.clocks(), "%-d %b %Y %R", breach.window().end)
+    1 => scope(breach.limit())
     2 => details.outcome(breach)
     else => details.departments(app.audit.contributors(breach))
   }

@@ -3,6 +3,7 @@ import ./agreement
 import ./audit { Audit }
 import ./clock
 import ./lengths
+import ./samples { rolling_breach }
 import ./schedule
 
 const files = embed "../example/"
@@ -27,7 +28,8 @@ pub fn year() -> Audit {
 }
 
 fn summary(audit: Audit) -> List<Text> {
-  audit.breaches.map(breach => {
+  audit.breaches.map(each => {
+    breach = rolling_breach(each)
     end = clock.format(audit.agreement.zone, "%F %R", breach.worst.window.end)
     window = lengths.in_natural_units(breach.limit.window)
     "{lengths.in_hours(breach.worst.minutes)} of {breach.limit.measure.name} in {window} to {end}"

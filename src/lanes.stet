@@ -126,9 +126,9 @@ fn draw_breaches(edit frame: Frame, app: App, row: Int) {
   plot.clear_row(edit frame, app, row)
   viewport = app.viewport
   if app.selected_breach() is some(breach) {
-    (first, end) = viewport.columns_of(breach.worst.window)
+    (first, end) = viewport.columns_of(breach.window())
     for column in first..end {
-      mark = if viewport.span_of(column).has(breach.worst.window.start) { "╞" } else { "═" }
+      mark = if viewport.span_of(column).has(breach.window().start) { "╞" } else { "═" }
       plot.put(edit frame, app, column, row, mark, plot.highlight)
     }
   }

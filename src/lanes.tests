@@ -1,7 +1,7 @@
-import ./agreement { Agreement, RollingLimit, OnCall }
+import ./agreement { Agreement, OnCall }
 import ./audit { Audit }
 import ./lengths { hour }
-import ./samples { duty, london }
+import ./samples { duty, london, rolling_breach, rolling_limit }
 import ./scenes { Row, Scene, expect_shading, rows_of }
 import ./timeline { Span }
 
@@ -29,7 +29,7 @@ test "a lane shows each duty of its kind, and highlights just those behind the b
     blamed = app.selected_breach().map(breach => app.audit.contributors(breach)) else []
     worst = blamed.filter(
       each => app.selected_breach() is some(breach)
-        and (breach.limit.measure is :rest or each.span.overlaps(breach.worst.window))
+        and (rolling_breach(breach).limit.measure is :rest or each.span.overlaps(breach.window()))
     )
     for column, cell in row.cells {
       minutes = minutes_of(app.viewport.span_of(column))
@@ -53,11 +53,11 @@ test "each breach is marked, and the selected one's window is bracketed" (scene:
     row = row_named(app, "Breaches")
     expect_shading(row, app)
 
-    window = app.selected_breach()?.worst.window
+    window = app.selected_breach()?.window()
     for column, cell in row.cells {
       span = app.viewport.span_of(column)
       expect cell.text
-        == if app.audit.breaches.any(each => span.has(each.worst.window.end - 1)) {
+        == if app.audit.breaches.any(each => span.has(each.window().end - 1)) {
           "!"
         } else if window is some(range) and minutes_of(span).any(minute => range.has(minute)) {
           if span.has(range.start) { "╞" } else { "═" }
@@ -119,9 +119,9 @@ test "on-call is highlighted, and breaks her rest, just as the agreement says" {
   )
   is_work_limit = each(true, false)
   limit = if is_work_limit {
-    RollingLimit { measure: :work, amount: 14 * hour, window: 26 * hour }
+    rolling_limit(:work, 14 * hour, 26 * hour)
   } else {
-    samples.daily_rest
+    :rolling(samples.daily_rest)
   }
 
   duties = [duty(:shift, 0, 14), duty(:on_call, 18, 21), duty(:shift, 24, 26)]
@@ -134,7 +134,7 @@ test "on-call is highlighted, and breaks her rest, just as the agreement says" {
 
 test "the axis has each time over its own column, by the agreement's clocks" {
   // London was an hour ahead of UTC all through 1970.
-  agreed = Agreement { zone: london(), on_call: :rest, limits: [samples.daily_rest] }
+  agreed = Agreement { zone: london(), on_call: :rest, limits: [:rolling(samples.daily_rest)] }
   var app = App(Audit([duty(:shift, 8, 16, "Ward"), duty(:shift, 18, 19, "Clinic")], agreed))
   app.resize(41)
   rows = drawn(app)

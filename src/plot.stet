@@ -50,6 +50,6 @@ pub fn clear_row(edit frame: Frame, app: App, row: Int) {
 fn backdrop(app: App, column: Int) -> Color {
   span = app.viewport.span_of(column)
   if span.has(app.viewport.cursor) { return :numbered(240) }
-  is_in_window = app.selected_breach() is some(breach) and breach.worst.window.overlaps(span)
+  is_in_window = app.selected_breach() is some(breach) and breach.window().overlaps(span)
   if is_in_window { :numbered(236) } else { :usual }
 }

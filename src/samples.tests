@@ -1,8 +1,10 @@
 // Values that several modules' tests share.
 import tzdata
 import zone { Zone }
-import ./agreement { DateKind, Measure, RollingLimit, RunLimit }
+import ./agreement { DateKind, Limit, Measure, RollingLimit, RunLimit }
+import ./check { RollingBreach, RollingCheck }
 import ./lengths { hour }
+import ./limits { Breach, Check }
 import ./schedule { Duty, Kind }
 import ./timeline { Span }
 
@@ -36,6 +38,23 @@ pub fn duty(kind: Kind, start: Int, end: Int, department: Str = "Ward") -> Duty 
 }
 
 pub const daily_rest = RollingLimit { measure: :rest, amount: 11 * hour, window: 24 * hour }
+
+pub fn rolling_limit(measure: Measure, amount: Int, window: Int) -> Limit {
+  :rolling(RollingLimit { measure, amount, window })
+}
+
+// These are for tests whose limits are all rolling ones.
+pub fn rolling_breach(breach: Breach) -> RollingBreach {
+  match breach {
+    :rolling(found) => found
+  }
+}
+
+pub fn rolling_check(each: Check) -> RollingCheck {
+  match each {
+    :rolling(checked) => checked
+  }
+}
 
 // Generated rotas keep to whole hours of about ten days, so that dates often count in a row, and
 // duties often start or end just where a period does.

@@ -1,7 +1,7 @@
 // Generated things to look at, and a way to read the screen cell by cell. The audit is proved, so
 // the tests that use these check that each cell says what the audit does.
 import extra/tui { Frame, Style }
-import ./agreement { Agreement, RollingLimit, OnCall }
+import ./agreement { Agreement, Limit, OnCall }
 import ./app { App }
 import ./audit { Audit }
 import ./plot
@@ -24,8 +24,8 @@ pub fn Scene.audit(self) -> Audit {
     Duty { ..each.duty(), department: if is_in_clinic { "Clinic" } else { "Ward" } }
   })
 
-  var limits: List<RollingLimit> = [@limits.0.limit()]
-  limits.push_unique(@limits.1.limit())
+  var limits: List<Limit> = [:rolling(@limits.0.limit())]
+  limits.push_unique(:rolling(@limits.1.limit()))
   Audit([@first.duty()] + others, Agreement { zone: london(), on_call: @on_call, limits })
 }
 
@@ -74,7 +74,7 @@ pub fn Cell.eighths(self) -> Int? {
 pub fn expect_shading(row: Row, app: App) {
   for column, cell in row.cells {
     span = app.viewport.span_of(column)
-    window = app.selected.map(at => app.audit.breaches[at].worst.window)
+    window = app.selected.map(at => app.audit.breaches[at].window())
     expect cell.style.background
       == if span.start <= app.viewport.cursor < span.end {
         :numbered(240)

@@ -1,10 +1,10 @@
 // A Session runs the view with no terminal.
 import tzdata
-import ./agreement { Agreement, RollingLimit, Measure }
+import ./agreement { Agreement, Limit, Measure }
 import ./audit { Audit }
 import ./example
 import ./lengths { hour }
-import ./samples { duty, london, span }
+import ./samples { duty, london, rolling_breach, rolling_limit, span }
 import ./schedule { Duty }
 
 fn render(edit session: ui.Session, edit app: App) -> Text {
@@ -46,12 +46,12 @@ test "a terminal that's too small says so" {
   expect screen_after("", size: each((59, 24), (80, 17))).contains("at least 60 by 18")
 }
 
-fn audit_of(duties: [Duty], take limits: List<RollingLimit>) -> Audit {
+fn audit_of(duties: [Duty], take limits: List<Limit>) -> Audit {
   Audit(duties, Agreement { zone: london(), on_call: :rest, limits })
 }
 
 test "a breach of one minute crosses the line, even with the whole year on the screen" {
-  limit = RollingLimit { measure: :work, amount: 13 * hour, window: 24 * hour }
+  limit = rolling_limit(:work, 13 * hour, 24 * hour)
   extra = each(0, 1)
   long_day = Duty { ..duty(:shift, 0, 1), span: span(4000 * hour, 4013 * hour + extra) }
   screen =
@@ -61,11 +61,7 @@ test "a breach of one minute crosses the line, even with the whole year on the s
 }
 
 test "charts that don't fit can be turned to" {
-  limits = List.filled_by(9, at => RollingLimit {
-    measure: :work,
-    amount: (at + 1) * hour,
-    window: 24 * hour,
-  })
+  limits = List.filled_by(9, at => rolling_limit(:work, (at + 1) * hour, 24 * hour))
 
   audit = audit_of([duty(:shift, 0, 1)], limits)
   expect screen_after("", audit).contains("more charts")
@@ -100,7 +96,7 @@ test "a breach of rest gives the longest break, and a night's real length" {
 }
 
 test "a shift that's partly in the window says how much counts" {
-  limit = RollingLimit { measure: :work, amount: 13 * hour, window: 24 * hour }
+  limit = rolling_limit(:work, 13 * hour, 24 * hour)
   screen = screen_after("n", audit_of([duty(:shift, 0, 10), duty(:shift, 20, 30)], [limit]))
   expect screen.contains("14h of work, 1h over") and screen.contains("4h of 10h")
 }
@@ -127,8 +123,8 @@ test "each row of the list is its own breach, and Enter shows that one" {
     .map(line => line.words().list().join(" "))
   expect rows.size == audit.breaches.size
   for at, breach in audit.breaches {
-    end = clock.format(london(), "%-d %b %Y %R", breach.worst.window.end)
-    window = lengths.in_natural_units(breach.limit.window)
+    end = clock.format(london(), "%-d %b %Y %R", breach.window().end)
+    window = lengths.in_natural_units(rolling_breach(breach).limit.window)
     who = details.departments(audit.contributors(breach))
     expect rows[at].contains("{end} {window} {details.outcome(breach)} {who}")
     expect screen_after("b" + down.repeat(at) + "\r", audit).contains("Breach {at + 1} of 15")
@@ -137,13 +133,13 @@ test "each row of the list is its own breach, and Enter shows that one" {
 
 test "the last of hundreds of breaches is counted, listed and reached" {
   nights = List.filled_by(300, at => duty(:shift, 48 * at, 48 * at + 14))
-  audit = audit_of(nights, [samples.daily_rest])
+  audit = audit_of(nights, [:rolling(samples.daily_rest)])
   screen = screen_after(each("np", "b" + down.repeat(299) + "\r"), audit)
   expect screen.contains("300 breaches") and screen.contains("Breach 300 of 300")
 }
 
 test "a long list of duties scrolls to its end, and the next breach's starts at its top" {
-  limit = RollingLimit { measure: :work, amount: 59 * hour, window: 28 * day }
+  limit = rolling_limit(:work, 59 * hour, 28 * day)
   departments = ["Ward", "Clinic", "Theatre"]
   duties = List.filled_by(120, at => {
     start = 2 * at + at / 60 * 2000
@@ -178,7 +174,7 @@ test "each key moves or zooms as the help says" {
 }
 
 test "the list says so if there are no breaches" {
-  screen = screen_after("b\r", audit_of([duty(:shift, 9, 17)], [samples.daily_rest]))
+  screen = screen_after("b\r", audit_of([duty(:shift, 9, 17)], [:rolling(samples.daily_rest)]))
   expect screen.contains("No limit is broken")
 }
 
@@ -194,12 +190,12 @@ fn odd_audit() -> Audit {
     + "shift,0000-01-01 00:00+23:59,0000-01-03 00:00Z,救急\n"
     + "on-call,1800-01-01 00:00Z,2027-01-01 00:00,\x1b[2J\n"
     + "call-out,9999-12-31 00:00,9999-12-31 23:59Z,\n"
-  century = RollingLimit { measure: :work, amount: 1, window: 36_600 * day }
+  century = rolling_limit(:work, 1, 36_600 * day)
   var duties = schedule.parse(rows, "", london()) catch _ { panic("those are real times") }
 
   // This is later than any zone's last time.
   duties[2].span = span(duties[2].span.start, duties[2].span.end + day - 1)
-  audit_of(duties, [century, samples.daily_rest])
+  audit_of(duties, [century, :rolling(samples.daily_rest)])
 }
 
 test "any keys at any size draw a screen" (choices: List<(u8, u8)>, is_odd: Bool) {
@@ -222,18 +218,20 @@ test "the smallest screen still has the cursor's time and the selected breach's 
 }
 
 test "a rest that began before the first duty isn't given as a short one" {
-  screen =
-    screen_after("", audit_of([duty(:on_call, 22, 32), duty(:shift, 32, 41)], [samples.daily_rest]))
+  screen = screen_after(
+    "",
+    audit_of([duty(:on_call, 22, 32), duty(:shift, 32, 41)], [:rolling(samples.daily_rest)]),
+  )
   expect screen.contains("0 breaches") and row_named(screen, "Unbroken rest") == ""
 }
 
 test "minus doesn't zoom in when the screen already has more than the whole schedule" {
-  audit = audit_of([duty(:shift, 9, 17), duty(:shift, 105, 113)], [samples.daily_rest])
+  audit = audit_of([duty(:shift, 9, 17), duty(:shift, 105, 113)], [:rolling(samples.daily_rest)])
   expect screen_after(each("m", "m-"), audit).contains("24h a column")
 }
 
 test "a window of a year doesn't seem to end before it starts" {
-  limit = RollingLimit { measure: :work, amount: 7 * hour, window: 52 * week }
+  limit = rolling_limit(:work, 7 * hour, 52 * week)
   screen = screen_after("n", audit_of([duty(:shift, 8000, 8008)], [limit]))
   expect screen.contains("Mon 1 Dec 1969 17:00 – Mon 30 Nov 1970 17:00")
 }
@@ -356,31 +354,28 @@ test "at any size, a breach's hours and times are all there, with a duty in sigh
 ) {
   // No offset has a longer name than Chatham's +1245.
   clocks = tzdata.load(each("Europe/London", "Pacific/Chatham")) else panic("it's a real zone")
-  limit = RollingLimit {
-    measure,
-    amount: amount.minutes(),
-    window: amount.minutes() + slack.minutes(),
-  }
+  window = amount.minutes() + slack.minutes()
+  limit = rolling_limit(measure, amount.minutes(), window)
 
   start = clock.parse("2026-10-24 20:00", clocks)
   length = max(amount.minutes(), slack.minutes()) + extra.minutes()
   shift = Duty { kind: :shift, span: span(start, start + length), department: "Ward" }
   audit = Audit([shift], Agreement { zone: clocks, on_call: :rest, limits: [limit] })
   [breach] = audit.breaches else panic("the shift is too long")
-  broken = breach.broken_span()
+  broken = rolling_breach(breach).broken_span()
 
   for size in [(60, 18), (60 + spare.0, 18), (60 + spare.0, 18 + spare.1)] {
     screen = screen_after("n", audit, size).words().list().join(" ")
     expect screen.contains(
-      "{details.outcome(breach)}: {clock.format_span(clocks, breach.worst.window)} "
+      "{details.outcome(breach)}: {clock.format_span(clocks, breach.window())} "
         + "Broken for {lengths.in_hours(broken.length())}: {clock.format_span(clocks, broken)} "
     )
     expect screen.contains(" shift ")
     expect screen.contains(if measure is :work { "1 duty in Ward" } else { "between full rests" })
 
-    end = clock.format(clocks, "%-d %b %Y %R", breach.worst.window.end)
+    end = clock.format(clocks, "%-d %b %Y %R", breach.window().end)
     listed = screen_after("b", audit, size).words().list().join(" ")
-    expect listed.contains("{end} {lengths.in_natural_units(limit.window)} ")
+    expect listed.contains("{end} {lengths.in_natural_units(window)} ")
   }
 }
 

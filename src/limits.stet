@@ -1,0 +1,112 @@
+// A limit's check and its breaches, whichever kind of limit it is.
+import ./agreement { Limit, OnCall, RollingLimit }
+import ./check {
+  Blame, RollingBreach, RollingCheck, has_true_cause, is_broken, is_listed, is_real, is_whole_run,
+}
+import ./schedule { Duty }
+import ./timeline { Span }
+
+pub type Check = rolling(RollingCheck)
+pub type Breach = rolling(RollingBreach)
+
+pub fn Check.limit(self) -> Limit {
+  match self {
+    :rolling(checked) => :rolling(checked.limit)
+  }
+}
+
+pub fn Breach.limit(self) -> Limit {
+  match self {
+    :rolling(breach) => :rolling(breach.limit)
+  }
+}
+
+// The window that's bracketed and shaded.
+pub fn Breach.window(self) -> Span {
+  match self {
+    :rolling(breach) => breach.worst.window
+  }
+}
+
+// Where the breach is on the timeline, which is the last minute of its window.
+pub fn Breach.minute(self) -> Int { @window().end - 1 }
+
+// The time in which a duty can contribute to the breach.
+pub fn Breach.reach(self) -> Span {
+  match self {
+    :rolling(breach) => breach.reach()
+  }
+}
+
+pub fn Breach.blame(self, duty: Duty, on_call: OnCall) -> Blame? {
+  claim (result is not none) == @is_due_to(duty, on_call)
+
+  match self {
+    :rolling(breach) => breach.blame(duty, on_call)
+  }
+}
+
+// Checks one limit, and lists its breaches.
+pub fn check_limit(duties: [Duty], on_call: OnCall, limit: Limit) -> (Check, List<Breach>) {
+  claim result.0.limit() == limit and result.0.is_true_of(duties, on_call)
+  claim result.0.is_listed_in(result.1, duties, on_call)
+  claim every breach in result.1 {
+    breach.limit() == limit and breach.is_true_of(duties, on_call)
+  }
+
+  claim result.1.all_distinct(breach => breach.key())
+
+  match limit {
+    :rolling(rolling_limit) => {
+      checked = RollingCheck(duties, on_call, rolling_limit)
+      breaches = checked.breaches().map(breach => Breach.rolling(breach))
+      (:rolling(checked), breaches)
+    }
+  }
+}
+
+pub spec fn Check.is_true_of(self, duties: [Duty], on_call: OnCall) -> Bool {
+  match self {
+    :rolling(checked) => checked.is_true_of(duties, on_call)
+  }
+}
+
+spec fn lists_window(breaches: [Breach], limit: RollingLimit, last: Int) -> Bool {
+  any each in breaches {
+    each is :rolling(breach)
+      and breach.limit == limit
+      and breach.lasts.start <= last < breach.lasts.end
+  }
+}
+
+// Whether a window is part of one of these breaches exactly when it breaks this check's limit.
+pub spec fn Check.is_listed_in(self, breaches: [Breach], duties: [Duty], on_call: OnCall) -> Bool {
+  match self {
+    :rolling(checked) => every last: Int {
+      lists_window(breaches, checked.limit, last) == is_broken(duties, on_call, checked.limit, last)
+    }
+  }
+}
+
+// Whether it's a whole run of broken windows with its real hours, and its duties are looked for in
+// the right stretch of time (see `worst_is_blamed`).
+pub spec fn Breach.is_true_of(self, duties: [Duty], on_call: OnCall) -> Bool {
+  match self {
+    :rolling(breach) => is_real(breach, duties, on_call)
+      and is_whole_run(breach, duties, on_call)
+      and has_true_cause(breach, duties, on_call)
+  }
+}
+
+pub spec fn Breach.is_due_to(self, duty: Duty, on_call: OnCall) -> Bool {
+  match self {
+    :rolling(breach) => check.contributes(duty, breach, on_call)
+  }
+}
+
+// Two breaches with the same key would be one that's listed twice.
+pub spec fn Breach.key(self) -> (Limit, Span) {
+  match self {
+    :rolling(breach) => (:rolling(breach.limit), breach.lasts)
+  }
+}
