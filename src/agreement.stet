@@ -37,7 +37,7 @@ pub type RunRule = in_a_row(most: DateCount) | rest_after(least: DateCount, rest
 // A limit on runs of consecutive dates of one kind.
 pub data RunLimit { kind: DateKind, rule: RunRule }
 
-pub type Limit = rolling(RollingLimit)
+pub type Limit = rolling(RollingLimit) | runs(RunLimit)
 
 pub data Agreement { zone: Zone, on_call: OnCall, limits: List<Limit> }
   // A limit that was listed twice would have each of its breaches listed twice.
@@ -46,8 +46,16 @@ pub data Agreement { zone: Zone, on_call: OnCall, limits: List<Limit> }
 pub fn Limit.wording(self) -> Text {
   match self {
     :rolling(limit) => limit.wording()
+    :runs(limit) => match limit.rule {
+      :in_a_row(most) => "at most {most} {limit.kind.name} in a row"
+      :rest_after(least, rest) =>
+        "at least {lengths.in_hours(rest)} of rest after {least} or more {limit.kind.name}"
+    }
   }
 }
+
+// The limits that have charts.
+pub fn Agreement.charted(self) -> List<Limit> { @limits.filter(limit => limit is :rolling(_)) }
 
 fn RollingLimit.wording(self) -> Text {
   bound = match @measure {

@@ -40,7 +40,10 @@ pub fn App.resize(edit self, columns: Columns) {
   if @breach_at_cursor() is some(at) { @jump_to(at) }
 }
 
-pub fn App.turn_charts(edit self) { @first_chart = (@first_chart + 1) % @audit.checks.size }
+pub fn App.turn_charts(edit self) {
+  count = @audit.agreement.charted().size
+  if count > 0 { @first_chart = (@first_chart + 1) % count }
+}
 
 // Zooms to the night around the midnight that's nearest to the cursor.
 pub fn App.show_night(edit self) {
@@ -59,32 +62,33 @@ spec fn App.shows_windows_of(self, breach: RollingBreach) -> Bool {
   }
 }
 
-// Whether this breach is selected, with the cursor on it, and with its worst window, its chart
+// Whether this breach is selected, with the cursor on it, and with its window, any chart
 // and the whole stretch that has its duties in sight.
 spec fn App.is_showing(self, at: Int) -> Bool {
   breach = @audit.breaches.get(at) else return false
+  charted = @audit.agreement.charted()
   @selected is some(selected)
     and selected == at
     and @viewport.cursor == breach.window().end - 1
     and @viewport.shows(breach.window())
-    and @audit.agreement.limits.get(@first_chart) == breach.limit()
+    and (charted.get(@first_chart) == breach.limit() or not charted.has(breach.limit()))
     and match breach {
       :rolling(found) => match found.limit.measure {
         :work => @shows_windows_of(found)
         :rest => @viewport.shows(found.cause)
       }
+      :run(found) => @viewport.shows(found.run.span)
     }
 }
 
-// Selects a breach, and brings its worst window, its duties and its chart into sight.
+// Selects a breach, and brings its window, its duties and any chart into sight.
 pub fn App.jump_to(edit self, at: Size) {
   claim @is_showing(at) and identical(@audit, old @audit)
 
   breach = @audit.breaches[at]
   @selected = at
   @viewport.frame(breach.window().hull(breach.reach()), breach.minute())
-  @first_chart =
-    @audit.agreement.limits.find(breach.limit()) else panic("it breaks an agreed limit")
+  if @audit.agreement.charted().find(breach.limit()) is some(chart) { @first_chart = chart }
 }
 
 // Returns the selected breach's position, unless she has moved the cursor away from it.

@@ -1,5 +1,5 @@
 // All of the worker's duties, checked together against all of her limits.
-import ./agreement { Agreement }
+import ./agreement { Agreement, Limit }
 import ./check { Blame, is_disturbed }
 import ./limits { Breach, Check }
 import ./schedule { Duty, Kind }
@@ -12,7 +12,7 @@ pub type Audit {
   pub readonly extent: Span,             // from the start of the first duty to the end of the last
   pub readonly disturbed: Timeline,      // the minutes in which she can't rest
   pub readonly checks: List<Check>,      // one for each limit
-  pub readonly breaches: List<Breach>,   // in order of their minutes
+  pub readonly breaches: List<Breach>,   // in order of their minutes, and then of their limits
   by_kind: List<Timeline>,
 }
 
@@ -54,6 +54,16 @@ pub fn Audit.new(duties: [Duty], agreement: Agreement) -> Audit {
 
   claim every kind: Kind { is_lane(result.timeline_of(kind), duties, kind) }
 
+  in_order = duties.sorted_by(duty => duty.span.start)
+  var end = in_order[0].span.end, departments = Set<Text>()
+  for at, duty in in_order {
+    invariant every done in in_order[..at] { done.span.end <= end }
+
+    end = max(end, duty.span.end)
+    departments.add(duty.department)
+  }
+
+  extent = Span { start: in_order[0].span.start, end }
   var checks = List<Check>(), breaches = List<Breach>()
   for at, limit in agreement.limits {
     invariant checks.size == at
@@ -65,25 +75,16 @@ pub fn Audit.new(duties: [Duty], agreement: Agreement) -> Audit {
 
     invariant breaches.all_distinct(breach => breach.key())
 
-    (checked, found) = limits.check_limit(duties, agreement.on_call, limit)
+    (checked, found) = limits.check_limit(duties, agreement.on_call, limit, agreement.zone, extent)
     checks.push(checked)
     breaches.append(found)
-  }
-
-  in_order = duties.sorted_by(duty => duty.span.start)
-  var end = in_order[0].span.end, departments = Set<Text>()
-  for at, duty in in_order {
-    invariant every done in in_order[..at] { done.span.end <= end }
-
-    end = max(end, duty.span.end)
-    departments.add(duty.department)
   }
 
   Audit {
     agreement,
     duties: in_order,
     departments: departments.keys(),
-    extent: Span { start: in_order[0].span.start, end },
+    extent,
     disturbed: check.merge(duties, :rest, agreement.on_call),
     checks,
     breaches: breaches.sorted_by(breach => breach.minute()),
@@ -111,6 +112,10 @@ fn merge_kind(duties: [Duty], kind: Kind) -> Timeline {
   claim is_lane(result, duties, kind)
 
   Timeline.of(duties.filter(duty => duty.kind == kind).map(duty => duty.span))
+}
+
+pub fn Audit.check_of(self, limit: Limit) -> read Check {
+  @checks[@agreement.limits.find(limit) else panic("it's an agreed limit")]
 }
 
 pub fn Audit.timeline_of(self, kind: Kind) -> read Timeline { @by_kind[Int(kind)] }

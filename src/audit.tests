@@ -1,6 +1,7 @@
 import ./agreement { RollingLimit, OnCall }
 import ./check { RollingBreach }
 import ./lengths { hour }
+import ./scenes { Rota }
 import ./samples {
   SmallDuty, SmallLimit, daily_rest, duty, hours, london, rolling_breach, rolling_check, span,
 }
@@ -108,4 +109,21 @@ test "on-call is a break only if the agreement counts it as rest" {
   duties = [duty(:shift, 0, 14), duty(:on_call, 16, 23), duty(:shift, 24, 30)]
   audit = audit_of(duties, daily_rest, on_call)
   expect breaches_of(audit).map(breach => audit.longest_break(breach.cause)) == [longest]
+}
+
+test "each limit has the breaches that it would have alone, and ties go in the agreement's order" (
+  rota: Rota,
+) {
+  audit = rota.audit()
+  agreed = audit.agreement
+  for limit in agreed.limits {
+    alone = Audit(audit.duties, Agreement { ..agreed, limits: [limit] })
+    expect audit.breaches.filter(breach => breach.limit() == limit) == alone.breaches
+  }
+
+  expect audit.breaches
+    .map(breach => {
+      (breach.window().end, agreed.limits.find(breach.limit()) else panic("it's agreed"))
+    })
+    .is_sorted()
 }

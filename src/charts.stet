@@ -12,8 +12,10 @@ const most_height = 8
 
 const within_limit = Style { color: :numbered(67) }
 
+pub fn count(app: App) -> Int { app.audit.agreement.charted().size }
+
 // Returns how many of the charts fit in these rows.
-pub fn count_shown(app: App, rows: Int) -> Int { min(app.audit.checks.size, rows / least_height) }
+pub fn count_shown(app: App, rows: Int) -> Int { min(count(app), rows / least_height) }
 
 // Returns how many of these rows the charts fill, since they're all the same height.
 pub fn rows_used(app: App, rows: Int) -> Int {
@@ -22,13 +24,14 @@ pub fn rows_used(app: App, rows: Int) -> Int {
 }
 
 pub fn draw(edit frame: Frame, app: App) {
-  checks = app.audit.checks
+  charted = app.audit.agreement.charted()
   shown = count_shown(app, frame.rows)
-  first = if shown == checks.size { 0 } else { app.first_chart }
+  first = if shown == charted.size { 0 } else { app.first_chart }
   for at in 0..shown {
     height = frame.rows / shown
-    match checks[(first + at) % checks.size] {
+    match app.audit.check_of(charted[(first + at) % charted.size]) {
       :rolling(checked) => draw_chart(edit frame, app, checked, at * height, height)
+      :runs(_) => {}
     }
   }
 }

@@ -152,7 +152,8 @@ pub fn RollingBreach.is_caused_by(self, duty: Duty, on_call: OnCall) -> Bool {
   duty.span.overlaps(reach) and counts(duty, @limit.measure, on_call)
 }
 
-// Whether a duty contributes to a breach's worst window, or only to others.
+// Whether a duty contributes to the window that a breach is shown by, or only to its other windows
+// or to the run before it.
 pub type Blame = worst | other
 
 pub fn RollingBreach.blame(self, duty: Duty, on_call: OnCall) -> Blame? {

@@ -63,6 +63,13 @@ fn show_breach(app: App, at: Size, columns: Size) {
       ui.label("{who}{and_others(others)}, with any overlaps counted once:")
       list_duties(app, "breach {at}", duties + others, breach)
     }
+    :run(_) => {
+      others = app.audit.blamed(breach, :other)
+      ui.label(
+        if others.is_empty() { "{who}:" } else { "{who}{and_others(others)} in the run before:" }
+      )
+      list_duties(app, "breach {at}", duties + others, breach)
+    }
   }
 }
 
@@ -71,7 +78,7 @@ fn and_others(others: [Duty]) -> Text {
   ", and {others.size.with_noun("other", "others")} in {departments(others)}"
 }
 
-// Returns the lines that give the worst window, and how long the limit is broken. A span that
+// Returns the lines that give the window, and how long a rolling limit is broken. A span that
 // doesn't fit after its heading gets a line of its own, which is always wide enough.
 fn summary(app: App, breach: Breach, columns: Size) -> List<Text> {
   var spans: List<(Text, Span)> = [(outcome(breach), breach.window())]
@@ -90,10 +97,14 @@ fn summary(app: App, breach: Breach, columns: Size) -> List<Text> {
   lines
 }
 
-// Says what the breach's worst window holds, and how far that is from the limit.
+// Says what the breach's window holds, and how far that is from the limit.
 pub fn outcome(breach: Breach) -> Text {
   match breach {
     :rolling(found) => rolling_outcome(found)
+    :run(run) => match run.limit.rule {
+      :in_a_row(most) => "{run.found} in a row, {run.found - most} over"
+      :rest_after(_, rest) => "{in_hours(run.found)} of rest, {in_hours(rest - run.found)} short"
+    }
   }
 }
 
@@ -109,16 +120,16 @@ pub fn departments(duties: [Duty]) -> Text {
   Set.of(duties.map(duty => duty.department)).keys().join(" + ")
 }
 
-// A list with a new name starts at its top. If it's for a breach of too much work, each duty has
-// its mark, and one that's partly in the worst window says how much is inside.
-fn list_duties(app: App, name: Str, duties: [Duty], overload: Breach?) {
+// A list with a new name starts at its top. If it's `marked` by a breach, each duty has its mark.
+// For too much work, one that's partly in the worst window says how much is inside.
+fn list_duties(app: App, name: Str, duties: [Duty], marked: Breach?) {
   ui.scroll_list(name, duties.size, at => {
     duty = duties[at]
     var mark = "", length = in_hours(duty.span.length())
-    if overload is some(breach) and breach.blame(duty, app.audit.agreement.on_call) is some(blame) {
+    if marked is some(breach) and breach.blame(duty, app.audit.agreement.on_call) is some(blame) {
       mark = plot.mark(blame)
       window = breach.window()
-      if blame is :worst and window.hull(duty.span) != window {
+      if breach is :rolling(_) and blame is :worst and window.hull(duty.span) != window {
         inside = min(window.end, duty.span.end) - max(window.start, duty.span.start)
         length = "{in_hours(inside)} of {length}"
       }

@@ -1,6 +1,6 @@
 import ./agreement { RollingLimit }
 import ./samples { london, rolling_breach, rolling_check }
-import ./scenes { Scene }
+import ./scenes { Rota, Scene }
 
 // Returns the panel's lines, without its rule, and with single spaces between words.
 fn panel(app: App) -> List<Text> {
@@ -61,6 +61,39 @@ test "a breach's panel gives its window, its hours and each duty behind it" (sce
       expect lines[3].ends_with(". {count_of(duties, "duty", "duties")}:")
       expect lines[4..] == duties.map(each => line_for(each, in_hours(each.span.length())))
     }
+  }
+}
+
+test "a run's panel gives its limit, its finding and each duty behind it, and no more" (
+  rota: Rota,
+) {
+  audit = rota.audit()
+  var app = App(audit)
+  for at, listed in audit.breaches {
+    :run(breach) = listed else continue
+    worst = audit.duties.filter(each => breach.blame(each, rota.on_call) == :worst)
+    others = audit.duties.filter(each => breach.blame(each, rota.on_call) == :other)
+    who = count_of(worst, "duty", "duties")
+    when = clock.format_span(london(), breach.window)
+    title = "Breach {at + 1} of {audit.breaches.size}"
+    heading: List<Text> = match breach.limit.rule {
+      :in_a_row(most) => [
+        "{title}: at most {most} lates in a row",
+        "{breach.found} in a row, {breach.found - most} over: {when}",
+        "{who}:",
+      ]
+      :rest_after(least, rest) => [
+        "{title}: at least {in_hours(rest)} of rest after {least} or more lates",
+        "{in_hours(breach.found)} of rest, {in_hours(rest - breach.found)} short: {when}",
+        "{who}, and {count_of(others, "other", "others")} in the run before:",
+      ]
+    }
+
+    app.jump_to(at)
+    expect panel(app)
+      == heading
+        + worst.map(each => "▓ " + line_for(each, in_hours(each.span.length())))
+        + others.map(each => "░ " + line_for(each, in_hours(each.span.length())))
   }
 }
 

@@ -1,5 +1,6 @@
 // The list of all the breaches, and the help.
 import extra/term_ui as ui
+import extra/tui
 import ./agreement { Limit }
 import ./app { App }
 import ./clock
@@ -40,12 +41,15 @@ pub fn show(edit app: App) {
 fn scope(limit: Limit) -> Text {
   match limit {
     :rolling(rolling) => lengths.in_natural_units(rolling.window)
+    :runs(runs) => runs.kind.name
   }
 }
 
 fn breach_columns(app: App) -> List<ui.TableColumn> {
   var window_width = 4
-  for limit in app.audit.agreement.limits { window_width = max(window_width, scope(limit).size) }
+  for limit in app.audit.agreement.limits {
+    window_width = max(window_width, tui.display_width(scope(limit)))
+  }
 
   [
     ui.TableColumn { title: "Window ends", width: :fixed(17), align: :right },

@@ -1,23 +1,28 @@
 // A limit's check and its breaches, whichever kind of limit it is.
+import zone { Zone }
 import ./agreement { Limit, OnCall, RollingLimit }
+import ./calendar { Calendar }
 import ./check {
   Blame, RollingBreach, RollingCheck, has_true_cause, is_broken, is_listed, is_real, is_whole_run,
 }
+import ./runs { RunBreach, RunCheck }
 import ./schedule { Duty }
 import ./timeline { Span }
 
-pub type Check = rolling(RollingCheck)
-pub type Breach = rolling(RollingBreach)
+pub type Check = rolling(RollingCheck) | runs(RunCheck)
+pub type Breach = rolling(RollingBreach) | run(RunBreach)
 
 pub fn Check.limit(self) -> Limit {
   match self {
     :rolling(checked) => :rolling(checked.limit)
+    :runs(checked) => :runs(checked.limit)
   }
 }
 
 pub fn Breach.limit(self) -> Limit {
   match self {
     :rolling(breach) => :rolling(breach.limit)
+    :run(breach) => :runs(breach.limit)
   }
 }
 
@@ -25,6 +30,7 @@ pub fn Breach.limit(self) -> Limit {
 pub fn Breach.window(self) -> Span {
   match self {
     :rolling(breach) => breach.worst.window
+    :run(breach) => breach.window
   }
 }
 
@@ -35,6 +41,7 @@ pub fn Breach.minute(self) -> Int { @window().end - 1 }
 pub fn Breach.reach(self) -> Span {
   match self {
     :rolling(breach) => breach.reach()
+    :run(breach) => breach.run.span.hull(breach.window)
   }
 }
 
@@ -43,11 +50,18 @@ pub fn Breach.blame(self, duty: Duty, on_call: OnCall) -> Blame? {
 
   match self {
     :rolling(breach) => breach.blame(duty, on_call)
+    :run(breach) => breach.blame(duty, on_call)
   }
 }
 
-// Checks one limit, and lists its breaches.
-pub fn check_limit(duties: [Duty], on_call: OnCall, limit: Limit) -> (Check, List<Breach>) {
+// Checks one limit, and lists its breaches. All of the duties are in `extent`.
+pub fn check_limit(
+  duties: [Duty],
+  on_call: OnCall,
+  limit: Limit,
+  clocks: Zone,
+  extent: Span,
+) -> (Check, List<Breach>) {
   claim result.0.limit() == limit and result.0.is_true_of(duties, on_call)
   claim result.0.is_listed_in(result.1, duties, on_call)
   claim every breach in result.1 {
@@ -62,12 +76,18 @@ pub fn check_limit(duties: [Duty], on_call: OnCall, limit: Limit) -> (Check, Lis
       breaches = checked.breaches().map(breach => Breach.rolling(breach))
       (:rolling(checked), breaches)
     }
+    :runs(run_limit) => {
+      checked = RunCheck(duties, on_call, run_limit, Calendar(clocks, run_limit.kind, extent))
+      breaches = checked.breaches(duties, on_call).map(breach => Breach.run(breach))
+      (:runs(checked), breaches)
+    }
   }
 }
 
 pub spec fn Check.is_true_of(self, duties: [Duty], on_call: OnCall) -> Bool {
   match self {
     :rolling(checked) => checked.is_true_of(duties, on_call)
+    :runs(_) => true
   }
 }
 
@@ -85,6 +105,7 @@ pub spec fn Check.is_listed_in(self, breaches: [Breach], duties: [Duty], on_call
     :rolling(checked) => every last: Int {
       lists_window(breaches, checked.limit, last) == is_broken(duties, on_call, checked.limit, last)
     }
+    :runs(_) => true
   }
 }
 
@@ -95,12 +116,14 @@ pub spec fn Breach.is_true_of(self, duties: [Duty], on_call: OnCall) -> Bool {
     :rolling(breach) => is_real(breach, duties, on_call)
       and is_whole_run(breach, duties, on_call)
       and has_true_cause(breach, duties, on_call)
+    :run(_) => true
   }
 }
 
 pub spec fn Breach.is_due_to(self, duty: Duty, on_call: OnCall) -> Bool {
   match self {
     :rolling(breach) => check.contributes(duty, breach, on_call)
+    :run(breach) => breach.blame(duty, on_call) is not none
   }
 }
 
@@ -108,5 +131,6 @@ pub spec fn Breach.is_due_to(self, duty: Duty, on_call: OnCall) -> Bool {
 pub spec fn Breach.key(self) -> (Limit, Span) {
   match self {
     :rolling(breach) => (:rolling(breach.limit), breach.lasts)
+    :run(breach) => (:runs(breach.limit), breach.run.dates)
   }
 }

@@ -45,15 +45,13 @@ pub fn rolling_limit(measure: Measure, amount: Int, window: Int) -> Limit {
 
 // These are for tests whose limits are all rolling ones.
 pub fn rolling_breach(breach: Breach) -> RollingBreach {
-  match breach {
-    :rolling(found) => found
-  }
+  :rolling(found) = breach else panic("it's of a rolling limit")
+  found
 }
 
 pub fn rolling_check(each: Check) -> RollingCheck {
-  match each {
-    :rolling(checked) => checked
-  }
+  :rolling(checked) = each else panic("it's of a rolling limit")
+  checked
 }
 
 // Generated rotas keep to whole hours of about ten days, so that dates often count in a row, and

@@ -5,7 +5,7 @@ import ./agreement { Agreement, Limit, OnCall }
 import ./app { App }
 import ./audit { Audit }
 import ./plot
-import ./samples { SmallDuty, SmallLimit, london }
+import ./samples { RotaDuty, RotaLimit, SmallDuty, SmallLimit, london }
 import ./schedule { Duty }
 
 pub type Width = Int where 41 <= it <= 90
@@ -29,11 +29,35 @@ pub fn Scene.audit(self) -> Audit {
   Audit([@first.duty()] + others, Agreement { zone: london(), on_call: @on_call, limits })
 }
 
+// A few days of duties, with two limits on runs and a rolling one between them.
+pub data Rota {
+  first: RotaDuty,
+  others: List<(RotaDuty, Bool)>,
+  on_call: OnCall,
+  limits: (RotaLimit, RotaLimit),
+  columns: Width,
+  steps: i8,
+}
+
+pub fn Rota.audit(self) -> Audit {
+  others = @others.first_items(8).map(((each, is_in_clinic)) => {
+    Duty { ..each.duty(), department: if is_in_clinic { "Clinic" } else { "Ward" } }
+  })
+
+  var limits: List<Limit> = [:runs(@limits.0.limit()), :rolling(samples.daily_rest)]
+  limits.push_unique(:runs(@limits.1.limit()))
+  Audit([@first.duty()] + others, Agreement { zone: london(), on_call: @on_call, limits })
+}
+
+pub fn Scene.views(self) -> List<App> { views_of(@audit(), @columns, @steps) }
+
+pub fn Rota.views(self) -> List<App> { views_of(@audit(), @columns, @steps) }
+
 // Returns the opening view, and a few breaches: each as a jump shows it, from further out, and from
 // so close that it may run off the screen.
-pub fn Scene.views(self) -> List<App> {
-  var app = App(@audit())
-  app.resize(@columns)
+fn views_of(take audit: Audit, columns: Width, steps: Int) -> List<App> {
+  var app = App(audit)
+  app.resize(columns)
   var views: List<App> = [app]
   for at in 0..min(app.audit.breaches.size, 3) {
     app.jump_to(at)
@@ -41,7 +65,7 @@ pub fn Scene.views(self) -> List<App> {
     app.viewport.show_all()
     views.push(app)
     app.viewport.show_length(1)
-    app.viewport.move_cursor(@steps)
+    app.viewport.move_cursor(steps)
     views.push(app)
   }
 

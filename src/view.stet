@@ -29,7 +29,7 @@ pub fn show(edit app: App) {
     // The header and the keys take a row each, and the details take what the charts can't use.
     free_rows = rows - 2 - lanes.height
     chart_rows = charts.rows_used(app, free_rows - max(least_detail_rows, rows / 4))
-    header(app, columns, hidden_charts: app.audit.checks.size - charts.count_shown(app, chart_rows))
+    header(app, columns, hidden_charts: charts.count(app) - charts.count_shown(app, chart_rows))
     ui.canvas(height: :fixed(lanes.height), (edit frame) => lanes.draw(edit frame, app))
     ui.canvas(height: :fixed(chart_rows), (edit frame) => charts.draw(edit frame, app))
 
