@@ -1,7 +1,7 @@
 // The worker's own agreement: her clocks, what being on call counts as, and her limits.
 import tzdata
 import zone { Zone }
-import ./lengths { day }
+import ./lengths { day, hour }
 import ./problem { Problem }
 
 pub table OnCall | is_work: Bool | breaks_rest: Bool | wording: Str {
@@ -68,7 +68,15 @@ fn RollingLimit.wording(self) -> Text {
 }
 
 // What the lines so far have said.
-type Draft { zone: Zone? = none, on_call: OnCall? = none, limits: List<Limit> = [] }
+type Draft {
+  zone: Zone? = none,
+  on_call: OnCall? = none,
+  kinds: Map<Text, DateKind> = Map(),
+  limits: List<DraftLimit> = [],
+}
+
+// A name may be defined after the line that uses it.
+type DraftLimit = whole(Limit) | named(name: Text, rule: RunRule, line: Int)
 
 pub fn parse(text: Str) -> Agreement {
   // A CR by itself ends a line too, or a comment would swallow the limit after it.
@@ -78,15 +86,35 @@ pub fn parse(text: Str) -> Agreement {
     for part in split_at_soft_breaks(line) {
       (before_comment, _) = part.cut('#')
       words = before_comment.words().list()
-      draft.add_line(words) catch e { fail Problem { ..e, line: index + 1 } }
+      draft.add_line(words, index + 1) catch e { fail Problem { ..e, line: index + 1 } }
     }
   }
 
+  limits = draft.resolved_limits()
   clocks = draft.zone else fail Problem { message: "add a line such as `clocks: Europe/London`" }
   on_call = draft.on_call
     else fail Problem { message: "add `on-call: work`, `on-call: rest` or `on-call: neither`" }
-  if draft.limits.is_empty() { fail Problem { message: "add a limit, {limit_examples}" } }
-  Agreement { zone: clocks, on_call, limits: draft.limits }
+  if limits.is_empty() { fail Problem { message: "add a limit, {limit_examples}" } }
+  Agreement { zone: clocks, on_call, limits }
+}
+
+fn Draft.resolved_limits(self) -> List<Limit> {
+  var limits = List<Limit>()
+  for each in @limits {
+    match each {
+      :whole(limit) => limits.push_unique(limit)
+      :named(name, rule, line) => {
+        kind = @kinds.get(name) else fail Problem {
+          line,
+          message: "`{name}` isn't defined: add a line such as `{name} {kind_example}`",
+        }
+
+        limits.push_unique(:runs(RunLimit { kind, rule }))
+      }
+    }
+  }
+
+  limits
 }
 
 // An editor may show any of these as a new line, though it doesn't give that line a number.
@@ -99,9 +127,12 @@ fn split_at_soft_breaks(line: Str) -> List<Str> {
 }
 
 const limit_examples =
-  "such as `at most 72h of work in any 7d` or `at least 11h of rest in any 24h`"
+  "such as `at most 72h of work in any 7d`, `at least 11h of rest in any 24h`, "
+    + "`at most 4 nights in a row` or `at least 46h of rest after 1 or more nights`"
 
-fn Draft.add_line(edit self, words: [Str]) {
+const kind_example = "have 3h of work between 23:00 and 06:00"
+
+fn Draft.add_line(edit self, words: [Str], line: Int) {
   match words {
     [] => {}
     ["clocks:", name] => {
@@ -114,11 +145,20 @@ fn Draft.add_line(edit self, words: [Str]) {
         else fail Problem { message: "on-call has to be work, rest or neither" }
     }
     ["at", "most", amount, "of", "work", "in", "any", window] =>
-      @limits.push_unique(parse_limit(:work, amount, window))
+      @limits.push(:whole(parse_limit(:work, amount, window)))
     ["at", "least", amount, "of", "rest", "in", "any", window] =>
-      @limits.push_unique(parse_limit(:rest, amount, window))
+      @limits.push(:whole(parse_limit(:rest, amount, window)))
+    [name, "have", work, "of", "work", "between", from, "and", until] => {
+      if @kinds.has(name) { fail Problem { message: "`{name}` is defined twice" } }
+      @kinds[name] = parse_kind(name, work, from, until)
+    }
+    ["at", "most", most, name, "in", "a", "row"] =>
+      @limits.push(:named(name, :in_a_row(parse_count(most)), line))
+    ["at", "least", rest, "of", "rest", "after", least, "or", "more", name] =>
+      @limits.push(:named(name, :rest_after(parse_count(least), parse_length(rest)), line))
     else => fail Problem {
-      message: "expected `clocks: ZONE`, `on-call: KIND` or a limit, {limit_examples}",
+      message: "expected `clocks: ZONE`, `on-call: KIND`, `NAME {kind_example}` or a limit, "
+        + limit_examples,
     }
   }
 }
@@ -143,6 +183,41 @@ fn parse_limit(measure: Measure, amount_text: Str, window_text: Str) -> Limit {
   }
 
   :rolling(RollingLimit { measure, amount, window })
+}
+
+fn parse_kind(name: Str, work: Str, from: Str, until: Str) -> DateKind {
+  kind = DateKind {
+    name,
+    work: parse_length(work),
+    from: parse_time(from),
+    until: parse_time(until),
+  }
+
+  if kind.work > kind.usual_length() {
+    length = lengths.in_hours(kind.usual_length())
+    fail Problem { message: "{work} of work can't fit in the {length} between {from} and {until}" }
+  }
+
+  kind
+}
+
+fn parse_time(text: Str) -> TimeOfDay {
+  if text.cut(':') is (left, some(right))
+      and left.size == 2
+      and right.size == 2
+      and left.parse_digits(10) is some(hours)
+      and hours < 24
+      and right.parse_digits(10) is some(minutes)
+      and minutes < 60 {
+    return Int(hours) * hour + Int(minutes)
+  }
+
+  fail Problem { message: "`{text}` isn't a time from 00:00 to 23:59, such as 06:00" }
+}
+
+fn parse_count(text: Str) -> DateCount {
+  if text.parse_digits(10) is some(number) and DateCount.of(number) is some(count) { return count }
+  fail Problem { message: "`{text}` isn't a whole number from 1 to 1000" }
 }
 
 fn parse_length(text: Str) -> Int {

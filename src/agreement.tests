@@ -136,3 +136,101 @@ test "a zone that isn't known gets the same advice" {
   expect problem_in("clocks: {name}")
     == "1: `{name}` isn't a time zone: name your city's zone, such as Europe/London"
 }
+
+const nights = "nights have 3h of work between 23:00 and 06:00"
+const in_a_row = "at most 4 nights in a row"
+const rest_after = "at least 46h of rest after 2 or more nights"
+
+test "limits on runs keep their places among the others, wherever their name is defined" {
+  weekly = "at most 72h of work in any 7d"
+  var lines: List<Str> = [rest_after, weekly, in_a_row]
+  lines.insert(each(0..4), nights)
+  limits = parse(settings + lines.join("\n")).limits
+
+  kind = DateKind { name: "nights", work: 180, from: 1380, until: 360 }
+  expect limits == [
+    :runs(RunLimit { kind, rule: :rest_after(2, 2760) }),
+    rolling_limit(:work, 4320, 10_080),
+    :runs(RunLimit { kind, rule: :in_a_row(4) }),
+  ]
+  expect limits.map(limit => limit.wording()) == [rest_after, weekly, in_a_row]
+}
+
+test "a limit on runs counts once if it's repeated, but not if it differs in any part" {
+  (line, count) = each(
+    (in_a_row, 2),
+    ("at least 1d22h of rest after 02 or more nights", 2),
+    ("at most 1000 nights in a row", 3),
+    ("at most 4 Nights in a row", 3),
+    ("at least 46h of rest after 1 or more nights", 3),
+    ("at least 46h01 of rest after 2 or more nights", 3),
+  )
+  lines = [nights, nights.replace("nights", "Nights")[..], in_a_row, rest_after, line]
+  expect parse(settings + lines.join("\n")).limits.size == count
+}
+
+test "a name is any one word" {
+  name = each("long-days", "夜勤", "at", "work", "have", "4", "clocks:")
+  text = "{nights}\n{in_a_row}\n{rest_after}".replace("nights", name)
+  expect parse(settings + text).limits.map(limit => limit.wording())
+    == ["at most 4 {name} in a row", "at least 46h of rest after 2 or more {name}"]
+}
+
+test "a name has to be defined just once, and isn't a limit by itself" {
+  expect problem_in("{settings}{in_a_row}\n{rest_after}").starts_with("3: `nights` isn't defined")
+  expect problem_in("{settings}{nights}\n{in_a_row}\n{nights}") == "5: `nights` is defined twice"
+  expect problem_in(settings + nights).starts_with("0: add a limit")
+}
+
+test "a time is read only as HH:MM, from 00:00 to 23:59" {
+  for hours in 0..100 {
+    for minutes in 0..100 {
+      text = "{hours.zero_pad(2)}:{minutes.zero_pad(2)}"
+      time: Int = parse_time(text) catch _ { -1 }
+      expect time == if hours < 24 and minutes < 60 { 60 * hours + minutes } else { -1 }
+    }
+  }
+
+  for text in ["6:00", "06:0", "006:00", "06:00:00", "0600", "06.00", "+6:00", "06:-0", ":"] {
+    for line in [nights.replace("23:00", text), nights.replace("06:00", text)] {
+      expect problem_in(settings + line).starts_with("3: `{text}` isn't a time")
+    }
+  }
+}
+
+test "a number of dates is whole, and from 1 to 1000" {
+  text = each(
+    "0",
+    "1001",
+    "-1",
+    "+4",
+    "4.0",
+    "2.5",
+    "four",
+    "4h",
+    "18446744073709551615",
+    "9".repeat(30),
+  )
+  line = each("at most {text} nights in a row", "at least 46h of rest after {text} or more nights")
+  expect problem_in("{settings}{nights}\n{line}")
+    == "4: `{text}` isn't a whole number from 1 to 1000"
+}
+
+test "the work may fill its period, and no more" {
+  (length, until) = each(("3h", "23:00"), ("10h", "06:00"), ("24h", "20:00"))
+  text = "{settings}nights have {length} of work between 20:00 and {until}\n{in_a_row}"
+  expect problem_in(text) == "none"
+  expect problem_in(text.replace(length, "{length}01"))
+    == "3: {length}01 of work can't fit in the {length} between 20:00 and {until}"
+}
+
+test "a line about runs with a word missing, wrong or added is refused" {
+  words = each(nights.replace("nights", "lates")[..], in_a_row, rest_after).words().list()
+  for at in 0..words.size {
+    (before, after) = (words[..at].join(" "), words[at + 1..].join(" "))
+    for changed in ["", "x", "{words[at]} x", "x {words[at]}"] {
+      if words[at] == "lates" and changed == "x" { continue }  // That's just another name.
+      expect problem_in("{settings}{nights}\n{before} {changed} {after}").starts_with("4: ")
+    }
+  }
+}

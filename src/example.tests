@@ -61,3 +61,7 @@ test "together, they break the limits at each join and after three of the call-o
     "0h of rest in 24h to 2027-05-28 08:00",
   ]
 }
+
+pub const night_lines = "nights have 3h of work between 23:00 and 06:00\n"
+  + "at most 4 nights in a row\n"
+  + "at least 46h of rest after 1 or more nights\n"

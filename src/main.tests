@@ -185,3 +185,25 @@ test "UTC and the zone of a place are accepted, and the night is too long only i
     expect last_screen().contains("0 breaches")
   }
 }
+
+test "a mistake about runs is refused by its line" {
+  line = each(
+    "at most 4 lates in a row",
+    "nights have 2h of work between 22:00 and 06:00",
+    "lates have 1h of work between 20:00 and 24:00",
+    "lates have 3h01 of work between 20:00 and 23:00",
+    "at most 0 nights in a row",
+    "at least 46h of rest after 1001 or more nights",
+  )
+  Fs.files["mine.txt"] =
+    concat(["clocks: Europe/London\non-call: rest\n", example.night_lines, line])
+  Stdin.after(1s, "q")
+  expect main() == 1 and Stdout.out.is_empty() and Log.lines[0].starts_with("rest: mine.txt:6: ")
+}
+
+test "an agreement with a definition and no limit is refused" {
+  definition = example.night_lines.lines()[0]
+  Fs.files["mine.txt"] = concat(["clocks: Europe/London\non-call: rest\n", definition])
+  Stdin.after(1s, "q")
+  expect main() == 1 and Log.lines[0].starts_with("rest: mine.txt: add a limit")
+}
