@@ -13,9 +13,9 @@ pub fn text_of(name: Str) -> Str {
   bytes.utf8() else panic("the examples are text")
 }
 
-fn audit_of(names: [Str]) -> Audit {
+fn audit_of(names: [Str], more_lines: Str = "") -> Audit {
   {
-    agreed = agreement.parse(text_of("agreement.txt"))
+    agreed = agreement.parse(text_of("agreement.txt") + more_lines)
     duties = names.flat_map(name => schedule.parse(text_of("{name}.csv"), name, agreed.zone))
     Audit(duties, agreed)
   } catch _ {
@@ -23,8 +23,8 @@ fn audit_of(names: [Str]) -> Audit {
   }
 }
 
-pub fn year() -> Audit {
-  audit_of(["Emergency", "Surgery", "Medicine", "Paediatrics", "call-outs"])
+pub fn year(more_lines: Str = "") -> Audit {
+  audit_of(["Emergency", "Surgery", "Medicine", "Paediatrics", "call-outs"], more_lines)
 }
 
 fn summary(audit: Audit) -> List<Text> {

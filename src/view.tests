@@ -2,7 +2,7 @@
 import tzdata
 import ./agreement { Agreement, Limit, Measure }
 import ./audit { Audit }
-import ./example
+import ./example { night_lines }
 import ./lengths { hour }
 import ./samples { duty, london, rolling_breach, rolling_limit, span }
 import ./schedule { Duty }
@@ -236,9 +236,9 @@ test "a window of a year doesn't seem to end before it starts" {
   expect screen.contains("Mon 1 Dec 1969 17:00 – Mon 30 Nov 1970 17:00")
 }
 
-// Reads one limit, and rows of a schedule, by London's clocks.
-fn audit_from(limit: Str, rows: Str) -> Audit {
-  agreed = agreement.parse("clocks: Europe/London\non-call: rest\n{limit}")
+// Reads limits, and rows of a schedule, by London's clocks.
+fn audit_from(limits: Str, rows: Str, on_call: Str = "rest") -> Audit {
+  agreed = agreement.parse("clocks: Europe/London\non-call: {on_call}\n{limits}")
   Audit(schedule.parse("kind,start,end,department\n{rows}", "", agreed.zone), agreed)
 }
 
@@ -394,4 +394,151 @@ test "a breach that outlasts the year 9999 has its real end" {
   audit =
     audit_from("at most 13h of work in any 24h", "shift,9999-12-31 08:00,9999-12-31 22:00,Ward")
   expect screen_after("n", audit).contains("Broken for 11h59: Fri 31 Dec 21:01 – Sat 1 Jan 09:00")
+}
+
+// From 20:00 on each of these dates in February 2027 to 08:30 on the next.
+fn nights(dates: [Int], department: Str = "ED") -> Text {
+  dates.map(date => "shift,2027-02-0{date} 20:00,2027-02-0{date + 1} 08:30,{department}\n").join("")
+}
+
+fn lines_without(words: Str) -> Text {
+  night_lines.lines().filter(line => not line.contains(words)).join("\n")
+}
+
+// Returns the screen after a jump to the only breach, with room for all of its duties.
+fn only_breach(audit: Audit) -> Text {
+  screen = screen_after("n", audit, (100, 40))
+  expect screen.contains("Breach 1 of 1: ") and not screen.contains("Broken for")
+  screen
+}
+
+fn has_no_breach(audit: Audit) -> Bool { screen_after("", audit).contains(" 0 breaches") }
+
+fn five_nights() -> Audit {
+  audit_from(night_lines, nights([1, 2]) + nights([3, 4, 5], "ICU"))
+}
+
+test "two nights in one department and three in the next are five in a row" {
+  screen = only_breach(five_nights())
+  expect screen.contains("Breach 1 of 1: at most 4 nights in a row")
+  expect screen.contains("5 in a row, 1 over: Mon 1 Feb 20:00 – Sat 6 Feb 08:30")
+  expect screen.contains("5 duties in ED + ICU") and marks_of(listed_duties(screen)) == "▓▓▓▓▓"
+  expect screen.contains("Sat 6 Feb 2027 08:29 GMT")
+  expect has_no_breach(audit_from(night_lines, nights([1, 2]) + nights([3, 4], "ICU")))
+}
+
+fn two_nights_then(start: Str, limits: Str = night_lines) -> Audit {
+  audit_from(limits, nights([1, 2]) + "shift,2027-02-{start},2027-02-{start[..2]} 17:00,ICU")
+}
+
+test "a shift in the next department cuts short the rest after nights" {
+  limits = each(copy night_lines, lines_without("in a row"))
+  screen = only_breach(two_nights_then("04 08:00", limits))
+  expect screen.contains("Breach 1 of 1: at least 46h of rest after 1 or more nights")
+  expect screen.contains("23h30 of rest, 22h30 short: Wed 3 Feb 08:30 – Fri 5 Feb 06:30")
+  expect screen.contains("1 duty in ICU, and 2 others in ED")
+  expect marks_of(listed_duties(screen)) == "▓░░" and listed_duties(screen)[0].contains("ICU")
+  expect screen.contains("Fri 5 Feb 2027 06:29 GMT")
+
+  expect has_no_breach(two_nights_then("05 06:30", limits))
+  expect only_breach(two_nights_then("05 06:29", limits)).contains("45h59 of rest, 1m short")
+}
+
+test "on-call after a night is rest, a disturbance or more nights, as the agreement says" {
+  rows = nights([1])
+    + "on-call,2027-02-02 08:30,2027-02-05 08:00,ED\n"
+    + "call-out,2027-02-04 02:00,2027-02-04 02:20,ED"
+  (on_call, finding, marked) = each(
+    ("rest", "41h30 of rest, 4h30 short", "▓ call-out, ░ shift"),
+    ("neither", "0h of rest, 46h short", "▓ on-call, ▓ call-out, ░ shift"),
+  )
+  screen = only_breach(audit_from(night_lines, rows, on_call))
+  expect screen.contains("\n{finding}: Tue 2 Feb 08:30 – Thu 4 Feb 06:30")
+  expect listed_duties(screen).map(row => row.words().list()[..2].join(" ")).join(", ") == marked
+
+  expect has_no_breach(audit_from(night_lines, rows, "work"))
+  expect only_breach(audit_from(night_lines.replace("most 4", "most 3"), rows, "work"))
+    .contains("4 in a row, 1 over")
+}
+
+test "a period's overlapping shifts count once, and a call-out can make it a night" {
+  rows = nights([1, 2, 4, 5])
+    + "shift,2027-02-03 23:00,2027-02-04 01:00,ED\n"
+    + "shift,2027-02-03 23:30,2027-02-04 01:30,ED\n"
+  limits = lines_without("rest after")
+  expect has_no_breach(audit_from(limits, rows))
+
+  screen = only_breach(audit_from(limits, rows + "call-out,2027-02-04 05:30,2027-02-04 06:10,ED"))
+  expect screen.contains("5 in a row, 1 over: Mon 1 Feb 20:00 – Sat 6 Feb 08:30")
+  expect screen.contains("7 duties in ED")
+}
+
+const march_night = "shift,2027-03-26 20:00,2027-03-27 08:30,ED\n"
+
+test "a night's work is in real minutes when the clocks change" {
+  limits = lines_without("rest after").replace("most 4", "most 1")
+  autumn = "shift,2026-10-23 20:00,2026-10-24 08:30,ED\nshift,2026-10-25 00:00,2026-10-25 02:00,ED"
+  expect only_breach(audit_from(limits, autumn))
+    .contains("2 in a row, 1 over: Fri 23 Oct 20:00 BST – Sun 25 Oct 02:00 GMT")
+  expect has_no_breach(
+    audit_from(limits, march_night + "shift,2027-03-28 00:00,2027-03-28 03:00,ED")
+  )
+}
+
+test "so is the rest after it, which can all be read on the smallest screen" {
+  audit = audit_from(night_lines, march_night + "shift,2027-03-29 07:00,2027-03-29 14:00,ED")
+  screen = screen_after("n", audit, (60, 18))
+  expect screen.contains("45h30 of rest, 30m short:\nSat 27 Mar 08:30 GMT – Mon 29 Mar 07:30 BST\n")
+  expect listed_duties(screen)[0].starts_with("▓ shift")
+}
+
+test "a period may start at a time that's skipped, or that happens twice" {
+  limits = "at most 1 earlies in a row\nearlies have 1h of work between 01:30 and 06:00"
+  (first, second, window) = each(
+    (
+      "2027-03-27",
+      "2027-03-28 02:00,2027-03-28 03:00",
+      "Sat 27 Mar 01:30 GMT – Sun 28 Mar 03:00 BST",
+    ),
+    (
+      "2026-10-24",
+      "2026-10-25 01:30+01:00,2026-10-25 01:30+00:00",
+      "Sat 24 Oct 01:30 BST – Sun 25 Oct 01:30 GMT",
+    ),
+  )
+  rows = "shift,{first} 01:30,{first} 02:30,ED\nshift,{second},ED"
+  expect only_breach(audit_from(limits, rows)).contains("2 in a row, 1 over: {window}")
+}
+
+test "two runs in one stretch of work are two breaches, if a short night parts them" {
+  limits = "nights have 7h of work between 23:00 and 06:00\nat most 1 nights in a row"
+  audit = audit_from(limits, "shift,2027-03-25 20:00,2027-03-31 08:00,ED")
+  expect audit.breaches.map(breach => details.outcome(breach))
+    == ["2 in a row, 1 over", "3 in a row, 2 over"]
+}
+
+fn year_with_runs() -> Audit {
+  long_days = "long-days have 10h01 of work between 07:00 and 07:00\nat most 4 long-days in a row"
+  example.year(night_lines + long_days)
+}
+
+test "the example has two more breaches with limits on runs, and keeps its others" {
+  audit = year_with_runs()
+  expect audit.breaches.filter(breach => breach is :rolling(_)) == example.year().breaches
+
+  third = screen_after("nnn", audit, (100, 60))
+  expect third.contains("Breach 3 of 17")
+  expect third.contains("15h of rest, 31h short: Wed 4 Nov 17:00 – Fri 6 Nov 15:00")
+  expect marks_of(listed_duties(third)) == "▓▓░░░░"
+
+  tenth = screen_after("n".repeat(10), audit)
+  expect tenth.contains("7 in a row, 3 over: Sat 30 Jan 08:00 – Fri 5 Feb 20:30")
+  expect tenth.contains("7 duties in Surgery + Medicine")
+  expect audit.breaches[7..9].all(breach => breach.minute() == audit.breaches[9].minute())
+}
+
+test "the list gives a run's name in place of a window's length" {
+  listed = screen_after("b", year_with_runs(), (each(60, 80), 40)).words().list().join(" ")
+  expect listed.contains("6 Nov 2026 15:00 nights 15h of rest, 31h short")
+  expect listed.contains("5 Feb 2027 20:30 long-days 7 in a row, 3 over")
 }
