@@ -54,8 +54,14 @@ pub fn Limit.wording(self) -> Text {
   }
 }
 
-// The limits that have charts.
-pub fn Agreement.charted(self) -> List<Limit> { @limits.filter(limit => limit is :rolling(_)) }
+fn Limit.has_chart(self) -> Bool {
+  match self {
+    :rolling(_) => true
+    :runs(limit) => limit.rule is :in_a_row(_)
+  }
+}
+
+pub fn Agreement.charted(self) -> List<Limit> { @limits.filter(limit => limit.has_chart()) }
 
 fn RollingLimit.wording(self) -> Text {
   bound = match @measure {

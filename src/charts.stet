@@ -1,10 +1,14 @@
-// A chart of each limit's rolling total. A column shows the worst of the windows that end in it, so
-// no zoom can hide a breach. Taller is always worse, which for rest means less of it.
+// A chart of each limit's rolling total, or of each date's place in its run. A column shows the
+// worst of the windows that end in it, or its highest place, so no zoom can hide a breach. Taller
+// is always worse, which for rest means less of it.
 import extra/tui { Frame, Style }
+import ./agreement { Limit }
 import ./app { App }
 import ./check { RollingCheck }
 import ./lengths
 import ./plot { faint }
+import ./runs { RunCheck }
+import ./timeline { Span }
 
 // A chart needs a row on each side of its limit.
 const least_height = 2
@@ -30,13 +34,14 @@ pub fn draw(edit frame: Frame, app: App) {
   for at in 0..shown {
     height = frame.rows / shown
     match app.audit.check_of(charted[(first + at) % charted.size]) {
-      :rolling(checked) => draw_chart(edit frame, app, checked, at * height, height)
-      :runs(_) => {}
+      :rolling(checked) => draw_totals(edit frame, app, checked, at * height, height)
+      :runs(checked) => draw_places(edit frame, app, checked, at * height, height)
     }
   }
 }
 
-// The rows below the limit's line stand for `cap` minutes, and those above it for `excess` more.
+// The rows below the limit's line stand for `cap` minutes or dates, and those above it for `excess`
+// more.
 data Scale { rows_below: Int, cap: Int, rows_above: Int, excess: Int }
   where rows_below > 0 and cap > 0 and rows_above > 0 and excess > 0
 
@@ -58,11 +63,17 @@ fn Scale.bar_height(self, load: Int) -> Int {
   @rows_below * 8 + plot.eighths(load - @cap, @excess, @rows_above)
 }
 
-fn draw_chart(edit frame: Frame, app: App, checked: RollingCheck, top: Int, height: Int) {
-  draw_names(edit frame, app, checked, top, height)
-  scale = scale_for(checked.cap(), checked.worst_in(app.audit.extent).load, height)
+fn draw_bars(
+  edit frame: Frame,
+  app: App,
+  top: Int,
+  height: Int,
+  cap: Int,
+  load_in: fn(Span) -> Int,
+) {
+  scale = scale_for(cap, load_in(app.audit.extent), height)
   for column in 0..app.viewport.columns {
-    load = checked.worst_in(app.viewport.span_of(column)).load
+    load = load_in(app.viewport.span_of(column))
     bar = scale.bar_height(load)
     for level in 0..height {
       row = top + height - 1 - level
@@ -76,7 +87,16 @@ fn draw_chart(edit frame: Frame, app: App, checked: RollingCheck, top: Int, heig
   }
 }
 
-fn draw_names(edit frame: Frame, app: App, checked: RollingCheck, top: Int, height: Int) {
+fn put_limit(edit frame: Frame, app: App, row: Int, limit: Limit, name: Str) {
+  is_selected = app.selected_breach()?.limit() == limit
+  plot.put_name(edit frame, row, name, if is_selected { plot.highlight } else { Style {} })
+}
+
+fn put_reading(edit frame: Frame, row: Int, reading: Str, is_over: Bool) {
+  plot.put_name(edit frame, row, " {reading} at cursor", if is_over { plot.alarm } else { faint })
+}
+
+fn draw_totals(edit frame: Frame, app: App, checked: RollingCheck, top: Int, height: Int) {
   limit = checked.limit
   bound = match limit.measure {
     :work => "≤"
@@ -84,19 +104,26 @@ fn draw_names(edit frame: Frame, app: App, checked: RollingCheck, top: Int, heig
   }
 
   window = lengths.in_natural_units(limit.window)
-  plot.put_name(
-    edit frame,
-    top,
-    "{bound}{lengths.in_hours(limit.amount)} {limit.measure.name}/{window}",
-    if app.selected_breach()?.limit() == :rolling(limit) { plot.highlight } else { Style {} },
-  )
+  name = "{bound}{lengths.in_hours(limit.amount)} {limit.measure.name}/{window}"
+  put_limit(edit frame, app, top, :rolling(limit), name)
 
   here = checked.worst_in(app.viewport.cursor_span())
-  style = if here.load > checked.cap() { plot.alarm } else { faint }
-  plot.put_name(edit frame, top + 1, " {lengths.in_hours(here.minutes)} at cursor", style)
+  put_reading(edit frame, top + 1, lengths.in_hours(here.minutes), here.load > checked.cap())
   if limit.measure is :rest and height > least_height {
     plot.put_name(edit frame, top + 2, " taller is less", faint)
   }
+
+  draw_bars(edit frame, app, top, height, checked.cap(), span => checked.worst_in(span).load)
+}
+
+fn draw_places(edit frame: Frame, app: App, checked: RunCheck, top: Int, height: Int) {
+  limit = checked.limit
+  :in_a_row(most) = limit.rule else panic("rest after a run has no chart")
+  put_limit(edit frame, app, top, :runs(limit), "≤{most} {limit.kind.name} in a row")
+
+  here = checked.highest_place_in(app.viewport.cursor_span())
+  put_reading(edit frame, top + 1, "{here}", here > most)
+  draw_bars(edit frame, app, top, height, most, span => checked.highest_place_in(span))
 }
 
 test "a bar crosses the line exactly when its window breaks the limit, and always fits" (

@@ -2,7 +2,7 @@ import ./agreement { Agreement, RollingLimit }
 import ./audit { Audit }
 import ./lengths { hour }
 import ./samples { daily_rest, duty, london, rolling_check }
-import ./scenes { Row, Scene, expect_shading, rows_of }
+import ./scenes { Rota, Row, Scene, expect_shading, rows_of }
 
 fn drawn(app: App, rows: Int) -> List<Row> {
   var frame = Frame.new((plot.gutter + app.viewport.columns, rows))
@@ -90,4 +90,59 @@ test "bars are in proportion, for work and for lack of rest" {
     "      ▁▂▄▅▆▇████████████████████▇▆▅▄▂▁   ",
     "▂▃▄▅▇██████████████████████████████████▇▅",
   ]
+}
+
+// Counts along the dates, and returns the period and the place of each one that counts.
+fn places_by_hand(app: App, checked: RunCheck) -> List<(Span, Int)> {
+  work = check.merge(app.audit.duties, :work, app.audit.agreement.on_call)
+  var places = List<(Span, Int)>(), place = 0
+  for period in checked.calendar.periods {
+    place = if work.minutes_in(period.span()) >= checked.limit.kind.work { place + 1 } else { 0 }
+    if place > 0 { places.push((period.span(), place)) }
+  }
+
+  places
+}
+
+fn expect_places(rows: [Row], app: App, checked: RunCheck, most: Int) {
+  expect rows[0].name == "≤{most} lates in a row"
+  is_selected = app.selected_breach()?.limit() == :runs(checked.limit)
+  expect (rows[0].name_style == plot.highlight) == is_selected
+  for row in rows { expect_shading(row, app) }
+
+  places = places_by_hand(app, checked)
+  scale = scale_for(most, places.map(each => each.1).max() else 0, rows.size)
+  for column in 0..app.viewport.columns {
+    span = app.viewport.span_of(column)
+    highest = places.filter(each => each.0.overlaps(span)).map(each => each.1).max() else 0
+    cells = rows.reversed().map(row => row.cells[column])
+    expect (cells[scale.rows_below].text == "_") == (highest <= most)
+    expect cells.sum(cell => cell.eighths() else 0) == scale.bar_height(highest)
+    if span.has(app.viewport.cursor) {
+      expect rows[1].name == "{highest} at cursor"
+      expect (rows[1].name_style == plot.alarm) == (highest > most)
+    }
+  }
+}
+
+test "a column shows its highest place in a run, and rest after a run has no chart" (
+  rota: Rota,
+  height: Height,
+) {
+  for app in rota.views() {
+    var rows = drawn(app, height * count(app))
+    for each in reverse app.audit.checks {
+      match each {
+        :rolling(_) => expect rows.split_off(rows.size - height)[0].name.contains("rest/24h")
+        :runs(checked) => if checked.limit.rule is :in_a_row(most) {
+          expect_places(rows.split_off(rows.size - height), app, checked, most)
+        }
+      }
+    }
+
+    expect rows.is_empty()
+    if app.selected_breach() is some(:run(breach)) and breach.limit.rule is :in_a_row(_) {
+      expect drawn(app, least_height)[0].name_style == plot.highlight
+    }
+  }
 }

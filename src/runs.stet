@@ -30,6 +30,16 @@ fn holds(work: Timeline, period: Period, least: Int) -> Bool {
   period.start < period.end and work.minutes_in(period.span()) >= least
 }
 
+// Returns the highest place in its run, from 1, of any date that counts and whose period shares a
+// minute with `range`. That's 0 if there's no such date.
+pub fn RunCheck.highest_place_in(self, range: Span) -> Int {
+  first = @calendar.periods.partition_point(period => period.end <= range.start)
+  end = @calendar.periods.partition_point(period => period.start < range.end)
+  if end <= first { return 0 }
+  @counted.overlapping(Span { start: first, end }).map(run => min(run.end, end) - run.start).max()
+    else 0
+}
+
 // `span` goes from the start of the run's first stretch of work to the end of its last. `periods`
 // has the minutes of its dates' periods.
 pub data Run { dates: Span, span: Span, periods: Timeline }

@@ -542,3 +542,35 @@ test "the list gives a run's name in place of a window's length" {
   expect listed.contains("6 Nov 2026 15:00 nights 15h of rest, 31h short")
   expect listed.contains("5 Feb 2027 20:30 long-days 7 in a row, 3 over")
 }
+
+test "the chart reads 1 to 5 over five nights, and only the last crosses the line" {
+  var app = App(five_nights()), session = ui.Session.new((80, 24))
+  _ = render(edit session, edit app)
+  for date in 2..=6 {
+    two_in_the_morning = clock.parse("2027-02-0{date} 02:00", london())
+    app.viewport.frame(app.audit.extent, two_in_the_morning)
+    screen = render(edit session, edit app)
+    expect screen.contains("≤4 nights in a row") and screen.contains(" {date - 1} at cursor")
+
+    line = screen.lines().first_where(each => each.contains("___")) else panic("it has its line")
+    cell = line.char_list()[plot.gutter + app.viewport.column_of(two_in_the_morning)]
+    expect (cell == '_') == (date < 6)
+  }
+}
+
+test "with only rest after a run there's no chart, and none to turn to" {
+  audit = two_nights_then("04 08:00", lines_without("in a row"))
+  screen = screen_after("n", audit, (60, 18))
+  expect not screen.contains("at cursor") and not screen.contains("more chart")
+  expect screen_after("nc", audit, (60, 18)) == screen
+}
+
+test "turning the charts passes over rest after a run" {
+  names = [
+    "≤72h work/7d", "≤224h work/28d", "≥11h rest/24h", "≥35h rest/7d", "≤4 nights", "≤4 long-days",
+  ]
+  for turns in 0..=names.size {
+    screen = screen_after("c".repeat(turns), year_with_runs(), (60, 18))
+    expect screen.contains(names[turns % names.size]) and screen.contains("c: 5 more charts")
+  }
+}
