@@ -26,7 +26,10 @@ pub fn App.new(take audit: Audit) -> App {
   first_midnight = clock.start_of_day(audit.agreement.zone, audit.extent.start)
 
   // The calendar has no midnight for a duty that starts before the year 0.
-  bounds = Span { start: min(first_midnight, audit.extent.start), end: audit.extent.end }
+  var bounds = Span { start: min(first_midnight, audit.extent.start), end: audit.extent.end }
+
+  // The rest that's owed after a run may end after her last duty.
+  if audit.breaches.last() is some(last) { bounds.end = max(bounds.end, last.window().end) }
 
   // The first frame gives the real number of columns.
   App { audit: Frozen.of(audit), viewport: Viewport(bounds, 60) }

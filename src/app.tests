@@ -1,6 +1,7 @@
 import ./agreement { Agreement }
 import ./example
 import ./samples { daily_rest, duty, london }
+import ./scenes { Rota }
 import ./schedule
 
 test "every breach can be reached in either direction, with all of its window and duties in sight" {
@@ -67,4 +68,22 @@ test "the cursor can reach the last minute of the last duty" {
   var app = App(example.year())
   app.viewport.move_cursor(1000)
   expect app.viewport.cursor == app.audit.extent.end - 1
+}
+
+test "every breach is in the opening view, and a jump shows all of its run, even after a resize" (
+  rota: Rota,
+) {
+  var app = App(rota.audit())
+  expect app.audit.breaches.all(breach => app.viewport.visible().has(breach.minute()))
+  for at, breach in rota.audit().breaches {
+    app.jump_to(at)
+    app.resize(41 + (rota.columns + at) % 50)
+    visible = app.viewport.visible()
+    expect app.viewport.cursor == breach.window().end - 1
+      and visible.hull(breach.window()) == visible
+    if breach is :run(found) { expect visible.hull(found.run.span) == visible }
+
+    app.viewport.zoom_in()
+    expect app.viewport.cursor == breach.window().end - 1
+  }
 }

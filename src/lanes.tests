@@ -1,8 +1,10 @@
 import ./agreement { Agreement, OnCall }
 import ./audit { Audit }
 import ./lengths { hour }
-import ./samples { duty, london, rolling_breach, rolling_limit }
-import ./scenes { Row, Scene, expect_shading, rows_of }
+import ./limits { Breach }
+import ./samples { duty, london, rolling_limit }
+import ./scenes { Rota, Row, Scene, expect_shading, rows_of }
+import ./schedule { Duty }
 import ./timeline { Span }
 
 fn drawn(app: App) -> List<Row> {
@@ -17,19 +19,25 @@ fn row_named(app: App, name: Str) -> Row {
 
 fn minutes_of(span: Span) -> List<Int> { List.filled_by(span.length(), at => span.start + at) }
 
+// A run's own duties are all outside the window of the rest after it.
+fn is_behind_window(duty: Duty, breach: Breach) -> Bool {
+  (breach is :rolling(found) and found.limit.measure is :rest)
+    or duty.span.overlaps(breach.window())
+}
+
 test "a lane shows each duty of its kind, and highlights just those behind the breach" (
   scene: Scene,
+  rota: Rota,
 ) {
   (kind, name) = each((Kind.shift, "Shifts"), (:on_call, "On call"), (:call_out, "Call-outs"))
-  for app in scene.views() {
+  for app in scene.views() + rota.views() {
     row = row_named(app, name)
     expect_shading(row, app)
 
     duties = app.audit.duties.filter(each => each.kind == kind)
     blamed = app.selected_breach().map(breach => app.audit.contributors(breach)) else []
     worst = blamed.filter(
-      each => app.selected_breach() is some(breach)
-        and (rolling_breach(breach).limit.measure is :rest or each.span.overlaps(breach.window()))
+      each => app.selected_breach() is some(breach) and is_behind_window(each, breach)
     )
     for column, cell in row.cells {
       minutes = minutes_of(app.viewport.span_of(column))
@@ -48,8 +56,11 @@ test "a lane shows each duty of its kind, and highlights just those behind the b
   }
 }
 
-test "each breach is marked, and the selected one's window is bracketed" (scene: Scene) {
-  for app in scene.views() {
+test "each breach is marked, and the selected one's window is bracketed" (
+  scene: Scene,
+  rota: Rota,
+) {
+  for app in scene.views() + rota.views() {
     row = row_named(app, "Breaches")
     expect_shading(row, app)
 

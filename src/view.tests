@@ -574,3 +574,11 @@ test "turning the charts passes over rest after a run" {
     expect screen.contains(names[turns % names.size]) and screen.contains("c: 5 more charts")
   }
 }
+
+test "a breach is marked even if its window ends long after her last duty" {
+  audit = audit_from(
+    night_lines.replace("46h", "7d"),
+    nights([1]) + "shift,2027-02-03 08:00,2027-02-03 17:00,ICU",
+  )
+  expect row_named(screen_after(each("", "ny"), audit), "Breaches").ends_with("!")
+}
