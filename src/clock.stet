@@ -60,7 +60,8 @@ pub fn parse(text: Str, clocks: Zone) -> Int {
 }
 
 pub fn format(clocks: Zone, pattern: Str, minute: Int) -> Text {
-  clocks.format(pattern, moment(minute))
+  (alike, year) = dated(clocks, minute)
+  clocks.format(pattern.replace("%Y", year.zero_pad(4)), alike)
 }
 
 const four_centuries = 146_097 * day

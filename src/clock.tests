@@ -125,3 +125,14 @@ test "a span is dated up to a century before the year 0 or after 9999" {
     days = next
   }
 }
+
+test "a time is written with its real year, even outside the years 0 to 9999" {
+  (text, days, expected) = each(
+    ("0000-01-01 09:30", -1, "Fri 31 Dec -001"),
+    ("0000-01-01 09:30", 0, "Sat 1 Jan 0000"),
+    ("9999-12-31 09:30", 0, "Fri 31 Dec 9999"),
+    ("9999-12-31 09:30", 1, "Sat 1 Jan 10000"),
+  )
+  utc = Zone.new_utc()
+  expect format(utc, "%a %-d %b %Y %R", parse(text, utc) + days * day) == "{expected} 09:30"
+}

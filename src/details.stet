@@ -22,10 +22,12 @@ pub fn fits(app: App, columns: Size, rows: Int) -> Bool {
   summary(app, breach, columns).size + 3 <= rows
 }
 
+const title_indent = 3
+
 fn title(text: Str, style: Style) {
   ui.canvas(height: :fixed(1), (edit frame) => {
     frame.put(0, 0, "─".repeat(frame.columns), plot.faint)
-    frame.put(2, 0, " {text} ", style)
+    frame.put(title_indent - 1, 0, " {text} ", style)
   })
 }
 
@@ -46,7 +48,16 @@ fn show_cursor(app: App) {
 
 fn show_breach(app: App, at: Size, columns: Size) {
   breach = app.audit.breaches[at]
-  title("Breach {at + 1} of {app.audit.breaches.size}: {breach.limit().wording()}", plot.highlight)
+  (number, limit) = ("Breach {at + 1} of {app.audit.breaches.size}", breach.limit().wording())
+
+  // A run has no "Broken for", so there's always a row to spare for a limit that's too wide.
+  if breach is :run(_) and title_indent + tui.display_width("{number}: {limit}") > columns {
+    title(number, plot.highlight)
+    ui.label(limit, style: plot.highlight)
+  } else {
+    title("{number}: {limit}", plot.highlight)
+  }
+
   for line in summary(app, breach, columns) { ui.label(line, style: Style { bold: true }) }
 
   duties = app.audit.blamed(breach, :worst)

@@ -6,6 +6,7 @@ import ./app { App }
 import ./clock
 import ./details
 import ./lengths
+import ./plot
 
 const help_text = """
   ← → h l   move the cursor     [ ]    turn the page
@@ -51,8 +52,14 @@ fn breach_columns(app: App) -> List<ui.TableColumn> {
     window_width = max(window_width, tui.display_width(scope(limit)))
   }
 
+  // The rest after a run may end in a year of five digits.
+  last_end = breach_cell(app, app.audit.breaches.size - 1, 0)
+  end_width = "31 ".size + (last_end.cut(' ').1 else panic("it starts with a day")).size
+
+  // A name may be wider than what the borders, the gaps and the scroll bar leave of the screen.
+  window_width = min(window_width, plot.gutter + app.viewport.columns - end_width - 8)
   [
-    ui.TableColumn { title: "Window ends", width: :fixed(17), align: :right },
+    ui.TableColumn { title: "Window ends", width: :fixed(end_width), align: :right },
     ui.TableColumn { title: "In", width: :fixed(window_width), align: :right },
     ui.TableColumn { title: "Found", width: :fixed(31) },
     ui.TableColumn { title: "Departments", width: :fill },

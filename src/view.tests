@@ -5,6 +5,7 @@ import ./audit { Audit }
 import ./example { night_lines }
 import ./lengths { hour }
 import ./samples { duty, london, rolling_breach, rolling_limit, span }
+import ./scenes { Rota }
 import ./schedule { Duty }
 
 fn render(edit session: ui.Session, edit app: App) -> Text {
@@ -199,7 +200,11 @@ fn odd_audit() -> Audit {
 }
 
 test "any keys at any size draw a screen" (choices: List<(u8, u8)>, is_odd: Bool) {
-  var app = App(if is_odd { odd_audit() } else { example.year() })
+  press_any_keys(if is_odd { odd_audit() } else { example.year() }, choices)
+}
+
+fn press_any_keys(take audit: Audit, choices: [(u8, u8)]) {
+  var app = App(audit)
   var session = ui.Session.new((80, 24))
   _ = render(edit session, edit app)
   for (choice, size) in choices.first_items(30) {
@@ -581,4 +586,58 @@ test "a breach is marked even if its window ends long after her last duty" {
     nights([1]) + "shift,2027-02-03 08:00,2027-02-03 17:00,ICU",
   )
   expect row_named(screen_after(each("", "ny"), audit), "Breaches").ends_with("!")
+}
+
+test "at any size, a run's limit, finding and window are all there, with a duty in sight" (
+  length: AnyLength,
+  rest: AnyLength,
+  spare: (Spare, Spare),
+) {
+  zone = each("Europe/London", "Pacific/Chatham")
+  owed = "at least {lengths.in_hours(rest.minutes() + 1)} of rest after 1 or more nights"
+  limits = ["at most 1 nights in a row", owed[..]]
+  definition = night_lines.lines()[0]
+  agreed = agreement.parse("clocks: {zone}\non-call: rest\n{definition}\n{limits.join("\n")}")
+
+  // One shift makes a run of up to three years, and a call-out comes just before her rest is over.
+  start = clock.parse("2026-10-24 20:00", agreed.zone)
+  end = start + 2 * day + length.minutes() % (1000 * day)
+  call_out = span(end + rest.minutes(), end + rest.minutes() + 1)
+  duties = [
+    Duty { kind: :shift, span: span(start, end), department: "Ward" },
+    Duty { kind: :call_out, span: call_out, department: "ICU" },
+  ]
+
+  audit = Audit(duties, agreed)
+  expect audit.breaches.size == 2
+  for size in [(60, 18), (60 + spare.0, 18), (60 + spare.0, 18 + spare.1)] {
+    for at, breach in audit.breaches {
+      screen = screen_after("n".repeat(at + 1), audit, size).words().list().join(" ")
+      when = clock.format_span(agreed.zone, breach.window())
+      expect screen.contains(limits[at])
+        and screen.contains("{details.outcome(breach)}: {when} 1 duty in ")
+      expect screen.contains(["▓ shift ", "▓ call-out "][at])
+    }
+  }
+}
+
+test "rest that's owed past the year 9999 has its real end" {
+  rows = "shift,9999-12-29 20:00,9999-12-30 08:00,ED\nshift,9999-12-31 08:00,9999-12-31 17:00,ED"
+  audit = audit_from(night_lines.replace("46h", "14d"), rows)
+  expect screen_after("n", audit).contains("Thu 13 Jan 10000 07:59 GMT")
+  expect screen_after("b", audit).contains("13 Jan 10000 08:00 nights 24h of rest")
+}
+
+test "any keys at any size draw a screen with limits on runs" (
+  choices: List<(u8, u8)>,
+  rota: Rota,
+) {
+  press_any_keys(rota.audit(), choices)
+}
+
+test "a name that's too long for the list doesn't push a window's length out of it" {
+  name = "nights-".repeat(12)
+  limits = night_lines.replace("nights", name) + "at most 60h of work in any 7d"
+  listed = screen_after("b", audit_from(limits, nights([1, 2, 3, 4, 5])), (each(60, 80), 18))
+  expect listed.contains("6 Feb 2027 08:30 {name[..30]}") and listed.contains(" 7d ")
 }
