@@ -12,7 +12,7 @@ times to see an overload at the join between Emergency and Surgery.
 
 | Key | What it does |
 |-|-|
-| `n` `p` | Jump to the next or previous breach. `╞══` marks its worst window, `▓` the duties behind that, and `░` the rest of a longer overload |
+| `n` `p` | Jump to the next or previous breach. `╞══` marks its worst window, `▓` the duties behind that, and `░` the rest of a longer overload, or the run before a short rest |
 | `b` | List all the breaches |
 | `y` `m` `w` `d` | Show everything, a month, a week or one night |
 | `+` `-` | Zoom in or out |
@@ -22,7 +22,7 @@ times to see an overload at the join between Emergency and Surgery.
 | Esc | Clear the breach, and list the duties at the cursor |
 | `?` `q` | Help, and quit |
 
-Each limit has a chart, in which a bar shows the worst window that ends in its column. Taller is
+Each rolling limit has a chart, in which a bar shows the worst window that ends in its column. Taller is
 worse, and a bar that crosses the line is a breach.
 
 ## The agreement
@@ -39,6 +39,29 @@ or else `UTC` or `Etc/UTC`. Any other is refused, since one such as `GMT` leaves
 `on-call` is `work`, `rest` (until she's called out) or `neither`. Lengths are real time, written
 as `45m`, `12h30`, `7d` or `17w`. The last limit means that every 24 hours have to hold 11 hours of
 *full rest*: time that belongs to an unbroken rest of 11 hours or more. Shorter breaks don't count.
+
+### Nights in a row, and the rest after them
+
+    nights have 3h of work between 23:00 and 06:00
+    at most 4 nights in a row
+    at least 46h of rest after 1 or more nights
+
+The first line defines a name, which is any one word, and the lines may be in any order. Each date
+has a *period* between those times, by her clocks, which ends on the next date unless the second
+time is later than the first. The date *counts* if its period holds at least that much work, in real
+minutes. So `long-days have 10h01 of work between 07:00 and 07:00` counts days of over ten hours.
+
+A *run* is consecutive dates that count. It starts with the unbroken stretch of work that holds its
+first period's first minute of work, and ends with the stretch that holds its last period's last, so
+a night until 08:30 ends at 08:30. Its duties are those with work in one of its periods. The numbers
+of dates in the limits are from 1 to 1000.
+
+- **In a row.** A run of more dates than the limit is one breach, whose window is the run, and whose
+  duties have `▓`. Over each period that counts, the chart's bar is that date's place in its run,
+  and a column shows its highest.
+- **Rest after.** A run of at least that many dates is owed that much rest from its end, and that
+  time is the window. If she's disturbed in it, that's one breach, and her rest lasted until then.
+  The duties that disturb her have `▓`, and the run's have `░`. This limit has no chart.
 
 ## A schedule
 

@@ -18,24 +18,42 @@ const help_text = """
   !         a breach, at the end of its worst window
   ╞═══      the selected breach's worst window
   ▓         the duties that contribute to it
-  ░         duties with work in its other windows only
+  ░         duties only in its other windows, or its run
   ____      a limit, which a bar crosses if it's broken
-
   A bar shows the worst window that ends in its column.
   Taller is worse: more work, or less full rest.
   A full rest is unbroken, and as long as the limit asks.
+
+  nights have 3h of work between 23:00 and 06:00
+    Such dates count, and consecutive ones are a run.
+  at most 4 nights in a row
+    A bar shows each date's place in its run.
+  at least 46h of rest after 1 or more nights
+    It's owed from when the run's unbroken work ends.
   """
 
-pub fn show(edit app: App) {
+pub fn show(edit app: App, rows: Int) {
   match app.dialog {
     :closed => {}
-    :help => ui.dialog("help", "Keys and marks", width: :fixed(60), () => {
-      for line in help_text.lines() { ui.label(line) }
-      if ui.is_pressed(:char('?')) { app.dialog = :closed }
-      handle_keys(edit app)
-    })
+    :help => show_help(edit app, rows)
     :breaches(row) => breach_list(edit app, row)
   }
+}
+
+fn show_help(edit app: App, screen_rows: Int) {
+  lines = help_text.lines()
+  rows = min(lines.size, screen_rows - 3)  // The borders and the keys take the others.
+  title = if rows < lines.size {
+    "Keys and marks (↓ for nights in a row)"
+  } else {
+    "Keys and marks"
+  }
+
+  ui.dialog("help", title, width: :fixed(60), () => {
+    ui.scroll_list("text", lines.size, height: :fixed(rows), at => ui.label(lines[at]))
+    if ui.is_pressed(:char('?')) { app.dialog = :closed }
+    handle_keys(edit app)
+  })
 }
 
 // What a limit's breaches are found in.

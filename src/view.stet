@@ -18,6 +18,7 @@ const room_for_title = 80
 const key_summary = "? help  q quit  n p breaches  b list  ←→ move  +- zoom  y year  d one night"
 
 pub fn show(edit app: App) {
+  var screen_rows = least_rows
   ui.with_size((columns, rows) => {
     if columns < least_columns or rows < least_rows {
       ui.text("The terminal has to be at least {least_columns} by {least_rows}. Press q to quit.")
@@ -25,6 +26,7 @@ pub fn show(edit app: App) {
     }
 
     app.resize(columns - plot.gutter)
+    screen_rows = rows
 
     // The header and the keys take a row each, and the details take what the charts can't use.
     free_rows = rows - 2 - lanes.height
@@ -44,7 +46,7 @@ pub fn show(edit app: App) {
   })
 
   handle_keys(edit app)
-  dialogs.show(edit app)
+  dialogs.show(edit app, screen_rows)
 }
 
 fn header(app: App, columns: Size, hidden_charts: Int) {

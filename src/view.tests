@@ -641,3 +641,11 @@ test "a name that's too long for the list doesn't push a window's length out of 
   listed = screen_after("b", audit_from(limits, nights([1, 2, 3, 4, 5])), (each(60, 80), 18))
   expect listed.contains("6 Feb 2027 08:30 {name[..30]}") and listed.contains(" 7d ")
 }
+
+test "the help explains runs, and scrolls to them on a short screen" {
+  (keys, size) = each(("?", (80, 24)), ("?" + down.repeat(6), (60, 18)))
+  screen = screen_after(keys, size: size)
+  for line in night_lines.lines() { expect screen.contains(line) }
+  expect screen.contains("the run's unbroken work ends.") and screen.contains("or its run")
+  expect screen_after("?", size: size).contains("↓ for nights") == (size.1 == 18)
+}
