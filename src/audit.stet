@@ -30,6 +30,10 @@ pub fn Audit.new(duties: [Duty], agreement: Agreement) -> Audit {
     checked.is_listed_in(result.breaches, duties, agreement.on_call)
   }
 
+  claim every each in result.checks {
+    if each is :runs(checked) { checked.calendar.surrounds(result.extent) }
+  }
+
   // Each breach is real and is listed once, and they're in the order that jumps rely on.
   claim every breach in result.breaches {
     agreement.limits.has(breach.limit()) and breach.is_true_of(duties, agreement.on_call)

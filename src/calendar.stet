@@ -18,11 +18,21 @@ pub fn Period.span(self) -> Span {
 pub data Calendar { periods: List<Period> }
   where every date in 1..periods.size { periods[date - 1].end <= periods[date].start }
 
+// Whether no earlier or later date's period could share a minute with `range`.
+pub spec fn Calendar.surrounds(self, range: Span) -> Bool {
+  @periods.first() is some(first)
+    and first.end <= range.start
+    and @periods.last() is some(last)
+    and range.end <= last.start
+}
+
 // A period ends within two days of its date's midnight, which is within a day of UTC's.
 const spare_dates = 3
 
 // Returns every period that shares a minute with `range`, and a few on either side.
 pub fn Calendar.new(clocks: Zone, kind: DateKind, range: Span) -> Calendar {
+  claim result.surrounds(range)
+
   first_day = range.start.floor_div(day) - spare_dates
   last_day = range.end.floor_div(day) + spare_dates
   periods = List.filled_by(last_day + 1 - first_day, date => {

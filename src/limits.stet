@@ -1,6 +1,6 @@
 // A limit's check and its breaches, whichever kind of limit it is.
 import zone { Zone }
-import ./agreement { Limit, OnCall, RollingLimit }
+import ./agreement { Limit, OnCall, RollingLimit, RunLimit }
 import ./calendar { Calendar }
 import ./check {
   Blame, RollingBreach, RollingCheck, has_true_cause, is_broken, is_listed, is_real, is_whole_run,
@@ -63,6 +63,7 @@ pub fn check_limit(
   extent: Span,
 ) -> (Check, List<Breach>) {
   claim result.0.limit() == limit and result.0.is_true_of(duties, on_call)
+  claim if result.0 is :runs(checked) { checked.calendar.surrounds(extent) }
   claim result.0.is_listed_in(result.1, duties, on_call)
   claim every breach in result.1 {
     breach.limit() == limit and breach.is_true_of(duties, on_call)
@@ -87,7 +88,13 @@ pub fn check_limit(
 pub spec fn Check.is_true_of(self, duties: [Duty], on_call: OnCall) -> Bool {
   match self {
     :rolling(checked) => checked.is_true_of(duties, on_call)
-    :runs(_) => true
+    :runs(checked) => checked.is_true_of(duties, on_call)
+  }
+}
+
+spec fn lists_run(breaches: [Breach], limit: RunLimit, dates: Span) -> Bool {
+  any each in breaches {
+    each is :run(breach) and breach.limit == limit and breach.run.dates == dates
   }
 }
 
@@ -99,13 +106,25 @@ spec fn lists_window(breaches: [Breach], limit: RollingLimit, last: Int) -> Bool
   }
 }
 
-// Whether a window is part of one of these breaches exactly when it breaks this check's limit.
+// Whether a window or a run is part of one of these breaches exactly when it breaks this check's
+// limit.
 pub spec fn Check.is_listed_in(self, breaches: [Breach], duties: [Duty], on_call: OnCall) -> Bool {
   match self {
     :rolling(checked) => every last: Int {
       lists_window(breaches, checked.limit, last) == is_broken(duties, on_call, checked.limit, last)
     }
-    :runs(_) => true
+    :runs(checked) => every each in breaches {
+      if each is :run(breach) and breach.limit == checked.limit {
+        checked.is_real(duties, on_call, breach)
+      }
+    }
+      and every dates: Span {
+        every end: Int {
+          if checked.is_broken_by(duties, on_call, dates, end) {
+            lists_run(breaches, checked.limit, dates)
+          }
+        }
+      }
   }
 }
 
@@ -116,14 +135,14 @@ pub spec fn Breach.is_true_of(self, duties: [Duty], on_call: OnCall) -> Bool {
     :rolling(breach) => is_real(breach, duties, on_call)
       and is_whole_run(breach, duties, on_call)
       and has_true_cause(breach, duties, on_call)
-    :run(_) => true
+    :run(_) => true  // It takes its check's calendar to judge a run, as `is_listed_in` does.
   }
 }
 
 pub spec fn Breach.is_due_to(self, duty: Duty, on_call: OnCall) -> Bool {
   match self {
     :rolling(breach) => check.contributes(duty, breach, on_call)
-    :run(breach) => breach.blame(duty, on_call) is not none
+    :run(breach) => runs.due_blame(breach, duty, on_call) is not none
   }
 }
 

@@ -72,6 +72,41 @@ pub fn Timeline.overlapping(self, range: Span) -> [Span] {
   from[..from.partition_point(span => span.start < range.end)]
 }
 
+// Returns the first minute of `range` that a span covers.
+pub fn Timeline.first_in(self, range: Span) -> Int? {
+  claim if result is some(minute) { range.start <= minute < range.end and covers(@spans, minute) }
+  claim is_clear(@spans, range.start, result else range.end)
+
+  span = try @overlapping(range).first()
+  max(span.start, range.start)
+}
+
+pub spec fn Timeline.is_first_start(self, from: Int, to: Int, start: Int) -> Bool {
+  start < to
+    and covers(@spans, start)
+    and not covers(@spans, start - 1)
+    and is_clear(@spans, from, start)
+    and every minute in start..from + 1 { covers(@spans, minute) }
+}
+
+pub spec fn Timeline.is_last_end(self, from: Int, to: Int, end: Int) -> Bool {
+  from < end
+    and covers(@spans, end - 1)
+    and not covers(@spans, end)
+    and is_clear(@spans, end, to)
+    and every minute in to - 1..end { covers(@spans, minute) }
+}
+
+// Returns the shortest span that has all of each span that shares a minute with `range`.
+pub fn Timeline.spread_over(self, range: Span) -> Span {
+  claim @is_first_start(range.start, range.end, result.start)
+  claim @is_last_end(range.start, range.end, result.end)
+
+  spans = @overlapping(range)
+  if spans.is_empty() { panic("some span meets the range") }
+  Span { start: spans[0].start, end: spans[spans.size - 1].end }
+}
+
 pub fn Timeline.minutes_in(self, range: Span) -> Int {
   claim result == minutes_covered(@spans, range.start, range.end)
 
