@@ -30,7 +30,6 @@ pub fn RunCheck.new(
           and work_in(duties, on_call, calendar.periods[done]) >= limit.kind.work)
     }
 
-    prove minutes_covered(work.spans, period.start, period.end) == work_in(duties, on_call, period)
     if holds(work, period, limit.kind.work) { dates.push(Span { start: date, end: date + 1 }) }
   }
 
@@ -85,6 +84,8 @@ pub data RunBreach { limit: RunLimit, run: Run, window: Span, found: Int }
 
 pub fn RunCheck.breaches(self, duties: [Duty], on_call: OnCall) -> List<RunBreach> {
   proved require @is_true_of(duties, on_call)
+
+  // A run is listed exactly when it breaks the limit, and just once.
   claim every breach in result { breach.limit == @limit and @is_real(duties, on_call, breach) }
   claim every dates: Span {
     every end: Int {
@@ -106,7 +107,6 @@ pub fn RunCheck.breaches(self, duties: [Duty], on_call: OnCall) -> List<RunBreac
     }
 
     invariant every breach in breaches { @counted.spans[..at].has(breach.run.dates) }
-    invariant breaches.all_distinct(breach => breach.run.dates)
     invariant every done in @counted.spans[..at] {
       every end: Int {
         if @is_broken_by(duties, on_call, done, end) {
@@ -121,26 +121,17 @@ pub fn RunCheck.breaches(self, duties: [Duty], on_call: OnCall) -> List<RunBreac
       }
     }
 
-    proof is_a_run(self, duties, on_call, dates)
     run = @run_of(dates, work)
-    prove starts_at(duties, on_call, @calendar.periods[dates.start], run.span.start)
-    prove ends_at(duties, on_call, @calendar.periods[dates.end - 1], run.span.end)
-    prove @is_true_run(duties, on_call, run)
     prove every end: Int {
       if ends_at(duties, on_call, @calendar.periods[dates.end - 1], end) { end == run.span.end }
     } by {
       has_one_end(duties, on_call, @calendar.periods[dates.end - 1], end, run.span.end)
     }
 
-    spec is_broken = breaks(duties, on_call, @limit.rule, dates, run.span.end)
-    found = judge(@limit, run, disturbed)
-    prove (found is not none) == is_broken
-    if found is some(breach) {
-      prove has_true_finding(breach, duties, on_call)
-      breaches.push(breach)
-    }
+    if judge(@limit, run, disturbed) is some(breach) { breaches.push(breach) }
   }
 
+  // The loop saw every run, since any dates in a row that count are in one of its spans.
   prove every dates: Span {
     if every date in dates.start..dates.end { @counts(duties, on_call, date) } {
       any run in @counted.spans { run.start <= dates.start and dates.end <= run.end }

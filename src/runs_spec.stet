@@ -166,19 +166,11 @@ pub proof fn rows_dont_matter(
   }
 }
 
-proof fn is_a_run(checked: RunCheck, duties: [Duty], on_call: OnCall, dates: Span) {
-  require checked.is_true_of(duties, on_call), checked.counted.spans.has(dates)
-  claim checked.is_run(duties, on_call, dates)
-
-  prove covers(checked.counted.spans, dates.start) and covers(checked.counted.spans, dates.end - 1)
-}
-
 proof fn is_a_span(checked: RunCheck, duties: [Duty], on_call: OnCall, dates: Span) {
   require checked.is_true_of(duties, on_call), checked.is_run(duties, on_call, dates)
   claim checked.counted.spans.has(dates)
 
   is_inside_a_span(checked.counted, dates)
-  prove not covers(checked.counted.spans, dates.start - 1)
   prove not covers(checked.counted.spans, dates.end)
 }
 
@@ -186,8 +178,6 @@ proof fn is_a_span(checked: RunCheck, duties: [Duty], on_call: OnCall, dates: Sp
 proof fn is_inside_a_span(counted: Timeline, dates: Span) {
   require every date in dates.start..dates.end { covers(counted.spans, date) }
   claim any run in counted.spans { run.start <= dates.start and dates.end <= run.end }
-
-  prove covers(counted.spans, dates.start)
 
   if counted.spans.first_where(run => run.has(dates.start)) is some(run) {
     prove not covers(counted.spans, run.end)

@@ -81,6 +81,7 @@ pub fn Timeline.first_in(self, range: Span) -> Int? {
   max(span.start, range.start)
 }
 
+// Whether the first span that shares a minute with `from..to` starts at `start`.
 pub spec fn Timeline.is_first_start(self, from: Int, to: Int, start: Int) -> Bool {
   start < to
     and covers(@spans, start)
@@ -89,6 +90,7 @@ pub spec fn Timeline.is_first_start(self, from: Int, to: Int, start: Int) -> Boo
     and every minute in start..from + 1 { covers(@spans, minute) }
 }
 
+// Whether the last span that shares a minute with `from..to` ends at `end`.
 pub spec fn Timeline.is_last_end(self, from: Int, to: Int, end: Int) -> Bool {
   from < end
     and covers(@spans, end - 1)
