@@ -15,10 +15,10 @@ fn wait_for(terminal: net.Conn, edit screen: tui.Pane, text: Str) {
   }
 }
 
-// Runs the program on this limit and schedule. Each step has keys to type, and what they should
-// bring up.
-fn play(limit: Str, schedule: Str, steps: [(Str, Str)]) {
-  io.save("mine.txt", "clocks: Europe/London\non-call: rest\n{limit}\n")
+// Runs the program on these limits and this schedule. Each step has keys to type, and what they
+// should bring up.
+fn play(limits: Str, schedule: Str, steps: [(Str, Str)]) {
+  io.save("mine.txt", "clocks: Europe/London\non-call: rest\n{limits}\n")
   io.save("Ward.csv", "kind,start,end\n{schedule}")
   program = settings.program("PROGRAM") else panic("PROGRAM isn't set")
   options = exec.Start {
@@ -74,4 +74,15 @@ fn main() {
     ("\x1b[F", "░ shift"),
     ("b", "Window ends"),
   ])
+
+  // Those days are all one run, which only the end of the schedule stops.
+  days = "days have 8h of work between 07:00 and 19:00\n"
+  play(days + "at most 1000 days in a row\nat least 46h of rest after 1 or more days", huge, [
+    ("n", "200000 in a row, 199000 over"),
+    ("b", "Window ends"),
+  ])
+
+  // The longest duty that can be written has a night on every date.
+  nights = "nights have 3h of work between 23:00 and 06:00\nat most 4 nights in a row"
+  play(nights, "shift,0000-01-01 12:00Z,9999-12-31 12:00Z\n", [("n", "3652424 in a row")])
 }
