@@ -54,7 +54,7 @@ pub fn Limit.wording(self) -> Text {
   }
 }
 
-fn Limit.has_chart(self) -> Bool {
+pub fn Limit.has_chart(self) -> Bool {
   match self {
     :rolling(_) => true
     :runs(limit) => limit.rule is :in_a_row(_)

@@ -69,12 +69,12 @@ spec fn App.shows_windows_of(self, breach: RollingBreach) -> Bool {
 // and the whole stretch that has its duties in sight.
 spec fn App.is_showing(self, at: Int) -> Bool {
   breach = @audit.breaches.get(at) else return false
-  charted = @audit.agreement.charted()
+  is_rest_after = breach is :run(owed) and owed.limit.rule is :rest_after(_, _)
   @selected is some(selected)
     and selected == at
     and @viewport.cursor == breach.window().end - 1
     and @viewport.shows(breach.window())
-    and (charted.get(@first_chart) == breach.limit() or not charted.has(breach.limit()))
+    and (is_rest_after or @audit.agreement.charted().get(@first_chart) == breach.limit())
     and match breach {
       :rolling(found) => match found.limit.measure {
         :work => @shows_windows_of(found)
@@ -91,7 +91,10 @@ pub fn App.jump_to(edit self, at: Size) {
   breach = @audit.breaches[at]
   @selected = at
   @viewport.frame(breach.window().hull(breach.reach()), breach.minute())
-  if @audit.agreement.charted().find(breach.limit()) is some(chart) { @first_chart = chart }
+  limit = breach.limit()
+  if limit.has_chart() {
+    @first_chart = @audit.agreement.charted().find(limit) else panic("it breaks an agreed limit")
+  }
 }
 
 // Returns the selected breach's position, unless she has moved the cursor away from it.

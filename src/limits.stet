@@ -47,6 +47,10 @@ pub fn Breach.reach(self) -> Span {
 
 pub fn Breach.blame(self, duty: Duty, on_call: OnCall) -> Blame? {
   claim (result is not none) == @is_due_to(duty, on_call)
+  claim result == match self {
+    :rolling(breach) => breach.blame(duty, on_call)
+    :run(breach) => runs.due_blame(breach, duty, on_call)
+  }
 
   match self {
     :rolling(breach) => breach.blame(duty, on_call)
@@ -128,14 +132,16 @@ pub spec fn Check.is_listed_in(self, breaches: [Breach], duties: [Duty], on_call
   }
 }
 
-// Whether it's a whole run of broken windows with its real hours, and its duties are looked for in
-// the right stretch of time (see `worst_is_blamed`).
+// Whether it's shown by its own window. A rolling one has to be a whole run of broken windows with
+// its real hours, whose duties are looked for in the right stretch of time (see `worst_is_blamed`).
+// It takes a check's calendar to judge a run of dates, so `is_listed_in` does that.
 pub spec fn Breach.is_true_of(self, duties: [Duty], on_call: OnCall) -> Bool {
   match self {
     :rolling(breach) => is_real(breach, duties, on_call)
       and is_whole_run(breach, duties, on_call)
       and has_true_cause(breach, duties, on_call)
-    :run(_) => true  // It takes its check's calendar to judge a run, as `is_listed_in` does.
+      and @window() == breach.worst.window
+    :run(breach) => @window() == breach.window
   }
 }
 
