@@ -14,8 +14,8 @@ None.
 7. "Broken for" covers exactly the minutes at which one of that breach's windows ends.
 8. A duty is blamed for too much work exactly when some of its work is in one of that breach's
    windows.
-9. Every run that's too long, or is followed by too little rest, is one breach of that limit, however
-   many rotations it spans. No other run is.
+9. Every run that's too long, or is followed by too little rest, is one breach of that limit,
+   however many rotations it spans. No other run is.
 10. Splitting my work into rows or departments, or listing it twice, never changes a run or the rest
     after it.
 11. A limit on runs never changes the breaches of my other limits.
@@ -33,8 +33,8 @@ None.
   earliest in a tie. Meeting a limit exactly isn't a breach.
 - "Broken for" runs from the end of a breach's first window to the end of the next window that keeps
   the limit, which may be after her last duty. Its length is real time, in hours and minutes.
-- A duty contributes to too little rest in a rolling window if it interrupts her rest anywhere between
-  the full rests on either side of the worst window, even outside that window.
+- A duty contributes to too little rest in a rolling window if it interrupts her rest anywhere
+  between the full rests on either side of the worst window, even outside that window.
 - For too much work, the duties with work in the worst window are counted and listed first, with
   `▓`. The others follow in order of time, with `░`. A lane's column that holds both shows `▓`.
   Only a duty that's partly in the worst window says how much is inside, as in "4h of 10h".
@@ -43,8 +43,8 @@ None.
 - Each end of a date's period is the first moment at which her clocks show that time or later. A
   change of the clocks can leave a period too short for its work, and then that date doesn't count,
   even if she works right through it.
-- A run's duties are those with work in one of its periods. One that only lengthens its first or last
-  stretch of work moves the run's start or end, but isn't marked or counted.
+- A run's duties are those with work in one of its periods. One that only lengthens its first or
+  last stretch of work moves the run's start or end, but isn't marked or counted.
 - A run that's too long gives `▓` to its duties. Too little rest after a run gives `▓` to the duties
   that disturb her in the window, which are listed first, and `░` to the run's. Each gives its whole
   length. Neither kind of breach has a "Broken for".
@@ -52,8 +52,8 @@ None.
 - A jump to a breach of a limit on runs shows the whole run and the window, with the cursor in the
   window's last minute. A "rest after" limit has no chart, so a jump to it doesn't turn the charts.
 - The timeline goes on past her last duty if a breach's window does.
-- A name in an agreement is matched exactly, capitals included. It may be defined after it's used, or
-  never used. Defining it twice is refused, even in the same words. So are a name that's never
+- A name in an agreement is matched exactly, capitals included. It may be defined after it's used,
+  or never used. Defining it twice is refused, even in the same words. So are a name that's never
   defined, a time that isn't HH:MM from 00:00 to 23:59, more work than the period lasts on an
   ordinary day, and a number of dates that isn't a whole one from 1 to 1000.
 - A call-out is work, whether or not an on-call period is listed around it.
@@ -72,7 +72,10 @@ None.
   begin with any breaches in its own column.
 - No length is given for the rest before she's first disturbed or after she last is, even during
   on-call that counts as rest, since the schedules don't say where it begins or ends.
+- A time outside the years 0 to 9999 has its real date in the header, the details and the list.
 - A window, a duty or a break of more than half a year is written with its years.
+- A limit on runs that doesn't fit in the details' title gets a line of its own. The help scrolls on
+  a screen of fewer than 24 rows.
 - The terminal has to be at least 60 columns by 18 rows. At any such size, the details give a
   breach's finding, window and any "Broken for" in full, with a duty in sight. The list of breaches
   gives each window's length in full, or for a run the name, as far as the screen has room. Other

@@ -22,8 +22,8 @@ times to see an overload at the join between Emergency and Surgery.
 | Esc | Clear the breach, and list the duties at the cursor |
 | `?` `q` | Help, and quit |
 
-Each rolling limit has a chart, in which a bar shows the worst window that ends in its column. Taller is
-worse, and a bar that crosses the line is a breach.
+Each rolling limit has a chart, in which a bar shows the worst window that ends in its column.
+Taller is worse, and a bar that crosses the line is a breach.
 
 ## The agreement
 
@@ -77,7 +77,8 @@ clocks have at the time, so that a range such as `18:00-08:00` isn't mistaken fo
 
 ## What's proved
 
-Once the files have been read into real minutes, for any duties, in any order, and any limits:
+Once the files have been read into real minutes, for any duties, in any order, and any rolling
+limits, whatever other limits there are:
 
 - Every window that breaks a limit is part of a breach that's found, and no other window is.
 - Each run of such windows is exactly one breach. The window given for it is the run's worst, and
@@ -90,8 +91,8 @@ Once the files have been read into real minutes, for any duties, in any order, a
 - A duty is blamed for too much work exactly when some of its work is in one of that breach's
   windows, and for the worst window exactly when it has work in that one. It's blamed for too little
   rest exactly when it disturbs her between the full rests on either side.
-- Every limit has totals for a chart. At any zoom, the total for a column is that of the worst
-  window that ends in it, and is over the limit exactly when one of those windows breaks it.
+- Every rolling limit has totals for a chart. At any zoom, the total for a column is that of the
+  worst window that ends in it, and is over the limit exactly when one of those windows breaks it.
 - No duty is lost or invented on the way to the lanes. The minutes of each kind of duty and the
   longest break are exact, and the breaks are just the whole ones, from one disturbance to the next.
   Breaks count on-call as the agreement says.
@@ -99,8 +100,21 @@ Once the files have been read into real minutes, for any duties, in any order, a
   all. The range of time that it shows has the whole worst window. For work it has all of the
   breach's windows, and for rest, the whole stretch between the full rests.
 
-src/check_spec.stet says what a limit means, minute by minute, and `Audit.new` has most of the
-claims. The proofs stop at those numbers, before anything is drawn, and they don't rule out a crash.
+For any limits on runs, once each date's period has been worked out in real minutes:
+
+- Every run that's too long, or is followed by too little rest, is exactly one breach of that limit,
+  and no other run is. Too many dates in a row that count are always part of a breach.
+- A breach's run, its window and its number of dates or minutes of rest are exact. They depend only
+  on the minutes in which she works or is disturbed, and not on her rows or departments.
+- A duty is blamed for a run exactly when it has work in one of its periods, and for the rest after
+  it exactly when it disturbs her in the window.
+- The number for a chart's column is the highest place in a run of any date whose period meets it.
+- These breaches are in order of time among the others, and jumps reach them too. The range of time
+  that a jump shows has the whole run and the window.
+
+src/check_spec.stet and src/runs_spec.stet say what the limits mean, minute by minute, and
+`Audit.new` has most of the claims. The proofs stop at those numbers, before anything is drawn, and
+they don't rule out a crash.
 
 ## What's only tested
 
@@ -108,13 +122,17 @@ claims. The proofs stop at those numbers, before anything is drawn, and they don
   of them reach the audit. Every known zone's name is tried as the clocks.
 - **Turning local times into real minutes,** at every minute around a change of the clocks in four
   zones. The time zone rules are built in, so a country that changes its rules needs a new build.
+- **Each date's period,** against the clocks at every minute around eight changes, which include a
+  skipped date and a repeated one.
+- **The order of breaches that end in the same minute.**
 - **Drawing.** On generated duties, the lanes, the charts and their shading are compared cell by
   cell with the proved numbers, and the details line by line, including which duties they count and
   list first. Breaches of generated lengths are read back whole at generated sizes. The axis, the
   rest of the layout and the list of breaches are tested on examples.
 - **The keys,** panning, zooming and resizing, and which breach a jump picks once the cursor has
   moved.
-- **The built program,** on a real terminal, with 200,000 duties.
+- **The built program,** on a real terminal, with 200,000 duties, and with a run of 10,000 years.
 
 It's checked at run time, and not proved, that the audit is given some duties and no limit twice,
-and that a window with too little rest meets just one stretch between full rests.
+that a window with too little rest meets just one stretch between full rests, and that the dates'
+periods are in order and reach past both ends of her duties.
