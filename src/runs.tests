@@ -41,6 +41,14 @@ test "a day shift between two nights, or straight after them, isn't one of the r
   expect duties.map(each => breach.blame(each, :rest)) == [Blame.worst, none, :worst, none]
 }
 
+test "a call-out in a run's last period ends the run, and the rest is owed from then" {
+  duties = [duty(:shift, 20, 27), duty(:call_out, 28, 29)]
+  limit = on_nights(:rest_after(1, 46 * hour))
+  expect breaches(duties, limit) == []
+  expect breaches(duties + [duty(:shift, 74, 76)], limit).map(breach => breach.window)
+    == [hours(29, 75)]
+}
+
 // A breach, with the blame for each duty.
 data Verdict { run: Span, window: Span, found: Int, blames: List<Blame?> }
 
