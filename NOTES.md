@@ -1,7 +1,10 @@
 # Notes
 
 ## Open questions
-None.
+- Should an end that's a time alone be accepted when the clocks skip it, or show it twice, that
+  night? For now it's refused, as the same time with its date is. "The next time that her clocks
+  show it" would stretch London's `2027-03-27 20:00,01:30` to 28h30, against rule 2. It would end
+  `2026-10-24 20:00,01:30` at the first 01:30, which may hide an hour, against rules 1 and 5.
 
 ## Rules that must always hold
 1. No overload is hidden from me. Every window is checked, whichever minute it starts at and however
@@ -19,6 +22,7 @@ None.
 10. Splitting my work into rows or departments, or listing it twice, never changes a run or the rest
     after it.
 11. A limit on runs never changes the breaches of my other limits.
+12. A duty gives me the same hours and the same breaches whichever way I write its end.
 
 ## Other rules
 - A rest is judged by its whole length. For "11h of rest in any 24h", a window has to hold 11 hours
@@ -29,6 +33,9 @@ None.
   with last year, she has to load the end of last year too.
 - A day in a limit is 24 real hours, so a window is the same length all year.
 - An offset with a minus has to be her clocks' own.
+- An end that's a time alone is refused if the clocks jump over it before they next show it, or if
+  they repeat it and both showings are after the start. If only the second is, the duty ends then,
+  so London's `2026-10-25 01:30+01:00,01:30` lasts an hour. It may end in the year 10000.
 - Consecutive windows that break one limit are one breach, shown by its worst window, and by the
   earliest in a tie. Meeting a limit exactly isn't a breach.
 - "Broken for" runs from the end of a breach's first window to the end of the next window that keeps
