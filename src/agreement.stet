@@ -1,7 +1,8 @@
 // The worker's own agreement: her clocks, what being on call counts as, and her limits.
 import tzdata
 import zone { Zone }
-import ./lengths { day, hour }
+import ./clock { TimeOfDay }
+import ./lengths { day }
 import ./problem { Problem }
 
 pub table OnCall | is_work: Bool | breaks_rest: Bool | wording: Str {
@@ -15,9 +16,6 @@ pub type Measure = work | rest
 // At most `amount` minutes of work, or at least `amount` minutes of continuous rest, in any
 // `window` minutes.
 pub data RollingLimit { measure: Measure, amount: Int, window: Int } where 0 < amount < window
-
-// Minutes after midnight, by her clocks.
-pub type TimeOfDay = Int where 0 <= it < day
 
 // A kind of date, such as "nights". A date counts as one if its period, between the times `from`
 // and `until`, holds at least `work` real minutes of work.
@@ -208,17 +206,8 @@ fn parse_kind(name: Str, work: Str, from: Str, until: Str) -> DateKind {
 }
 
 fn parse_time(text: Str) -> TimeOfDay {
-  if text.cut(':') is (left, some(right))
-      and left.size == 2
-      and right.size == 2
-      and left.parse_digits(10) is some(hours)
-      and hours < 24
-      and right.parse_digits(10) is some(minutes)
-      and minutes < 60 {
-    return Int(hours) * hour + Int(minutes)
-  }
-
-  fail Problem { message: "`{text}` isn't a time from 00:00 to 23:59, such as 06:00" }
+  clock.parse_time_of_day(text)
+    else fail Problem { message: "`{text}` isn't a time from 00:00 to 23:59, such as 06:00" }
 }
 
 fn parse_count(text: Str) -> DateCount {

@@ -1,5 +1,5 @@
 import tzdata
-import ./agreement { TimeOfDay }
+import ./clock { TimeOfDay }
 import ./lengths { hour }
 import ./samples { london, span }
 

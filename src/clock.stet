@@ -1,10 +1,13 @@
 // Converts between real minutes and what a clock on the wall shows.
 import zone { Zone }
-import ./lengths { day }
+import ./lengths { day, hour }
 import ./problem { Problem }
 import ./timeline { Span }
 
 const ms_per_minute = 60_000
+
+// Minutes after midnight, by her clocks.
+pub type TimeOfDay = Int where 0 <= it < day
 
 pub fn moment(minute: Int) -> Moment { Moment.from_ms(minute * ms_per_minute) }
 
@@ -25,6 +28,21 @@ pub fn first_showing(clocks: Zone, wall: Int) -> Int {
       return reached.ms().ceil_div(ms_per_minute)
     }
   }
+}
+
+// Reads HH:MM, from 00:00 to 23:59.
+pub fn parse_time_of_day(text: Str) -> TimeOfDay? {
+  if text.cut(':') is (left, some(right))
+      and left.size == 2
+      and right.size == 2
+      and left.parse_digits(10) is some(hours)
+      and hours < 24
+      and right.parse_digits(10) is some(minutes)
+      and minutes < 60 {
+    return Int(hours) * hour + Int(minutes)
+  }
+
+  none
 }
 
 // Reads a time such as 2026-10-25 08:00, or 2026-10-25 01:30+01:00 with its offset from UTC.
