@@ -78,15 +78,10 @@ fn parse_duty(reader: csv.Reader, usual_department: Str, clocks: Zone) -> Duty {
   word = cell(reader, "kind")
   kind = kind_named(word)
     else fail Problem { message: "`{word}` has to be shift, on-call or call-out" }
-  start = clock.parse(cell(reader, "start"), clocks)
-  end = clock.parse(cell(reader, "end"), clocks)
-  if end <= start {
-    fail Problem { message: "a duty has to end after it starts" }
-  }
-
+  span = clock.parse_span(cell(reader, "start"), cell(reader, "end"), clocks)
   named = cell(reader, "department")
   department = if named.is_empty() { usual_department } else { named }
-  Duty { kind, span: Span { start, end }, department, note: cell(reader, "note") }
+  Duty { kind, span, department, note: cell(reader, "note") }
 }
 
 // An optional column that's left out reads as empty.
