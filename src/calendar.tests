@@ -1,7 +1,7 @@
 import tzdata
 import ./clock { TimeOfDay }
 import ./lengths { hour }
-import ./samples { london, span }
+import ./samples { clock_changes, london, span }
 
 fn kind_between(from: TimeOfDay, until: TimeOfDay) -> DateKind {
   DateKind { name: "nights", work: 1, from, until }
@@ -38,24 +38,11 @@ test "a time that happens twice is the first, and one that's skipped is when the
     == ["27 01:15 GMT + 30", "28 02:00 BST + 0"]
 }
 
-// These include a change at midnight, one of half an hour, a date that was skipped, a date that
-// was repeated, and an offset that isn't whole minutes.
-const changes = [
-  ("Europe/London", "2026-10-25"),
-  ("Europe/London", "2027-03-28"),
-  ("America/Santiago", "2026-09-06"),
-  ("America/Santiago", "2027-04-04"),
-  ("Australia/Lord_Howe", "2027-04-03"),
-  ("Pacific/Apia", "2011-12-30"),
-  ("America/Sitka", "1867-10-19"),
-  ("Europe/London", "1847-12-01"),
-]
-
 test "each minute is in the period that a watcher of the clocks would say" (
   from: TimeOfDay,
   until: TimeOfDay,
 ) {
-  (name, date) = each(changes)
+  (name, date) = each(clock_changes)
   clocks = zone_named(name)
   change = clock.parse("{date} 00:00Z", clocks)
   range = span(change - 2 * day, change + 2 * day)

@@ -1,6 +1,6 @@
 import time
 import tzdata
-import ./samples { london }
+import ./samples { clock_changes, london }
 
 // The offsets are in minutes, and are written out here so as not to come from the zone's own data.
 data Change { zone: Str, utc: Str, before: Int, after: Int }
@@ -135,4 +135,74 @@ test "a time is written with its real year, even outside the years 0 to 9999" {
   )
   utc = Zone.new_utc()
   expect format(utc, "%a %-d %b %Y %R", parse(text, utc) + days * day) == "{expected} 09:30"
+}
+
+fn shown_at(clocks: Zone, minute: Int) -> Int {
+  shown = clocks.to_local(moment(minute))
+  shown.date.day_number() * day + shown.time.hour * hour + shown.time.minute
+}
+
+// Watches the clocks for three days after `start`. Returns the minute at which each time of day
+// first comes up, or none if they jump over it, show it again on that date, or are between minutes.
+fn watched_ends(clocks: Zone, start: Int) -> Map<Int, Int?> {
+  walls = List.filled_by(3 * day, after => shown_at(clocks, start + after))
+  var showings = Map<Int, Int>(), ends = Map<Int, Int?>()
+  for wall in walls[1..] { showings.increment(wall) }
+  for after in 1..walls.size {
+    for skipped in walls[after - 1] + 1..walls[after] {
+      _ = ends.get_or_insert(skipped.floor_mod(day), none)
+    }
+
+    is_clear =
+      showings.get(walls[after]) == 1 and clocks.to_local(moment(start + after)).time.second == 0
+    _ = ends.get_or_insert(walls[after].floor_mod(day), if is_clear { start + after } else { none })
+  }
+
+  ends
+}
+
+fn span_of(start: Str, end: Str, clocks: Zone) -> Span? {
+  parse_span(start, end, clocks) catch _ { none }
+}
+
+test "every time alone ends a duty when a watcher of the clocks would, as its full end does" {
+  (name, date) = each(clock_changes)
+  clocks = tzdata.load(name) else panic("it's a real zone")
+  midnight = parse("{date} 00:00Z", clocks)
+  change = (clocks.next_change(moment(midnight - day)) else panic("they change")).seconds() / 60
+  for distance in [0, 1, 15, 30, 59, 60, 61, 5 * hour, 23 * hour, day - 1, day, 25 * hour] {
+    for start in [change - distance, change + distance] {
+      start_text = format(clocks, "%F %T%:z", start)
+
+      // An offset can't be written with seconds.
+      has_seconds = clocks.offset_at(moment(start)).seconds % 60 != 0
+      from = if has_seconds { start_text[..19] } else { start_text[..] }
+      is_readable = problem_in(from, clocks) == "none"
+      expect is_readable or (has_seconds and problem_in(from, clocks).contains("happens twice"))
+
+      ends = watched_ends(clocks, start)
+      expect ends.size == day
+      for until, end in ends {
+        found = span_of(from, written(until)[11..], clocks)
+        expect found == if is_readable { end.map(at => Span { start, end: at }) } else { none }
+        if found is some(span) {
+          expect parse_span(from, format(clocks, "%F %R%:z", span.end), clocks) == span
+        }
+      }
+    }
+  }
+}
+
+test "a time alone works on the first and the last dates that can be written, in any zone" {
+  for name in tzdata.names() {
+    clocks = tzdata.load(name) else panic("it's a real zone")
+    for date in ["0000-01-01", "9999-12-31"] {
+      start = "{date} 20:00"
+      is_readable = problem_in(start, clocks) == "none"
+      expect is_readable or problem_in(start, clocks).contains("isn't on a whole minute")
+      for (end, length) in [("20:01", 1), ("24:00", 240), ("08:30", 750), ("20:00", day)] {
+        expect span_of(start, end, clocks)?.length() == if is_readable { length } else { none }
+      }
+    }
+  }
 }

@@ -30,6 +30,20 @@ pub fn london() -> Zone {
   tzdata.load("Europe/London") else panic("London has a time zone")
 }
 
+// These include a change at midnight, one back across it, one of half an hour, a date that was
+// skipped, a date that was repeated, and an offset that isn't whole minutes.
+pub const clock_changes = [
+  ("Europe/London", "2026-10-25"),
+  ("Europe/London", "2027-03-28"),
+  ("America/Santiago", "2026-09-06"),
+  ("America/Santiago", "2027-04-04"),
+  ("America/St_Johns", "2006-10-29"),
+  ("Australia/Lord_Howe", "2027-04-03"),
+  ("Pacific/Apia", "2011-12-30"),
+  ("America/Sitka", "1867-10-19"),
+  ("Europe/London", "1847-12-01"),
+]
+
 pub fn hours(start: Int, end: Int) -> Span { span(start * hour, end * hour) }
 
 // A duty between two hours, counted from the start of 1970.

@@ -140,10 +140,19 @@ test "a call-out isn't lost between two ditto marks" {
   expect problem_in(text).starts_with("3: a quote")
 }
 
+test "nor is one whose end is a time alone, whichever cells have the ditto marks" {
+  rows = each(
+    "shift,2027-01-05 08:00,17:00,\"\ncall-out,2027-01-06 01:00,02:00,\"",
+    "shift,2027-01-05 08:00,\",\ncall-out,2027-01-06 01:00,\",",
+    "shift,\",17:00,\ncall-out,\",02:00,",
+  )
+  expect problem_in("kind,start,end,note\n{rows}\n").starts_with("2: ")
+}
+
 test "two quotes are refused wherever they are, unless they're around one cell" {
   separator = each(",", ";", "\t", "|")
   names = ["kind", "start", "end", "department", "note", "bleep"]
-  cells = ["call-out", "2027-01-04 08:00", "2027-01-04 09:00", "Ward", "x", "7"]
+  cells = ["call-out", "2027-01-04 08:00", each("2027-01-04 09:00", "09:00"), "Ward", "x", "7"]
   for split in 0..names.size {
     table_cells: List<Text> = [names, cells, cells, cells].flat_map(
       row => (row[split..] + row[..split]).map(each => copy each)
@@ -167,6 +176,7 @@ test "two quotes are refused wherever they are, unless they're around one cell" 
 test "a note of several lines may mention a duty or a time" {
   note = each(
     "swapped with\nshift",
+    "call-out\n03:00",
     "bleeped\n2027-01-04 03:00\nleft\n2027-01-04 04:00",
     "a, b, c\nshift, d, e",
     "was shift,2027-01-04 08:00,2027-01-04 09:00",
