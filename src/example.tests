@@ -23,9 +23,9 @@ fn audit_of(names: [Str], more_lines: Str = "") -> Audit {
   }
 }
 
-pub fn year(more_lines: Str = "") -> Audit {
-  audit_of(["Emergency", "Surgery", "Medicine", "Paediatrics", "call-outs"], more_lines)
-}
+const schedules: [Str] = ["Emergency", "Surgery", "Medicine", "Paediatrics", "call-outs"]
+
+pub fn year(more_lines: Str = "") -> Audit { audit_of(schedules, more_lines) }
 
 fn summary(audit: Audit) -> List<Text> {
   audit.breaches.map(each => {
@@ -65,3 +65,25 @@ test "together, they break the limits at each join and after three of the call-o
 pub const night_lines = "nights have 3h of work between 23:00 and 06:00\n"
   + "at most 4 nights in a row\n"
   + "at least 46h of rest after 1 or more nights\n"
+
+// Takes the date off every end, which is each row's third cell.
+fn with_short_ends(text: Str) -> Text {
+  rows = text.lines()[1..].map(row => {
+    var cells = row.split(',').list()
+    cells[2] = cells[2]["2026-10-25 ".size..]
+    cells.join(",")
+  })
+
+  "{text.lines()[0]}\n{rows.join("\n")}"
+}
+
+test "with no date on any end, the year has the same duties and the same 15 breaches" {
+  full = year()
+  duties = schedules.flat_map(name => {
+    schedule.parse(with_short_ends(text_of("{name}.csv")), name, full.agreement.zone)
+  })
+
+  short = Audit(duties, full.agreement)
+  expect short.duties == full.duties
+  expect short.breaches == full.breaches and short.breaches.size == 15
+}

@@ -207,3 +207,23 @@ test "an agreement with a definition and no limit is refused" {
   Stdin.after(1s, "q")
   expect main() == 1 and Log.lines[0].starts_with("rest: mine.txt: add a limit")
 }
+
+test "an end that isn't HH:MM or a full one is refused by its line" {
+  end = each("8:30", "0830", "08:60", "24:01", "08:30:00", "08:30+00:00", "20:00-08:30", "")
+  expect_refused("shift,2027-02-01 20:00,{end}")
+}
+
+test "a start still needs its date, and a full end isn't moved to the next day" {
+  expect_refused(each("shift,20:00,2027-02-02 08:30", "shift,2027-02-01 20:00,2027-02-01 08:30"))
+}
+
+test "a time alone is refused after a start in UTC, in summer" {
+  expect_refused("shift,2027-07-01 19:00Z,08:30")
+  expect Log.lines[0].contains("write the full end")
+}
+
+fn expect_refused(row: Str) {
+  Fs.files["Ward.csv"] = concat([schedule_header, row])
+  Stdin.after(1s, "q")
+  expect main() == 1 and Stdout.out.is_empty() and Log.lines[0].starts_with("rest: Ward.csv:2: ")
+}

@@ -653,3 +653,50 @@ test "the help explains runs, and scrolls to them on a short screen" {
   expect screen.contains("the run's unbroken work ends.") and screen.contains("or its run")
   expect screen_after("?", size: size).contains("↓ for nights") == (size.1 == 18)
 }
+
+// The rows are under `kind,start,end`.
+fn audit_of_rows(rows: [Str], limits: Str = "at most 12h of work in any 24h") -> Audit {
+  audit_from(limits, rows.map(row => "{row},Ward").join("\n"))
+}
+
+test "a shift whose end is a time alone has its breach" {
+  (cells, finding) = each(
+    ("2027-02-01 08:00,20:30", "12h30 of work, 30m over: Sun 31 Jan 20:30 – Mon 1 Feb 20:30"),
+    ("2027-02-01 08:00,08:00", "24h of work, 12h over: Mon 1 Feb 08:00 – Tue 2 Feb 08:00"),
+    ("2027-02-01 11:00,00:00", "13h of work, 1h over: Mon 1 Feb 00:00 – Tue 2 Feb 00:00"),
+    ("2027-02-01 11:00,24:00", "13h of work, 1h over: Mon 1 Feb 00:00 – Tue 2 Feb 00:00"),
+    ("2027-07-01 20:00+01:00,08:30", "12h30 of work, 30m over: Thu 1 Jul 08:30 – Fri 2 Jul 08:30"),
+    (
+      "2027-07-01 19:00Z,2027-07-02 08:30",
+      "12h30 of work, 30m over: Thu 1 Jul 08:30 – Fri 2 Jul 08:30",
+    ),
+  )
+  screen = screen_after("n", audit_of_rows(["shift,{cells}"]))
+  expect screen.contains("Breach 1 of 1: ") and screen.contains("\n{finding}")
+}
+
+test "a time alone that's later on the same date doesn't make a shift a day too long" {
+  end = each("20:00", "08:01")
+  expect has_no_breach(audit_of_rows(["shift,2027-02-01 08:00,{end}"]))
+}
+
+test "a night is listed with both of its dates, into a new year or a leap day" {
+  (cells, listed) = each(
+    ("2026-12-31 20:00,08:30", "12h30  Thu 31 Dec 20:00 – Fri 1 Jan 08:30"),
+    ("2028-02-28 20:00, 08:30", "12h30  Mon 28 Feb 20:00 – Tue 29 Feb 08:30"),
+  )
+  expect listed_duties(screen_after("n", audit_of_rows(["shift,{cells}"])))[0].contains(listed)
+}
+
+test "one file may mix the two forms of end" {
+  rows: [Str] = [
+    "shift,2027-02-05 08:00,17:00",
+    "on-call,2027-02-05 17:00,2027-02-08 08:00",
+    "call-out,2027-02-05 23:40,00:20",
+    "shift,2027-02-06 08:00,2027-02-06 12:00",
+  ]
+  screen = screen_after("n", audit_of_rows(rows, "at least 11h of rest in any 24h"), (100, 40))
+  expect screen.contains("Breach 1 of 1: ") and screen.contains(" 3 duties")
+  expect screen.contains("\n0h of full rest, 11h short: Fri 5 Feb 08:00 – Sat 6 Feb 08:00")
+  expect screen.contains(" call-out   40m  Fri 5 Feb 23:40 – Sat 6 Feb 00:20")
+}
