@@ -46,11 +46,12 @@ fn play(limits: Str, schedule: Str, steps: [(Str, Str)]) {
 }
 
 // Far more than a career: 200,000 working days, with one broken night among them.
-fn huge_schedule() -> Text {
+fn huge_schedule(has_short_ends: Bool = false) -> Text {
   var rows = "call-out,2300-01-10 01:00,2300-01-10 01:01\n"
   for day in 0..200_000 {
     date = time.Date.from_day_number(day)
-    rows.add("shift,{date} 09:00,{date} 17:00\n")
+    end = if has_short_ends { "17:00" } else { "{date} 17:00" }
+    rows.add("shift,{date} 09:00,{end}\n")
   }
 
   rows
@@ -62,11 +63,13 @@ fn main() {
   play(daily_rest, long_night, [("n", "30m short"), ("d", "01:00 GMT")])
 
   huge = huge_schedule()
-  play(daily_rest, huge, [
-    ("n", "longest break 8h"),
-    ("y", "3334d a column"),
-    ("b", "10 Jan 2300 09:00"),
-  ])
+  for schedule in [huge, huge_schedule(has_short_ends: true)] {
+    play(daily_rest, schedule, [
+      ("n", "longest break 8h"),
+      ("y", "3334d a column"),
+      ("b", "10 Jan 2300 09:00"),
+    ])
+  }
 
   // Every duty is part of this one breach. The End key scrolls to the last of them.
   play("at most 40h of work in any 7d", huge, [
