@@ -75,6 +75,19 @@ name. Times are by the agreement's clocks, unless they have an offset. One that 
 the clocks go back needs its offset, as above. An offset with a minus has to be the one that those
 clocks have at the time, so that a range such as `18:00-08:00` isn't mistaken for one.
 
+An `end` may be a time alone, as a rota gives it:
+
+    kind,start,end
+    shift,2027-02-01 08:00,17:00
+    shift,2027-02-02 20:00,08:30
+
+The duty ends the next time after its start that her clocks show that time. So these end on the 1st
+and the 3rd, and one from 08:00 to 08:00 ends the next morning. The time is HH:MM, and `24:00` means
+`00:00`. One file may mix the two forms, and a duty of several days needs its full end.
+
+A time alone is refused if the start has an offset that isn't her clocks' own. It's also refused, as
+it would be with its date, if the clocks are about to skip it or show it twice.
+
 ## What's proved
 
 Once the files have been read into real minutes, for any duties, in any order, and any rolling
@@ -122,7 +135,10 @@ they don't rule out a crash.
   of them reach the audit. Every known zone's name is tried as the clocks.
 - **Turning local times into real minutes,** at every minute around a change of the clocks in four
   zones. The time zone rules are built in, so a country that changes its rules needs a new build.
-- **Each date's period,** against the clocks at every minute around eight changes, which include a
+- **That a duty is the same whichever way its end is written.** Every time alone is tried against
+  the clocks, from starts around nine of their changes. Just one step of it is proved: picking the
+  start's date or the next.
+- **Each date's period,** against the clocks at every minute around nine changes, which include a
   skipped date and a repeated one.
 - **The order of breaches that end in the same minute.**
 - **Drawing.** On generated duties, the lanes, the charts and their shading are compared cell by
