@@ -90,49 +90,54 @@ it would be with its date, if the clocks are about to skip it or show it twice.
 
 ## What's proved
 
-Once the files have been read into real minutes, for any duties, in any order, and any rolling
-limits, whatever other limits there are:
+The proofs begin once the files have been read into real minutes, and stop before anything is drawn.
+They hold for any duties, in any order, and any mix of limits. They don't rule out a crash.
+
+For rolling limits, such as `at most 72h of work in any 7d`:
 
 - Every window that breaks a limit is part of a breach that's found, and no other window is.
-- Each run of such windows is exactly one breach. The window given for it is the run's worst, and
-  the earliest in a tie, and has exactly the work or rest given. Breaches are in order of time.
+- Consecutive windows that break a limit are exactly one breach. It's shown by the worst of them, or
+  the earliest in a tie, with that window's exact hours of work or rest.
 - "Broken for" covers exactly the minutes at which one of that breach's windows ends.
 - A minute counts once, however many duties overlap in it.
-- A break between two shifts or call-outs that's shorter than a limit's rest adds nothing to that
-  rest, so two short halves on either side of a call-out never add up to a full rest. A half that's
-  long enough by itself still counts.
+- A break between shifts or call-outs counts for nothing if it's shorter than the rest that the limit
+  asks for. So two short halves on either side of a call-out never add up to a full rest. A half
+  that's long enough by itself still counts.
 - A duty is blamed for too much work exactly when some of its work is in one of that breach's
   windows, and for the worst window exactly when it has work in that one. It's blamed for too little
   rest exactly when it disturbs her between the full rests on either side.
 - Every rolling limit has totals for a chart. At any zoom, the total for a column is that of the
   worst window that ends in it, and is over the limit exactly when one of those windows breaks it.
-- No duty is lost or invented on the way to the lanes. The minutes of each kind of duty and the
-  longest break are exact, and the breaks are just the whole ones, from one disturbance to the next.
-  Breaks count on-call as the agreement says.
-- A jump lands on a breach if there is one, and goes from each to its neighbor, so it reaches them
-  all. The range of time that it shows has the whole worst window. For work it has all of the
-  breach's windows, and for rest, the whole stretch between the full rests.
 
-For any limits on runs, once each date's period has been worked out in real minutes:
+For limits on runs, such as `at most 4 nights in a row`, once each date's period is worked out:
 
 - Every run that's too long, or is followed by too little rest, is exactly one breach of that limit,
-  and no other run is. Too many dates in a row that count are always part of a breach.
+  and no other run is. But a night that the clocks shorten may hold too little work to count, even
+  if she works right through it. That splits the run, and may leave no breach.
 - A breach's run, its window and its number of dates or minutes of rest are exact. They depend only
   on the minutes in which she works or is disturbed, and not on her rows or departments.
 - A duty is blamed for a run exactly when it has work in one of its periods, and for the rest after
   it exactly when it disturbs her in the window.
 - The number for a chart's column is the highest place in a run of any date whose period meets it.
-- These breaches are in order of time among the others, and jumps reach them too. The range of time
-  that a jump shows has the whole run and the window.
+
+For the timeline and the jumps:
+
+- The timeline is drawn from every duty that was read and no other, with each kind's exact minutes.
+- Each break lasts from one disturbance to the next, counting on-call as the agreement says. The
+  longest break in a stretch of time is exact.
+- Breaches are in order of their windows' ends. Jumping again and again, with nothing else in
+  between, visits them all in turn. Which one comes next after a move or a zoom isn't proved.
+- The range of time that a jump shows has the breach's whole window. It also has all the other
+  windows of an overload, the whole stretch between full rests, or the whole run.
 
 src/check_spec.stet and src/runs_spec.stet say what the limits mean, minute by minute, and
-`Audit.new` has most of the claims. The proofs stop at those numbers, before anything is drawn, and
-they don't rule out a crash.
+`Audit.new` has most of the claims.
 
 ## What's only tested
 
 - **Reading the files:** that every row and limit is read or else refused by its line, and that all
-  of them reach the audit. Every known zone's name is tried as the clocks.
+  of them are checked. Every known zone's name is tried as the clocks. There's one known fault: a
+  mistyped row between two ditto marks (`"`) can be dropped with no warning (see REVIEWS.md).
 - **Turning local times into real minutes,** at every minute around a change of the clocks in four
   zones. The time zone rules are built in, so a country that changes its rules needs a new build.
 - **That a duty is the same whichever way its end is written.** Every time alone is tried against
@@ -149,6 +154,8 @@ they don't rule out a crash.
   moved.
 - **The built program,** on a real terminal, with 200,000 duties, and with a run of 10,000 years.
 
-It's checked at run time, and not proved, that the audit is given some duties and no limit twice,
-that a window with too little rest meets just one stretch between full rests, and that the dates'
-periods are in order and reach past both ends of her duties.
+The proofs rely on three things that are checked each time the files are loaded, and not proved:
+
+- There's at least one duty, and no limit is counted twice.
+- A window with too little rest meets just one stretch between full rests.
+- The dates' periods are in order, and reach past both ends of her duties.
