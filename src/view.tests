@@ -515,6 +515,30 @@ test "a period may start at a time that's skipped, or that happens twice" {
   expect only_breach(audit_from(limits, rows)).contains("2 in a row, 1 over: {window}")
 }
 
+// Seven nights from 24 March 2027, with these rows for the one in which the clocks go forward.
+fn spring_nights(short_night: [Str]) -> Audit {
+  others = [24, 25, 26, 28, 29, 30].map(date => "shift,2027-03-{date} 20:00,08:30")
+  audit_of_rows(others.map(row => row[..]) + short_night, night_lines.replace("3h", "7h"))
+}
+
+test "a night that the clocks shorten counts if she works right through it" {
+  rows: List<Str> = if each(true, false) {
+    ["shift,2027-03-27 20:00,08:30"]
+  } else {
+    ["shift,2027-03-27 20:00,03:00", "shift,2027-03-28 03:00,08:30"]
+  }
+
+  screen = only_breach(spring_nights(rows))
+  expect screen.contains("7 in a row, 3 over: Wed 24 Mar 20:00 GMT – Wed 31 Mar 08:30 BST")
+  expect screen.contains("\n{6 + rows.size} duties in Ward")
+}
+
+test "with a minute off, that night needs the full amount of work" {
+  audit = spring_nights(["shift,2027-03-27 20:00,03:00", "shift,2027-03-28 03:01,08:30"])
+  expect only_breach(audit)
+    .contains("11h30 of rest, 34h30 short: Sat 27 Mar 08:30 GMT – Mon 29 Mar 07:30 BST")
+}
+
 test "two runs in one stretch of work are two breaches, if a short night parts them" {
   limits = "nights have 7h of work between 23:00 and 06:00\nat most 1 nights in a row"
   audit = audit_from(limits, "shift,2027-03-25 20:00,2027-03-31 08:00,ED")
