@@ -27,7 +27,7 @@ pub fn RunCheck.new(
     invariant every done: Int {
       covers(dates, done)
         == (0 <= done < date
-          and work_in(duties, on_call, calendar.periods[done]) >= limit.kind.work)
+          and is_enough(duties, on_call, calendar.periods[done], limit.kind.work))
     }
 
     if holds(work, period, limit.kind.work) { dates.push(Span { start: date, end: date + 1 }) }

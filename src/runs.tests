@@ -1,7 +1,9 @@
+import tzdata
 import zone { Zone }
 import ./agreement { DateKind, RunRule }
+import ./clock { TimeOfDay }
 import ./lengths { day, hour }
-import ./samples { RotaDuty, RotaLimit, duty, hours, span }
+import ./samples { RotaDuty, RotaLimit, clock_changes, duty, hours, span }
 
 fn check_of(duties: [Duty], on_call: OnCall, limit: RunLimit) -> RunCheck {
   RunCheck(duties, on_call, limit, Calendar(Zone.new_utc(), limit.kind, span(0, 12 * day)))
@@ -49,6 +51,29 @@ test "a call-out in a run's last period ends the run, and the rest is owed from 
     == [hours(29, 75)]
 }
 
+test "whatever the clocks do, a date that she works right through counts, unless they skip it" (
+  from: TimeOfDay,
+  until: TimeOfDay,
+  slack: u8,
+) {
+  (name, date) = each(clock_changes)
+  clocks = tzdata.load(name) else panic("it's a real zone")
+  change = clock.parse("{date} 00:00Z", clocks)
+  shift = Duty { kind: :shift, span: span(change - 3 * day, change + 3 * day), department: "Ward" }
+
+  // The work that's asked for is close to the most that an agreement may ask.
+  var kind = DateKind { name: "nights", work: 1, from, until }
+  kind.work = kind.usual_length() - slack % kind.usual_length()
+
+  limit = RunLimit { kind, rule: :in_a_row(1) }
+  checked = RunCheck([shift], :rest, limit, Calendar(clocks, kind, shift.span))
+  for at, period in checked.calendar.periods {
+    if shift.span.start <= period.start and period.end <= shift.span.end {
+      expect checked.counted.has(at) == (period.start < period.end)
+    }
+  }
+}
+
 // A breach, with the blame for each duty.
 data Verdict { run: Span, window: Span, found: Int, blames: List<Blame?> }
 
@@ -69,8 +94,9 @@ fn by_hand(duties: [Duty], on_call: OnCall, limit: RotaLimit) -> List<Verdict> {
   var verdicts = List<Verdict>(), worked = List<Int>(), length = 0
   for date in -1..12 {
     end = 24 * date + limit.until + if limit.until > limit.from { 0 } else { 24 }
-    here = hours_from(24 * date + limit.from, end).filter(at => is_at_work(duties, on_call, at))
-    if here.size >= limit.work {
+    period = hours_from(24 * date + limit.from, end)
+    here = period.filter(at => is_at_work(duties, on_call, at))
+    if here.size >= limit.work or here == period {
       worked.append(here)
       length += 1
     } else if length > 0 {

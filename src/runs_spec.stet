@@ -5,9 +5,19 @@ spec fn work_in(duties: [Duty], on_call: OnCall, period: Period) -> Int {
   range_list(period.start, period.end).count(minute => is_working(duties, on_call, minute))
 }
 
+// Whether the period has any minutes, and she works all of them.
+spec fn works_through(duties: [Duty], on_call: OnCall, period: Period) -> Bool {
+  period.start < period.end
+    and every minute in period.start..period.end { is_working(duties, on_call, minute) }
+}
+
+spec fn is_enough(duties: [Duty], on_call: OnCall, period: Period, least: Int) -> Bool {
+  work_in(duties, on_call, period) >= least or works_through(duties, on_call, period)
+}
+
 spec fn RunCheck.counts(self, duties: [Duty], on_call: OnCall, date: Int) -> Bool {
   0 <= date < @calendar.periods.size
-    and work_in(duties, on_call, @calendar.periods[date]) >= @limit.kind.work
+    and is_enough(duties, on_call, @calendar.periods[date], @limit.kind.work)
 }
 
 pub spec fn RunCheck.is_true_of(self, duties: [Duty], on_call: OnCall) -> Bool {
