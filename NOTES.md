@@ -23,6 +23,7 @@
     after it.
 11. A limit on runs never changes the breaches of my other limits.
 12. A duty gives me the same hours and the same breaches whichever way I write its end.
+13. A date whose period I work right through always counts.
 
 ## Other rules
 - A rest is judged by its whole length. For "11h of rest in any 24h", a window has to hold 11 hours
@@ -47,9 +48,7 @@
   Only a duty that's partly in the worst window says how much is inside, as in "4h of 10h".
 - The details and the list of breaches name the departments of all the duties that contribute.
 - A jump to too much work shows all of its windows, with the cursor in the worst one's last minute.
-- Each end of a date's period is the first moment at which her clocks show that time or later. A
-  change of the clocks can leave a period too short for its work, and then that date doesn't count,
-  even if she works right through it.
+- Each end of a date's period is the first moment at which her clocks show that time or later.
 - A run's duties are those with work in one of its periods. One that only lengthens its first or
   last stretch of work moves the run's start or end, but isn't marked or counted.
 - A run that's too long gives `▓` to its duties. Too little rest after a run gives `▓` to the duties

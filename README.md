@@ -49,7 +49,11 @@ as `45m`, `12h30`, `7d` or `17w`. The last limit means that every 24 hours have 
 The first line defines a name, which is any one word, and the lines may be in any order. Each date
 has a *period* between those times, by her clocks, which ends on the next date unless the second
 time is later than the first. The date *counts* if its period holds at least that much work, in real
-minutes. So `long-days have 10h01 of work between 07:00 and 07:00` counts days of over ten hours.
+minutes. It also counts if she works every minute of its period, however the clocks shorten it.
+Otherwise it needs the full amount, even on a short night. A date whose period the clocks skip
+altogether never counts.
+
+So `long-days have 10h01 of work between 07:00 and 07:00` counts days of over ten hours.
 
 A *run* is consecutive dates that count. It starts with the unbroken stretch of work that holds its
 first period's first minute of work, and ends with the stretch that holds its last period's last, so
@@ -111,9 +115,10 @@ For rolling limits, such as `at most 72h of work in any 7d`:
 
 For limits on runs, such as `at most 4 nights in a row`, once each date's period is worked out:
 
+- A date counts exactly when its period holds enough work, or she works right through it. One whose
+  period has no minutes doesn't.
 - Every run that's too long, or is followed by too little rest, is exactly one breach of that limit,
-  and no other run is. But a night that the clocks shorten may hold too little work to count, even
-  if she works right through it. That splits the run, and may leave no breach.
+  and no other run is.
 - A breach's run, its window and its number of dates or minutes of rest are exact. They depend only
   on the minutes in which she works or is disturbed, and not on her rows or departments.
 - A duty is blamed for a run exactly when it has work in one of its periods, and for the rest after

@@ -36,11 +36,16 @@ pub fn RunCheck.new(
   RunCheck { limit, calendar, counted: Timeline.of(dates) }
 }
 
+// The clocks may leave a period too short for `least`, and then all of it is enough.
 fn holds(work: Timeline, period: Period, least: Int) -> Bool {
   require least > 0
-  claim result == (minutes_covered(work.spans, period.start, period.end) >= least)
+  claim result
+    == (minutes_covered(work.spans, period.start, period.end) >= least
+      or (period.start < period.end
+        and every minute in period.start..period.end { covers(work.spans, minute) }))
 
-  period.start < period.end and work.minutes_in(period.span()) >= least
+  proof timeline.fills_when_all_covered(work.spans, period.start, period.end)
+  period.start < period.end and work.minutes_in(period.span()) >= min(least, period.span().length())
 }
 
 // Returns the highest place in its run, from 1, of any date that counts and whose period shares a

@@ -138,6 +138,19 @@ proof fn parts_add_up(spans: [Span], from: Int, to: Int) {
   }
 }
 
+// The minutes that are covered add up to the whole length exactly when none is left out.
+pub proof fn fills_when_all_covered(spans: [Span], from: Int, to: Int) {
+  require from <= to
+  decreases to - from
+  claim (minutes_covered(spans, from, to) >= to - from)
+    == every minute in from..to { covers(spans, minute) }
+
+  if from < to {
+    fills_when_all_covered(spans, from, to - 1)
+    range_list_join(from, to - 1, to)
+  }
+}
+
 pub fn Timeline.has(self, minute: Int) -> Bool {
   claim result == covers(@spans, minute)
 

@@ -539,11 +539,14 @@ test "with a minute off, that night needs the full amount of work" {
     .contains("11h30 of rest, 34h30 short: Sat 27 Mar 08:30 GMT – Mon 29 Mar 07:30 BST")
 }
 
-test "two runs in one stretch of work are two breaches, if a short night parts them" {
-  limits = "nights have 7h of work between 23:00 and 06:00\nat most 1 nights in a row"
+test "one stretch of work is two runs if the clocks skip a period, but not if they shorten it" {
+  (definition, outcomes) = each(
+    ("30m of work between 01:15 and 01:45", "2 in a row, 1 over; 3 in a row, 2 over"),
+    ("7h of work between 23:00 and 06:00", "6 in a row, 5 over"),
+  )
+  limits = "nights have {definition}\nat most 1 nights in a row"
   audit = audit_from(limits, "shift,2027-03-25 20:00,2027-03-31 08:00,ED")
-  expect audit.breaches.map(breach => details.outcome(breach))
-    == ["2 in a row, 1 over", "3 in a row, 2 over"]
+  expect audit.breaches.map(breach => details.outcome(breach)).join("; ") == outcomes
 }
 
 fn year_with_runs() -> Audit {
