@@ -227,3 +227,23 @@ fn expect_refused(row: Str) {
   Stdin.after(1s, "q")
   expect main() == 1 and Stdout.out.is_empty() and Log.lines[0].starts_with("rest: Ward.csv:2: ")
 }
+
+test "a mistyped row between two ditto marks is refused, by the line of the first" {
+  row = each(
+    "call-out,2027-02-02 1:00,02:00",
+    "callout,2027-02-02 01:00,2027-02-02 02:00",
+    "call-out,02/02/2027 01:00,02:00",
+    "x,y,z",
+  )
+  text = "kind,start,end,note\n"
+    + "shift,2027-02-01 08:00,17:00,\"\n"
+    + "{row},\"\n"
+    + "shift,2027-02-02 08:00,17:00,\n"
+  Fs.files["Ward.csv"] = copy text.replace(",", each(",", ";")).bytes
+  Stdin.after(1s, "q")
+  expect main() == 1 and Stdout.out.is_empty()
+  expect Log.lines == [
+    "rest: Ward.csv:2: a quote in this row runs on over what may be another row: "
+      + "remove the stray quote, or put the cell on one line",
+  ]
+}
