@@ -173,6 +173,46 @@ test "two quotes are refused wherever they are, unless they're around one cell" 
   }
 }
 
+fn is_stray_quote_at(line: Int, text: Str) -> Bool {
+  found = problem_in(text)
+  found.starts_with("{line}: ") and found.contains("remove the stray quote")
+}
+
+test "whatever a row says, it can't vanish between a stray quote above it and one of its own" (
+  typed: (Text, Text, Text, Text),
+  good_rows: Choice,
+  rows_between: Choice,
+  opens: Choice,
+  closes: Choice,
+) {
+  (separator, line_end) = (each(",", ";", "\t", "|"), each("\n", "\r\n", "\r"))
+  good: List<Text> = ["shift", "2027-01-04 08:00", "17:00", ""]
+  var lost: List<Text> = [typed.0, typed.1, typed.2, typed.3]
+  for edit each in lost { each = each.replace("\"", "").replace(separator, "") }
+
+  // The quotes needn't be in one column, so long as they have three cells between them.
+  var above = copy good, last = copy lost
+  above[opens] = "\"{above[opens]}"
+  last[closes] = "{last[closes]}\""
+  if rows_between == 0 and closes + 1 < opens { return }
+
+  before = [["kind", "start", "end", "note"].join(separator)]
+    + List.filled(good_rows, good.join(separator))
+  quoted = [above] + List.filled(rows_between, lost) + [last]
+  text = before.join("\n") + "\n" + quoted.map(row => row.join(separator)).join(line_end)
+  expect is_stray_quote_at(good_rows + 2, text)
+}
+
+test "nor can it vanish into a heading, or into a row that looks blank" {
+  (line, text) = each(
+    (1, "kind,start,end,\"\nx,y,z,\"\n"),
+    (3, "\n\nkind;start;end;\"\nx;y;z;\"\n"),
+    (1, "kind,start,end,end,\"\nx,y,z,,\"\n"),
+    (2, "kind\tstart\tend\n\t\t\"\n\t\t\"\n"),
+  )
+  expect is_stray_quote_at(line, text)
+}
+
 test "a note of several lines may mention a duty or a time" {
   note = each(
     "swapped with\nshift",
