@@ -24,6 +24,7 @@
 11. A limit on runs never changes the breaches of my other limits.
 12. A duty gives me the same hours and the same breaches whichever way I write its end.
 13. A date whose period I work right through always counts.
+14. No row of mine vanishes into another row's cell.
 
 ## Other rules
 - A rest is judged by its whole length. For "11h of rest in any 24h", a window has to hold 11 hours
@@ -71,8 +72,7 @@
 - A length in an agreement is at most 100 years, so that every window can be dated.
 - A schedule's other columns are ignored, but two columns with one name are refused. It may be
   separated by semicolons, tabs or bars, and its lines end in LF or CR LF.
-- A quoted cell of several lines is refused if it holds what looks like another row, with a kind and
-  a time between separators, as happens between two ditto marks.
+- Inside a quoted cell, a CR by itself also makes it a cell of several lines.
 - The Rotation row names the department of the duty that started most recently.
 - Jumps wrap around at the ends. Once the cursor has left a breach, they go on from the cursor, and
   begin with any breaches in its own column.

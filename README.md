@@ -79,6 +79,11 @@ name. Times are by the agreement's clocks, unless they have an offset. One that 
 the clocks go back needs its offset, as above. An offset with a minus has to be the one that those
 clocks have at the time, so that a range such as `18:00-08:00` isn't mistaken for one.
 
+A quoted cell of several lines is refused if it holds the file's separator twice or more, whatever
+else it says, and in the header too. It can't be told from a row that's caught between two stray
+quotes, such as ditto marks (`"`). So put such a note on one line. With fewer separators, all that's
+between the quotes is read as one cell.
+
 An `end` may be a time alone, as a rota gives it:
 
     kind,start,end
@@ -141,8 +146,8 @@ src/check_spec.stet and src/runs_spec.stet say what the limits mean, minute by m
 ## What's only tested
 
 - **Reading the files:** that every row and limit is read or else refused by its line, and that all
-  of them are checked. Every known zone's name is tried as the clocks. There's one known fault: a
-  mistyped row between two ditto marks (`"`) can be dropped with no warning (see REVIEWS.md).
+  of them are checked. Every known zone's name is tried as the clocks. Rows of generated text are
+  tried between stray quotes.
 - **Turning local times into real minutes,** at every minute around a change of the clocks in four
   zones. The time zone rules are built in, so a country that changes its rules needs a new build.
 - **That a duty is the same whichever way its end is written.** Every time alone is tried against

@@ -16,7 +16,11 @@ pub data Duty { kind: Kind, span: Span, department: Text, note: Text = "" }
 // Reads rows with a kind, a start and an end, and perhaps a department and a note. A row that names
 // no department belongs to `usual_department`.
 pub fn parse(text: Str, usual_department: Str, clocks: Zone) -> List<Duty> {
-  parse_rows(text, usual_department, clocks) catch csv.ParseError(e) {
+  // If none of them fits, the guess just decides which mistake is reported.
+  separator =
+    separators.first_where(each => has_kind_column(text, each)) else csv.guess_separator(text)
+  parse_rows(text, separator, usual_department, clocks) catch csv.ParseError(e) {
+    refuse_quoted_rows_up_to(e.line, text, separator)
     fail Problem { line: e.line, message: "{e.kind.message()}" }
   }
 }
@@ -30,10 +34,12 @@ fn has_kind_column(text: Str, separator: csv.Separator) -> Bool {
   reader.names.any(heading => column_name(heading) == "kind")
 }
 
-fn parse_rows(text: Str, usual_department: Str, clocks: Zone) -> List<Duty> {
-  // If none of them fits, the guess just decides which mistake is reported.
-  separator =
-    separators.first_where(each => has_kind_column(text, each)) else csv.guess_separator(text)
+fn parse_rows(
+  text: Str,
+  separator: csv.Separator,
+  usual_department: Str,
+  clocks: Zone,
+) -> List<Duty> {
   var reader = csv.named_reader(text, separator)
   refuse_quoted_rows(reader.names, separator, reader.line)
   reader.rename_columns(column_name)
@@ -45,8 +51,8 @@ fn parse_rows(text: Str, usual_department: Str, clocks: Zone) -> List<Duty> {
 
   var duties = List<Duty>()
   while reader.next() {
-    if reader.row.all(each => each.is_blank()) { continue }  // as a spreadsheet saves an empty row
     refuse_quoted_rows(reader.row, separator, reader.line)
+    if reader.row.all(each => each.is_blank()) { continue }  // as a spreadsheet saves an empty row
     duty = parse_duty(reader, usual_department, clocks) catch e {
       fail Problem { ..e, line: reader.line }
     }
@@ -58,25 +64,33 @@ fn parse_rows(text: Str, usual_department: Str, clocks: Zone) -> List<Duty> {
 }
 
 // Two stray quotes, such as ditto marks, make one cell of all that's between them. That's valid
-// CSV, but a duty would be lost in it.
+// CSV, but a duty would be lost in it. A row has at least three cells, and so two separators.
 fn refuse_quoted_rows(cells: [Text], separator: csv.Separator, line: Int) {
   for text in cells {
-    if not text.has('\n') { continue }
-    parts = text.lines().flat_map(each => each.split(separator).map(part => part.trim()))
-    has_kind = parts.any(part => kind_named(part) is not none)
-    if has_kind and parts.any(part => zone.parse_iso8601(part) is not none) {
-      fail Problem { line, message: "a quote in this row runs on into another duty's row" }
+    if (text.has('\n') or text.has('\r')) and text.bytes.count(byte => byte == separator) >= 2 {
+      fail Problem {
+        line,
+        message: "a quote in this row runs on over what may be another row: "
+          + "remove the stray quote, or put the cell on one line",
+      }
     }
   }
 }
 
-fn kind_named(word: Str) -> Kind? {
-  Kind.all.first_where(each => word.equals_no_case_ascii(each.wording))
+// Stray quotes may be why a row isn't valid CSV. A reader with no names gives its cells, however
+// many it has, as far as they can be read.
+fn refuse_quoted_rows_up_to(last_line: Int, text: Str, separator: csv.Separator) {
+  var reader = csv.reader(text, separator), is_whole = true
+  while is_whole {
+    is_whole = reader.next() catch _ { false }
+    if reader.line > last_line { return }
+    refuse_quoted_rows(reader.row, separator, reader.line)
+  }
 }
 
 fn parse_duty(reader: csv.Reader, usual_department: Str, clocks: Zone) -> Duty {
   word = cell(reader, "kind")
-  kind = kind_named(word)
+  kind = Kind.all.first_where(each => word.equals_no_case_ascii(each.wording))
     else fail Problem { message: "`{word}` has to be shift, on-call or call-out" }
   span = clock.parse_span(cell(reader, "start"), cell(reader, "end"), clocks)
   named = cell(reader, "department")

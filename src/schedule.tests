@@ -218,11 +218,45 @@ test "a note of several lines may mention a duty or a time" {
     "swapped with\nshift",
     "call-out\n03:00",
     "bleeped\n2027-01-04 03:00\nleft\n2027-01-04 04:00",
-    "a, b, c\nshift, d, e",
+    "shift,\n2027-01-04 03:00",
     "was shift,2027-01-04 08:00,2027-01-04 09:00",
   )
   text = "kind,start,end,note\nshift,2027-01-04 08:00,2027-01-04 09:00,\"{note}\""
   expect parse(text, "Ward", london()).map(duty => duty.note) == [note]
+}
+
+test "a note is refused if it has several lines and two of the file's separators" {
+  (separator, note, is_accepted) = each(
+    (",", "Busy day,\nleft on time", true),
+    (",", "Ward, clinic, theatre", true),
+    (",", "Ward, clinic,\ntheatre", false),
+    (";", "Ward, clinic,\ntheatre", true),
+    (",", "a, b, c\nshift, d, e", false),
+  )
+  text = "kind,start,end,note\nshift,2027-02-01 08:00,17:00,".replace(",", separator) + "\"{note}\""
+  if is_accepted {
+    expect parse(text, "Ward", london()).map(duty => duty.note) == [note]
+  } else {
+    expect is_stray_quote_at(2, text)
+  }
+}
+
+test "a stray quote is named even if the row that it runs into has another mistake" {
+  ending = each("\",a\rb", "\"theatre\"", "\",7")
+  expect is_stray_quote_at(
+    2,
+    "kind,start,end,note\nshift,2027-02-01 08:00,17:00,\"\nx,y,z,{ending}",
+  )
+}
+
+test "a quote that's never closed is refused by its line" {
+  expect problem_in("kind,start,end,note\nshift,2027-02-01 08:00,17:00,\"\nx,y,z,\n")
+    == "2: a quote isn't closed"
+}
+
+test "a mistake above two stray quotes is still the one that's reported" {
+  row = each("leave,2027-02-01 08:00,17:00", "shift,2027-02-01 08:00")
+  expect problem_in("{header}{row}\nshift,\",\nx,y,\"\n") == problem_in("{header}{row}\n")
 }
 
 test "60 seconds aren't carried into the next minute" {
@@ -244,7 +278,12 @@ test "whatever separators a note has on its lines, the header decides which one 
   separator = marks[each(0..marks.size)]
   header_row = ["kind", "start", "end", "note"].join(separator)
   row = ["shift", "2027-01-04 08:00", "2027-01-04 09:00", "\"{note}\""].join(separator)
-  expect parse("{header_row}\n{row}\n", "Ward", london()).map(duty => duty.note) == [note]
+  text = "{header_row}\n{row}\n"
+  if lines.size > 1 and note.count(separator) >= 2 {
+    expect is_stray_quote_at(2, text)
+  } else {
+    expect parse(text, "Ward", london()).map(duty => duty.note) == [note]
+  }
 }
 
 test "an end that's a time alone is the next time that her clocks show it" {
