@@ -727,3 +727,35 @@ test "one file may mix the two forms of end" {
   expect screen.contains("\n0h of full rest, 11h short: Fri 5 Feb 08:00 – Sat 6 Feb 08:00")
   expect screen.contains(" call-out   40m  Fri 5 Feb 23:40 – Sat 6 Feb 00:20")
 }
+
+// Two nights, each of which breaks two limits.
+fn two_long_nights(end: Str) -> Audit {
+  audit_of_rows(
+    ["shift,2027-02-01 20:00,{end}", "shift,2027-02-08 20:00,{end}"],
+    "at most 12h of work in any 24h\nat least 11h of rest in any 24h",
+  )
+}
+
+test "looking at each breach's night doesn't change which one comes next" {
+  audit = two_long_nights(each("13:00", "10:01", "12:00", "12:01", "15:00"))
+  for zoom in ["", "y", "m", "w", "+", "-"] {
+    for look in ["{zoom}d", "d{zoom}"] {
+      for at, number in [1, 2, 3, 4, 1] {
+        expect screen_after("n{look}".repeat(at + 1), audit).contains("Breach {number} of 4")
+      }
+
+      expect screen_after("nn{look}p", audit).contains("Breach 1 of 4")
+    }
+  }
+}
+
+test "a breach that ends around midday is shown with the night before it" {
+  var app = App(two_long_nights("13:00")), session = ui.Session.new((each(60, 120), 24))
+  _ = render(edit session, edit app)
+  session.send_keys("nd")
+  expect render(edit session, edit app).contains("Tue 2 Feb 2027 12:59 GMT")
+
+  night = clock.parse_span("2027-02-01 15:00", "13:00", london())
+  visible = app.viewport.visible()
+  expect visible.hull(night) == visible and visible.length() < 2 * day
+}
