@@ -50,6 +50,8 @@ pub fn App.turn_charts(edit self) {
 
 // Zooms to the night around the midnight that's nearest to the cursor.
 pub fn App.show_night(edit self) {
+  claim (old self).keeps_place(self)
+
   midnight = clock.start_of_day(@clocks(), @viewport.cursor + 12 * hour)
   night = Span { start: midnight - before_midnight, end: midnight + after_midnight }
   @viewport.frame(night, if night.has(@viewport.cursor) { @viewport.cursor } else { midnight })
@@ -65,6 +67,18 @@ spec fn App.shows_windows_of(self, breach: RollingBreach) -> Bool {
   }
 }
 
+// Whether the cursor is where a jump to this breach left it.
+spec fn App.is_at(self, at: Int) -> Bool {
+  breach = @audit.breaches.get(at) else return false
+  @selected is some(selected) and selected == at and @viewport.cursor == breach.window().end - 1
+}
+
+spec fn App.keeps_place(self, after: App) -> Bool {
+  identical(after.audit, @audit) and every at in 0..@audit.breaches.size {
+    if @is_at(at) { after.is_at(at) }
+  }
+}
+
 // Whether this breach is selected, with the cursor on it, and with its window, any chart
 // and the whole stretch that has its duties in sight.
 spec fn App.is_showing(self, at: Int) -> Bool {
@@ -72,7 +86,7 @@ spec fn App.is_showing(self, at: Int) -> Bool {
   is_rest_after = breach is :run(owed) and owed.limit.rule is :rest_after(_, _)
   @selected is some(selected)
     and selected == at
-    and @viewport.cursor == breach.window().end - 1
+    and @is_at(at)
     and @viewport.shows(breach.window())
     and (is_rest_after or @audit.agreement.charted().get(@first_chart) == breach.limit())
     and match breach {
@@ -107,13 +121,14 @@ fn App.breach_at_cursor(self) -> Size? {
 }
 
 // A jump always lands on a breach, if there are any, and from one breach it goes to its neighbor.
-// So pressing the same key again and again visits them all, even those that end in the same minute.
+// So pressing the same key again and again visits them all, even those that end in the same minute,
+// whatever is in sight in between.
 spec fn App.has_jumped_by(self, step: Int, after: App) -> Bool {
   count = @audit.breaches.size
   identical(after.audit, @audit)
     and (count == 0 or (after.selected is some(at) and after.is_showing(at)))
     and every at in 0..count {
-      if @is_showing(at) { after.is_showing((at + step).floor_mod(count)) }
+      if @is_at(at) { after.is_showing((at + step).floor_mod(count)) }
     }
 }
 

@@ -1,8 +1,10 @@
+import tzdata
 import ./agreement { Agreement }
 import ./example
-import ./samples { daily_rest, duty, london }
+import ./lengths { day }
+import ./samples { clock_changes, daily_rest, duty, london, rolling_limit, span }
 import ./scenes { Rota }
-import ./schedule
+import ./schedule { Duty }
 
 test "every breach can be reached in either direction, with all of its window and duties in sight" {
   var app = App(example.year())
@@ -86,4 +88,58 @@ test "every breach is in the opening view, and a jump shows all of its run, even
     app.viewport.zoom_in()
     expect app.viewport.cursor == breach.window().end - 1
   }
+}
+
+// Its only breach ends with this minute. It has a column for about every minute of a night.
+fn app_with_breach_at(minute: Int, clocks: Zone) -> App {
+  shift = Duty { kind: :shift, span: span(minute - 1, minute + 1), department: "Ward" }
+  agreed = Agreement { zone: clocks, on_call: :rest, limits: [rolling_limit(:work, 1, 2)] }
+  var app = App(Audit([shift], agreed))
+  app.resize(1500)
+  app
+}
+
+test "a breach is shown with its night, at any time of day and whatever the clocks do" {
+  (name, date) = each(clock_changes)
+  clocks = tzdata.load(name) else panic("it's a real zone")
+  change = clock.parse("{date} 00:00Z", clocks)
+  for half_hour in change - 2 * day..change + 2 * day by 30 {
+    for minute in [half_hour - 1, half_hour] {
+      var jumped = app_with_breach_at(minute, clocks), walked = copy jumped
+      jumped.jump_to(0)
+      jumped.show_night()
+      visible = jumped.viewport.visible()
+      expect jumped.viewport.cursor == minute and visible.has(minute)
+
+      walked.viewport.frame(span(minute, minute + 1), minute)
+      walked.show_night()
+      shown = clocks.to_local(clock.moment(minute))
+      if 10 <= shown.time.hour < 15 {
+        // The screen starts in the afternoon before, unless the clocks skipped or repeated a date.
+        before = clocks.to_local(clock.moment(visible.start - 1))
+        expect (before.date.day_number(), before.time.hour) < (shown.date.day_number() - 1, 15)
+        expect visible.length() < 2 * day or name == "America/Sitka"
+      } else if walked.viewport.cursor == minute {
+        expect visible == walked.viewport.visible()
+      }
+    }
+  }
+}
+
+test "away from a breach, midday still goes to the night around the nearest midnight" {
+  (time, midnight) = each(("11:59", "2027-02-02 00:00"), ("12:00", "2027-02-03 00:00"))
+  minute = clock.parse("2027-02-02 {time}", london())
+  var app = app_with_breach_at(minute + 1, london())
+  app.jump_to(0)
+  app.viewport.move_cursor(-1)
+  app.show_night()
+  expect app.viewport.cursor == clock.parse(midnight, london())
+}
+
+test "a breach after the year 9999 has its own night too" {
+  minute = clock.parse("9999-12-31 00:00", london()) + 10 * day + each(3, 12, 20) * hour
+  var app = app_with_breach_at(minute, london())
+  app.jump_to(0)
+  app.show_night()
+  expect app.viewport.cursor == minute and app.viewport.visible().length() < 2 * day
 }

@@ -759,3 +759,33 @@ test "a breach that ends around midday is shown with the night before it" {
   visible = app.viewport.visible()
   expect visible.hull(night) == visible and visible.length() < 2 * day
 }
+
+test "no zooms, Esc or resizing move the cursor from a breach, or change its neighbors" (
+  rota: Rota,
+  jumps: u8,
+  looks: List<(u8, Spare)>,
+  is_forward: Bool,
+) {
+  var app = App(rota.audit()), session = ui.Session.new((plot.gutter + rota.columns, 24))
+  count = app.audit.breaches.size
+  if count == 0 { return }
+  at = Int(jumps) % count
+  _ = render(edit session, edit app)
+  app.jump_to(at)
+
+  keys = ["d", "y", "m", "w", "+", "-", "\x1b"]
+  for (choice, spare) in looks.first_items(8) {
+    if keys.get(choice % 8) is some(key) {
+      session.send_keys(key)
+    } else {
+      session.resize((60 + spare, 24))
+    }
+
+    _ = render(edit session, edit app)
+    expect app.viewport.cursor == app.audit.breaches[at].window().end - 1
+  }
+
+  session.send_keys(if is_forward { "n" } else { "p" })
+  _ = render(edit session, edit app)
+  expect app.selected == (if is_forward { at + 1 } else { at - 1 }).floor_mod(count)
+}
