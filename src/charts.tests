@@ -97,7 +97,8 @@ fn places_by_hand(app: App, checked: RunCheck) -> List<(Span, Int)> {
   work = check.merge(app.audit.duties, :work, app.audit.agreement.on_call)
   var places = List<(Span, Int)>(), place = 0
   for period in checked.calendar.periods {
-    place = if work.minutes_in(period.span()) >= checked.limit.kind.work { place + 1 } else { 0 }
+    has_enough = work.minutes_in(period.span()) >= checked.limit.kind.work
+    place = if has_enough or work.gaps_in(period.span()).is_empty() { place + 1 } else { 0 }
     if place > 0 { places.push((period.span(), place)) }
   }
 
