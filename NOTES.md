@@ -25,6 +25,7 @@
 12. A duty gives me the same hours and the same breaches whichever way I write its end.
 13. A date whose period I work right through always counts.
 14. No row of mine vanishes into another row's cell.
+15. Zooming never loses my place among the breaches.
 
 ## Other rules
 - A rest is judged by its whole length. For "11h of rest in any 24h", a window has to hold 11 hours
@@ -75,7 +76,10 @@
 - Inside a quoted cell, a CR by itself also makes it a cell of several lines.
 - The Rotation row names the department of the duty that started most recently.
 - Jumps wrap around at the ends. Once the cursor has left a breach, they go on from the cursor, and
-  begin with any breaches in its own column.
+  begin with any breaches in its own column. Esc doesn't move the cursor, so it keeps her place too.
+- `d` shows from 9 real hours before a midnight to 10 after it. At a breach, it's stretched to hold
+  the cursor if the clocks have changed. Away from one, it takes the nearest midnight, and moves the
+  cursor there if it would be outside that night.
 - No length is given for the rest before she's first disturbed or after she last is, even during
   on-call that counts as rest, since the schedules don't say where it begins or ends.
 - A time outside the years 0 to 9999 has its real date in the header, the details and the list.

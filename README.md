@@ -22,6 +22,10 @@ times to see an overload at the join between Emergency and Surgery.
 | Esc | Clear the breach, and list the duties at the cursor |
 | `?` `q` | Help, and quit |
 
+While the cursor is where a jump left it, no zoom moves it, and `n` and `p` go on to that breach's
+neighbors. If it's then between 10:00 and 14:59, `d` shows the night before, from 15:00 on the
+previous date through to the cursor.
+
 Each rolling limit has a chart, in which a bar shows the worst window that ends in its column.
 Taller is worse, and a bar that crosses the line is a breach.
 
@@ -135,8 +139,9 @@ For the timeline and the jumps:
 - The timeline is drawn from every duty that was read and no other, with each kind's exact minutes.
 - Each break lasts from one disturbance to the next, counting on-call as the agreement says. The
   longest break in a stretch of time is exact.
-- Breaches are in order of their windows' ends. Jumping again and again, with nothing else in
-  between, visits them all in turn. Which one comes next after a move or a zoom isn't proved.
+- Breaches are in order of their windows' ends. While the cursor is where a jump left it, the next
+  jump goes to that breach's neighbor, so jumping again and again visits them all in turn. Showing
+  one night leaves the cursor there. That the other zooms do is only tested.
 - The range of time that a jump shows has the breach's whole window. It also has all the other
   windows of an overload, the whole stretch between full rests, or the whole run.
 
@@ -161,7 +166,8 @@ src/check_spec.stet and src/runs_spec.stet say what the limits mean, minute by m
   list first. Breaches of generated lengths are read back whole at generated sizes. The axis, the
   rest of the layout and the list of breaches are tested on examples.
 - **The keys,** panning, zooming and resizing, and which breach a jump picks once the cursor has
-  moved.
+  moved. Generated zooms are tried between two jumps, and a breach's night at each half hour around
+  nine changes of the clocks.
 - **The built program,** on a real terminal, with 200,000 duties, and with a run of 10,000 years.
 
 The proofs rely on three things that are checked each time the files are loaded, and not proved:

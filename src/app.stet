@@ -3,7 +3,7 @@ import zone { Zone }
 import ./audit { Audit }
 import ./check { RollingBreach }
 import ./clock
-import ./lengths { hour }
+import ./lengths { day, hour }
 import ./limits { Breach }
 import ./timeline { Span }
 import ./viewport { Columns, Viewport }
@@ -20,13 +20,12 @@ pub type App {
   pub dialog: Dialog = :closed,
   pub readonly selected: Size? = none,  // the position of the breach that's highlighted
   pub readonly first_chart: Size = 0,   // the one at the top, if they don't all fit
+  last_jump: Size? = none,              // the breach that it went to, which Esc doesn't clear
 }
 
 pub fn App.new(take audit: Audit) -> App {
   first_midnight = clock.start_of_day(audit.agreement.zone, audit.extent.start)
-
-  // The calendar has no midnight for a duty that starts before the year 0.
-  var bounds = Span { start: min(first_midnight, audit.extent.start), end: audit.extent.end }
+  var bounds = Span { start: first_midnight, end: audit.extent.end }
 
   // The rest that's owed after a run may end after her last duty.
   if audit.breaches.last() is some(last) { bounds.end = max(bounds.end, last.window().end) }
@@ -40,7 +39,7 @@ pub fn App.clocks(self) -> read Zone { @audit.agreement.zone }
 pub fn App.resize(edit self, columns: Columns) {
   if columns == @viewport.columns { return }
   @viewport.resize(columns)
-  if @breach_at_cursor() is some(at) { @jump_to(at) }
+  if @selected is not none and @breach_at_cursor() is some(at) { @jump_to(at) }
 }
 
 pub fn App.turn_charts(edit self) {
@@ -48,13 +47,28 @@ pub fn App.turn_charts(edit self) {
   if count > 0 { @first_chart = (@first_chart + 1) % count }
 }
 
-// Zooms to the night around the midnight that's nearest to the cursor.
+// Zooms to the night around the midnight that's nearest to the cursor. At a breach the cursor stays
+// put, so the night is stretched to hold it, or in the middle of the day is the one before.
 pub fn App.show_night(edit self) {
   claim (old self).keeps_place(self)
 
-  midnight = clock.start_of_day(@clocks(), @viewport.cursor + 12 * hour)
+  cursor = @viewport.cursor
+  midnight = clock.start_of_day(@clocks(), cursor + 12 * hour)
   night = Span { start: midnight - before_midnight, end: midnight + after_midnight }
-  @viewport.frame(night, if night.has(@viewport.cursor) { @viewport.cursor } else { midnight })
+  if @breach_at_cursor() is none {
+    @viewport.frame(night, if night.has(cursor) { cursor } else { midnight })
+  } else {
+    here = Span { start: cursor, end: cursor + 1 }
+    @viewport.frame(night_before(@clocks(), cursor) else night.hull(here), cursor)
+  }
+}
+
+// If `minute` is between two nights by her clocks, returns the earlier one, stretched to hold it.
+fn night_before(clocks: Zone, minute: Int) -> Span? {
+  wall = clock.wall_at(clocks, minute)
+  time = wall.floor_mod(day)
+  if time < after_midnight or time >= day - before_midnight { return none }
+  Span { start: clock.first_showing(clocks, wall - time - before_midnight), end: minute + 1 }
 }
 
 pub fn App.selected_breach(self) -> read Breach? { @audit.breaches[try @selected] }
@@ -70,7 +84,7 @@ spec fn App.shows_windows_of(self, breach: RollingBreach) -> Bool {
 // Whether the cursor is where a jump to this breach left it.
 spec fn App.is_at(self, at: Int) -> Bool {
   breach = @audit.breaches.get(at) else return false
-  @selected is some(selected) and selected == at and @viewport.cursor == breach.window().end - 1
+  @last_jump is some(last) and last == at and @viewport.cursor == breach.window().end - 1
 }
 
 spec fn App.keeps_place(self, after: App) -> Bool {
@@ -104,6 +118,7 @@ pub fn App.jump_to(edit self, at: Size) {
 
   breach = @audit.breaches[at]
   @selected = at
+  @last_jump = at
   @viewport.frame(breach.window().hull(breach.reach()), breach.minute())
   limit = breach.limit()
   if limit.has_chart() {
@@ -111,13 +126,10 @@ pub fn App.jump_to(edit self, at: Size) {
   }
 }
 
-// Returns the selected breach's position, unless she has moved the cursor away from it.
+// Returns the position of the last jump's breach, unless she has moved the cursor away from it.
 fn App.breach_at_cursor(self) -> Size? {
-  if @selected_breach() is some(breach) and breach.minute() == @viewport.cursor {
-    @selected
-  } else {
-    none
-  }
+  at = try @last_jump
+  if @audit.breaches[at].minute() == @viewport.cursor { at } else { none }
 }
 
 // A jump always lands on a breach, if there are any, and from one breach it goes to its neighbor.
@@ -132,7 +144,7 @@ spec fn App.has_jumped_by(self, step: Int, after: App) -> Bool {
     }
 }
 
-// Both directions go on from the selected breach, or else from the cursor, and wrap around.
+// Both directions go on from the breach at the cursor, or else from its column, and wrap around.
 pub fn App.jump_to_next(edit self) {
   claim (old self).has_jumped_by(1, self)
 

@@ -90,13 +90,18 @@ test "every breach is in the opening view, and a jump shows all of its run, even
   }
 }
 
-// Its only breach ends with this minute. It has a column for about every minute of a night.
+// Its only breach ends with this minute. It has a column for each minute of a day of 25 hours.
 fn app_with_breach_at(minute: Int, clocks: Zone) -> App {
   shift = Duty { kind: :shift, span: span(minute - 1, minute + 1), department: "Ward" }
   agreed = Agreement { zone: clocks, on_call: :rest, limits: [rolling_limit(:work, 1, 2)] }
   var app = App(Audit([shift], agreed))
-  app.resize(1500)
+  app.resize(25 * hour + 1)
   app
+}
+
+fn date_and_hour(clocks: Zone, minute: Int) -> (Int, Int) {
+  shown = clocks.to_local(clock.moment(minute))
+  (shown.date.day_number(), shown.time.hour)
 }
 
 test "a breach is shown with its night, at any time of day and whatever the clocks do" {
@@ -113,12 +118,13 @@ test "a breach is shown with its night, at any time of day and whatever the cloc
 
       walked.viewport.frame(span(minute, minute + 1), minute)
       walked.show_night()
-      shown = clocks.to_local(clock.moment(minute))
-      if 10 <= shown.time.hour < 15 {
-        // The screen starts in the afternoon before, unless the clocks skipped or repeated a date.
-        before = clocks.to_local(clock.moment(visible.start - 1))
-        expect (before.date.day_number(), before.time.hour) < (shown.date.day_number() - 1, 15)
-        expect visible.length() < 2 * day or name == "America/Sitka"
+      (today, hour_shown) = date_and_hour(clocks, minute)
+      if 10 <= hour_shown < 15 {
+        start = night_before(clocks, minute)?.start else panic("it's between two nights")
+        afternoon = (today - 1, 15)
+        expect date_and_hour(clocks, start - 1) < afternoon <= date_and_hour(clocks, start)
+        expect visible.has(start)
+        expect visible.length() < 2 * day or name == "America/Sitka"  // which repeated a date
       } else if walked.viewport.cursor == minute {
         expect visible == walked.viewport.visible()
       }

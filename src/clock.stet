@@ -14,7 +14,14 @@ pub fn moment(minute: Int) -> Moment { Moment.from_ms(minute * ms_per_minute) }
 
 // Returns the first minute of the local day that `minute` is in.
 pub fn start_of_day(clocks: Zone, minute: Int) -> Int {
-  clocks.start_of_day(clocks.to_local(moment(minute)).date).ms().floor_div(ms_per_minute)
+  (alike, _) = dated(clocks, minute)
+  since_midnight = alike - clocks.start_of_day(clocks.to_local(alike).date)
+  minute - since_midnight.ms().ceil_div(ms_per_minute)
+}
+
+// Returns what the clocks show at `minute`, in minutes since they showed the start of 1970.
+pub fn wall_at(clocks: Zone, minute: Int) -> Int {
+  minute + clocks.offset_at(moment(minute)).seconds.floor_div(60)
 }
 
 // Returns the first minute at which the clocks show `wall` or later, whether they show it once,
@@ -125,7 +132,7 @@ pub fn parse_span(start_text: Str, end_text: Str, clocks: Zone) -> Span {
 // it or show it twice, it's refused as it would be with its date, since any answer is a guess.
 fn next_showing(text: Str, until: TimeOfDay, start: Int, clocks: Zone) -> Moment {
   from = moment(start)
-  wall = next_wall(start + clocks.offset_at(from).seconds.floor_div(60), until)
+  wall = next_wall(wall_at(clocks, start), until)
 
   // Where the clocks go back, a time that they've already shown comes once more, even if it reads
   // as earlier than the start.
