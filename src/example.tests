@@ -27,6 +27,15 @@ const schedules: [Str] = ["Emergency", "Surgery", "Medicine", "Paediatrics", "ca
 
 pub fn year(more_lines: Str = "") -> Audit { audit_of(schedules, more_lines) }
 
+const readme: [u8] = embed "../README.md"
+
+// The line that the README suggests for long days, which she's likely to copy.
+pub fn long_days_line() -> Text {
+  text = readme.utf8() else panic("the README is text")
+  text.split('`').first_where(part => part.starts_with("long-days have "))
+    else panic("the README defines long-days")
+}
+
 fn summary(audit: Audit) -> List<Text> {
   audit.breaches.map(each => {
     breach = rolling_breach(each)

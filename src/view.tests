@@ -789,3 +789,23 @@ test "no zooms, Esc or resizing move the cursor from a breach, or change its nei
   _ = render(edit session, edit app)
   expect app.selected == (if is_forward { at + 1 } else { at - 1 }).floor_mod(count)
 }
+
+fn long_days(rows: [Str]) -> Audit {
+  limits = "at most 4 long-days in a row\nat least 46h of rest after 1 or more long-days"
+  audit_of_rows(rows, "{example.long_days_line()}\n{limits}")
+}
+
+test "the README's long days count shifts that start early" {
+  rows = [1, 2, 3, 4, 5].map(date => "shift,2027-02-0{date} 06:00,17:00")
+  expect only_breach(long_days(rows.map(row => row[..])))
+    .contains("5 in a row, 1 over: Mon 1 Feb 06:00 – Fri 5 Feb 17:00")
+}
+
+test "an early shift or a call-out cuts short the rest after one of the README's long days" {
+  (row, finding) = each(
+    ("shift,2027-02-02 06:30,15:00", "10h30 of rest, 35h30 short"),
+    ("call-out,2027-02-02 02:00,03:00", "6h of rest, 40h short"),
+  )
+  expect only_breach(long_days(["shift,2027-02-01 08:00,20:00", row]))
+    .contains("\n{finding}: Mon 1 Feb 20:00 – Wed 3 Feb 18:00")
+}
