@@ -1,10 +1,10 @@
 // The made-up year in example/, for tests that need a realistic one.
 import ./agreement
 import ./audit { Audit }
-import ./clock
-import ./lengths
-import ./samples { rolling_breach }
-import ./schedule
+import ./clock { TimeOfDay }
+import ./lengths { day, hour }
+import ./samples { rolling_breach, span }
+import ./schedule { Duty }
 
 const files = embed "../example/"
 
@@ -95,4 +95,22 @@ test "with no date on any end, the year has the same duties and the same 15 brea
   short = Audit(duties, full.agreement)
   expect short.duties == full.duties
   expect short.breaches == full.breaches and short.breaches.size == 15
+}
+
+test "by the README's line, any day of over ten hours is owed rest, and the next day's work cuts it" (
+  one: TimeOfDay,
+  other: TimeOfDay,
+  next_start: TimeOfDay,
+) {
+  limit = "at least 46h of rest after 1 or more long-days"
+  agreed = agreement.parse("clocks: UTC\non-call: rest\n{long_days_line()}\n{limit}")
+  shift = span(min(one, other), max(one, other) + 1)
+  next = span(day + next_start, day + next_start + 1)
+  audit =
+    Audit([shift, next].map(each => Duty { kind: :shift, span: each, department: "Ward" }), agreed)
+
+  // Work that goes straight on is part of the run.
+  is_cut_short = shift.length() > 10 * hour and shift.end < next.start
+  expect audit.breaches.map(breach => breach.window().start)
+    == if is_cut_short { [shift.end] } else { [] }
 }
