@@ -57,12 +57,17 @@ minutes. It also counts if she works every minute of its period, however the clo
 Otherwise it needs the full amount, even on a short night. A date whose period the clocks skip
 altogether never counts.
 
-So `long-days have 10h01 of work between 07:00 and 07:00` counts days of over ten hours.
+So `long-days have 10h01 of work between 00:00 and 00:00` counts dates with over ten hours of work.
+The rows can't say which day a piece of work belongs to, so a shift is split where it crosses a
+period's edge. She should pick a time that her long days don't cross.
 
 A *run* is consecutive dates that count. It starts with the unbroken stretch of work that holds its
 first period's first minute of work, and ends with the stretch that holds its last period's last, so
 a night until 08:30 ends at 08:30. Its duties are those with work in one of its periods. The numbers
 of dates in the limits are from 1 to 1000.
+
+Work in a run's last period, or straight on from it, is part of the run, and doesn't break the rest
+after it. So only a rolling limit catches a day shift that begins as her night ends.
 
 - **In a row.** A run of more dates than the limit is one breach, whose window is the run, and whose
   duties have `▓`. Over each period that counts, the chart's bar is that date's place in its run,
