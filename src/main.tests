@@ -247,3 +247,15 @@ test "a mistyped row between two ditto marks is refused, by the line of the firs
       + "remove the stray quote, or put the cell on one line",
   ]
 }
+
+test "a time alone is refused beside a column with the end's date" {
+  heading = each("end date", "End_Date", "end-date", "EndDate")
+  Fs.files["Ward.csv"] =
+    concat(["kind,start,end,{heading}\n", "shift,2027-02-05 20:00,08:00,2027-02-08\n"])
+  Stdin.after(1s, "q")
+  expect main() == 1 and Stdout.out.is_empty()
+  expect Log.lines == [
+    "rest: Ward.csv:2: an end's date isn't read from a column of its own: "
+      + "write the full end, with its date, under `end`",
+  ]
+}

@@ -809,3 +809,20 @@ test "an early shift or a call-out cuts short the rest after one of the README's
   expect only_breach(long_days(["shift,2027-02-01 08:00,20:00", row]))
     .contains("\n{finding}: Mon 1 Feb 20:00 – Wed 3 Feb 18:00")
 }
+
+test "other rows beside a column for the end's date are read by their `end`" {
+  (heading, cells, is_whole_weekend) = each(
+    ("end date", "08:00,", false),
+    ("end date", "2027-02-08 08:00,2027-02-08", true),
+    ("weekend date", "08:00,2027-02-08", false),
+  )
+  text = "kind,start,end,{heading}\nshift,2027-02-05 20:00,{cells}"
+  audit = audit_of(schedule.parse(text, "Ward", london()), [:rolling(samples.daily_rest)])
+  if is_whole_weekend {
+    expect screen_after("n", audit).contains("Breach 1 of 1: ")
+    expect screen_after("n", audit)
+      .contains("\n0h of full rest, 11h short: Fri 5 Feb 20:00 – Sat 6 Feb 20:00")
+  } else {
+    expect has_no_breach(audit)
+  }
+}
