@@ -343,3 +343,40 @@ test "any end is read or refused, with no panic" (text: Text) {
     _ = problem_in("{header}shift,2027-01-01 08:00,{end}")
   }
 }
+
+// Each letter may be a capital, and may have a mark before it.
+fn spelled(word: Str, choices: [(Bool, u8)]) -> Text {
+  var heading = ""
+  for at, letter in word.char_list() {
+    (is_capital, mark) = choices.get(at) else (false, 0)
+    heading.add(["", " ", "-", "_", " - ", "\n", "\u{a0}"][mark % 7])
+    heading.add(if is_capital { "{letter}".upper_ascii() } else { "{letter}" })
+  }
+
+  heading
+}
+
+test "an end's date is never passed over for a time alone, however its column is headed or placed" (
+  spelling: List<(Bool, u8)>,
+  date: Text,
+  position: u8,
+) {
+  word = each("enddate", "weekenddate", "enddates", "date")
+  end = each("08:00", " 24:00", "2027-02-08 08:00")
+
+  // Another column of the same kind, which is empty, doesn't hide it.
+  var names: List<Text> = ["kind", "start", "end", "end__date"]
+  var cells: List<Text> = ["shift", "2027-02-05 20:00", end, " "]
+  names.insert(position % 5, "\"{spelled(word, spelling)}\"")
+  written = date.replace("\"", "").replace(",", "")
+  cells.insert(position % 5, "\"{written}\"")
+  text = "{names.join(",")}\n{cells.join(",")}"
+
+  if word == "enddate" and not end.starts_with("2027") and not written.is_blank() {
+    found = problem_in(text)
+    expect found.starts_with("{names.join("").count("\n") + 2}: ") and found.contains("under `end`")
+  } else {
+    expect parse(text, "Ward", london()).map(duty => duty.span)
+      == [only_span("2027-02-05 20:00", end)]
+  }
+}
