@@ -71,8 +71,9 @@
 - Files have to be UTF-8. An agreement's lines may end in any of Unicode's line breaks, but only LF,
   CR LF and CR count toward a line's number. A limit that it repeats counts once.
 - A length in an agreement is at most 100 years, so that every window can be dated.
-- A schedule's other columns are ignored, but two columns with one name are refused. It may be
-  separated by semicolons, tabs or bars, and its lines end in LF or CR LF.
+- A schedule's other columns are ignored, apart from `end date`, but two columns with one name are
+  refused. It may be separated by semicolons, tabs or bars, and its lines end in LF or CR LF.
+- In the heading `end date` and under it, any white space counts as a space, even a line break.
 - Inside a quoted cell, a CR by itself also makes it a cell of several lines.
 - The Rotation row names the department of the duty that started most recently.
 - Jumps wrap around at the ends. Once the cursor has left a breach, they go on from the cursor, and

@@ -106,6 +106,10 @@ and the 3rd, and one from 08:00 to 08:00 ends the next morning. The time is HH:M
 A time alone is refused if the start has an offset that isn't her clocks' own. It's also refused, as
 it would be with its date, if the clocks are about to skip it or show it twice.
 
+An end's date is only read from `end`, and no other column is taken for it. So a time alone is
+refused if its row has anything under `end date`, whatever that heading's capitals, spaces, hyphens
+and underscores. A date under any other heading, such as `until`, is ignored.
+
 ## What's proved
 
 The proofs begin once the files have been read into real minutes, and stop before anything is drawn.

@@ -101,13 +101,18 @@ fn whole_minute(text: Str, instant: Moment) -> Int {
   minute
 }
 
+// Reads an end that has no date.
+pub fn parse_time_alone(text: Str) -> TimeOfDay? {
+  parse_time_of_day(if text == "24:00" { "00:00" } else { text })
+}
+
 // Reads a duty's start and its end, which may be a time alone, such as 08:30.
 pub fn parse_span(start_text: Str, end_text: Str, clocks: Zone) -> Span {
   start = parse(start_text, clocks)
   end = if parse_date_and_time(end_text) is some(parsed) {
     real_minute(end_text, parsed, clocks)
   } else {
-    until = parse_time_of_day(if end_text == "24:00" { "00:00" } else { end_text })
+    until = parse_time_alone(end_text)
       else fail Problem { message: "`{end_text}` isn't {full_form}, or a time, such as 08:00" }
 
     // She might mean the end by her own clocks, or by the start's.

@@ -29,6 +29,11 @@ const separators: [csv.Separator] = [',', ';', '\t', '|']
 
 fn column_name(heading: Str) -> Text { heading.trim().lower_ascii() }
 
+fn is_end_date(column: Str) -> Bool {
+  column.char_list().filter(char => not (char.is_space() or char is '-' | '_'))
+    == "enddate".char_list()
+}
+
 fn has_kind_column(text: Str, separator: csv.Separator) -> Bool {
   reader = csv.named_reader(text, separator) catch _ { return false }
   reader.names.any(heading => column_name(heading) == "kind")
@@ -49,11 +54,12 @@ fn parse_rows(
     }
   }
 
+  end_dates = reader.names.filter(name => is_end_date(name))
   var duties = List<Duty>()
   while reader.next() {
     refuse_quoted_rows(reader.row, separator, reader.line)
     if reader.row.all(each => each.is_blank()) { continue }  // as a spreadsheet saves an empty row
-    duty = parse_duty(reader, usual_department, clocks) catch e {
+    duty = parse_duty(reader, end_dates, usual_department, clocks) catch e {
       fail Problem { ..e, line: reader.line }
     }
 
@@ -88,11 +94,21 @@ fn refuse_quoted_rows_up_to(last_line: Int, text: Str, separator: csv.Separator)
   }
 }
 
-fn parse_duty(reader: csv.Reader, usual_department: Str, clocks: Zone) -> Duty {
+// `end_dates` names the columns in which she may have put the end's date.
+fn parse_duty(reader: csv.Reader, end_dates: [Text], usual_department: Str, clocks: Zone) -> Duty {
   word = cell(reader, "kind")
   kind = Kind.all.first_where(each => word.equals_no_case_ascii(each.wording))
     else fail Problem { message: "`{word}` has to be shift, on-call or call-out" }
-  span = clock.parse_span(cell(reader, "start"), cell(reader, "end"), clocks)
+  end = cell(reader, "end")
+  has_end_date = end_dates.any(column => not cell(reader, column).is_blank())
+  if has_end_date and clock.parse_time_alone(end) is not none {
+    fail Problem {
+      message: "an end's date isn't read from a column of its own: "
+        + "write the full end, with its date, under `end`",
+    }
+  }
+
+  span = clock.parse_span(cell(reader, "start"), end, clocks)
   named = cell(reader, "department")
   department = if named.is_empty() { usual_department } else { named }
   Duty { kind, span, department, note: cell(reader, "note") }
