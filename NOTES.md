@@ -1,10 +1,7 @@
 # Notes
 
 ## Open questions
-- Should an end that's a time alone be accepted when the clocks skip it, or show it twice, that
-  night? For now it's refused, as the same time with its date is. "The next time that her clocks
-  show it" would stretch London's `2027-03-27 20:00,01:30` to 28h30, against rule 2. It would end
-  `2026-10-24 20:00,01:30` at the first 01:30, which may hide an hour, against rules 1 and 5.
+None.
 
 ## Rules that must always hold
 1. No overload is hidden from me. Every window is checked, whichever minute it starts at and however
