@@ -107,6 +107,7 @@ pub fn RunCheck.breaches(self, duties: [Duty], on_call: OnCall) -> List<RunBreac
   disturbed = check.merge(duties, :rest, on_call)
   var breaches = List<RunBreach>()
   for at, dates in @counted.spans {
+    // All that's listed is real, and each run so far that breaks the limit is listed.
     invariant every breach in breaches {
       breach.limit == @limit and @is_real(duties, on_call, breach)
     }

@@ -145,10 +145,7 @@ pub proof fn fills_when_all_covered(spans: [Span], from: Int, to: Int) {
   claim (minutes_covered(spans, from, to) >= to - from)
     == every minute in from..to { covers(spans, minute) }
 
-  if from < to {
-    fills_when_all_covered(spans, from, to - 1)
-    range_list_join(from, to - 1, to)
-  }
+  if from < to { fills_when_all_covered(spans, from, to - 1) }
 }
 
 pub fn Timeline.has(self, minute: Int) -> Bool {
