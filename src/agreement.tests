@@ -1,6 +1,6 @@
-import ./samples { rolling_limit }
+import ./samples { agreement_text, rolling_limit }
 
-const settings = "clocks: Europe/London\non-call: rest\n"
+const settings = agreement_text("")
 
 // Returns the line at fault, or 0, and the message.
 fn problem_in(text: Str) -> Text {

@@ -1,8 +1,6 @@
-import tzdata
-import ./agreement { Agreement }
 import ./example
 import ./lengths { day }
-import ./samples { clock_changes, daily_rest, duty, london, rolling_limit, span }
+import ./samples { audit_of, clock_changes, daily_rest, duty, london, rolling_limit, span }
 import ./scenes { Rota }
 import ./schedule { Duty }
 
@@ -43,8 +41,7 @@ test "a narrower terminal still shows the selected breach" {
 }
 
 test "with no breaches, a jump does nothing" {
-  agreed = Agreement { zone: london(), on_call: :rest, limits: [:rolling(daily_rest)] }
-  var app = App(Audit([duty(:shift, 9, 17)], agreed))
+  var app = App(audit_of([duty(:shift, 9, 17)], [:rolling(daily_rest)]))
   app.jump_to_next()
   app.jump_to_previous()
   expect app.selected is none
@@ -52,8 +49,7 @@ test "with no breaches, a jump does nothing" {
 
 test "a duty that its offset puts before the year 0 is still on the timeline" {
   rows = "kind,start,end\nshift,0000-01-01 00:00+23:00,0000-01-01 01:00+23:00"
-  agreed = Agreement { zone: london(), on_call: :rest, limits: [:rolling(daily_rest)] }
-  app = App(Audit(schedule.parse(rows, "Ward", london()), agreed))
+  app = App(audit_of(schedule.parse(rows, "Ward", london()), [:rolling(daily_rest)]))
   expect app.viewport.visible().has(app.audit.extent.start)
 }
 
@@ -93,8 +89,7 @@ test "every breach is in the opening view, and a jump shows all of its run, even
 // Its only breach ends with this minute. It has a column for each minute of a day of 25 hours.
 fn app_with_breach_at(minute: Int, clocks: Zone) -> App {
   shift = Duty { kind: :shift, span: span(minute - 1, minute + 1), department: "Ward" }
-  agreed = Agreement { zone: clocks, on_call: :rest, limits: [rolling_limit(:work, 1, 2)] }
-  var app = App(Audit([shift], agreed))
+  var app = App(audit_of([shift], [rolling_limit(:work, 1, 2)], clocks: clocks))
   app.resize(25 * hour + 1)
   app
 }
@@ -105,9 +100,7 @@ fn date_and_hour(clocks: Zone, minute: Int) -> (Int, Int) {
 }
 
 test "a breach is shown with its night, at any time of day and whatever the clocks do" {
-  (name, date) = each(clock_changes)
-  clocks = tzdata.load(name) else panic("it's a real zone")
-  change = clock.parse("{date} 00:00Z", clocks)
+  (clocks, change) = each(clock_changes())
   for half_hour in change - 2 * day..change + 2 * day by 30 {
     for minute in [half_hour - 1, half_hour] {
       var jumped = app_with_breach_at(minute, clocks), walked = copy jumped
@@ -124,7 +117,8 @@ test "a breach is shown with its night, at any time of day and whatever the cloc
         afternoon = (today - 1, 15)
         expect date_and_hour(clocks, start - 1) < afternoon <= date_and_hour(clocks, start)
         expect visible.has(start)
-        expect visible.length() < 2 * day or name == "America/Sitka"  // which repeated a date
+        has_repeated_date = clocks.name() == "America/Sitka"
+        expect visible.length() < 2 * day or has_repeated_date
       } else if walked.viewport.cursor == minute {
         expect visible == walked.viewport.visible()
       }

@@ -3,11 +3,8 @@ import ./check { RollingBreach }
 import ./lengths { hour }
 import ./scenes { Rota }
 import ./samples {
-  SmallDuty, SmallLimit, daily_rest, duty, hours, london, rolling_breach, rolling_check, span,
-}
-
-fn audit_of(duties: [Duty], limit: RollingLimit, on_call: OnCall = :rest) -> Audit {
-  Audit(duties, Agreement { zone: london(), on_call, limits: [:rolling(limit)] })
+  SmallDuty, SmallLimit, audit_of, daily_rest, duty, hours, rolling_breach, rolling_check,
+  rolling_limit, span,
 }
 
 fn breaches_of(audit: Audit) -> List<RollingBreach> {
@@ -15,13 +12,13 @@ fn breaches_of(audit: Audit) -> List<RollingBreach> {
 }
 
 test "two schedules that are each within a limit break it where they join" {
-  weekly = RollingLimit { measure: :work, amount: 72 * hour, window: 168 * hour }
+  weekly = rolling_limit(:work, 72 * hour, 168 * hour)
   surgery = [0, 1, 2, 3].map(day => duty(:shift, 24 * day + 8, 24 * day + 20, "Surgery"))
   medicine = [4, 5, 6].map(day => duty(:shift, 24 * day + 8, 24 * day + 20, "Medicine"))
-  expect audit_of(surgery, weekly).breaches == [] and audit_of(medicine, weekly).breaches == []
+  expect audit_of(surgery, [weekly]).breaches == [] and audit_of(medicine, [weekly]).breaches == []
 
   later = duty(:shift, 400, 408, "Medicine")
-  joined = audit_of(medicine + [later] + surgery, weekly)
+  joined = audit_of(medicine + [later] + surgery, [weekly])
   [breach] = breaches_of(joined) else panic("there's one breach")
   expect breach.worst.window == hours(-4, 164) and breach.worst.minutes == 84 * hour
   expect joined.contributors(:rolling(breach)) == surgery + medicine
@@ -29,7 +26,8 @@ test "two schedules that are each within a limit break it where they join" {
 }
 
 test "the longest break is the longer half of a broken rest" {
-  audit = audit_of([duty(:shift, 9, 17), duty(:call_out, 23, 24), duty(:shift, 33, 41)], daily_rest)
+  duties = [duty(:shift, 9, 17), duty(:call_out, 23, 24), duty(:shift, 33, 41)]
+  audit = audit_of(duties, [:rolling(daily_rest)])
   expect breaches_of(audit).map(breach => audit.longest_break(breach.cause)) == [9 * hour]
 }
 
@@ -62,15 +60,15 @@ test "breaches are found when a check by hand finds them" (
   drawn_limit: SmallLimit,
 ) {
   duties = [first.duty()] + others.map(each => each.duty())
-  limit = drawn_limit.limit()
-  audit = audit_of(duties, limit, on_call)
-  expect audit.breaches.is_empty() == not is_broken_by_hand(duties, on_call, limit)
+  limit = Limit.rolling(drawn_limit.limit())
+  audit = audit_of(duties, [limit], on_call)
+  expect audit.breaches.is_empty() == not is_broken_by_hand(duties, on_call, drawn_limit.limit())
 
   // The duties that are blamed for a breach are enough to cause it, and likewise its worst window.
   for breach in audit.breaches {
-    expect audit_of(audit.contributors(breach), limit, on_call).breaches.has(breach)
+    expect audit_of(audit.contributors(breach), [limit], on_call).breaches.has(breach)
     found = rolling_breach(breach)
-    alone = audit_of(audit.blamed(breach, :worst), limit, on_call)
+    alone = audit_of(audit.blamed(breach, :worst), [limit], on_call)
     expect rolling_check(alone.checks[0]).worst_in(found.lasts) == found.worst
   }
 }
@@ -83,11 +81,11 @@ test "another duty never hides a breach, and loading the same ones twice changes
   drawn_limit: SmallLimit,
 ) {
   duties = [first.duty()] + others.map(each => each.duty())
-  limit = drawn_limit.limit()
-  breaches = breaches_of(audit_of(duties, limit, on_call))
-  expect breaches_of(audit_of(duties + duties.reversed(), limit, on_call)) == breaches
+  limit = Limit.rolling(drawn_limit.limit())
+  breaches = breaches_of(audit_of(duties, [limit], on_call))
+  expect breaches_of(audit_of(duties + duties.reversed(), [limit], on_call)) == breaches
 
-  more = breaches_of(audit_of(duties + [extra.duty()], limit, on_call))
+  more = breaches_of(audit_of(duties + [extra.duty()], [limit], on_call))
   for breach in breaches {
     expect more.any(
       each => each.lasts.start <= breach.lasts.start and breach.lasts.end <= each.lasts.end
@@ -96,8 +94,8 @@ test "another duty never hides a breach, and loading the same ones twice changes
 }
 
 test "a run of broken windows is one breach, shown by the earliest of its worst" {
-  limit = RollingLimit { measure: :work, amount: 10 * hour, window: 24 * hour }
-  audit = audit_of([duty(:shift, 100, 112), duty(:shift, 0, 11), duty(:shift, 20, 23)], limit)
+  limit = rolling_limit(:work, 10 * hour, 24 * hour)
+  audit = audit_of([duty(:shift, 100, 112), duty(:shift, 0, 11), duty(:shift, 20, 23)], [limit])
   expect breaches_of(audit).map(breach => (breach.lasts, breach.worst.window)) == [
     (span(10 * hour, 28 * hour - 1), hours(-1, 23)),
     (span(110 * hour, 126 * hour - 1), hours(88, 112)),
@@ -107,7 +105,7 @@ test "a run of broken windows is one breach, shown by the earliest of its worst"
 test "on-call is a break only if the agreement counts it as rest" {
   (on_call, longest) = each((OnCall.rest, 10 * hour), (:neither, 2 * hour), (:work, 2 * hour))
   duties = [duty(:shift, 0, 14), duty(:on_call, 16, 23), duty(:shift, 24, 30)]
-  audit = audit_of(duties, daily_rest, on_call)
+  audit = audit_of(duties, [:rolling(daily_rest)], on_call)
   expect breaches_of(audit).map(breach => audit.longest_break(breach.cause)) == [longest]
 }
 

@@ -1,13 +1,11 @@
 import tzdata
 import ./clock { TimeOfDay }
 import ./lengths { hour }
-import ./samples { clock_changes, london, span }
+import ./samples { clock_changes, london, span, zone_named }
 
 fn kind_between(from: TimeOfDay, until: TimeOfDay) -> DateKind {
   DateKind { name: "nights", work: 1, from, until }
 }
-
-fn zone_named(name: Str) -> Zone { tzdata.load(name) else panic("it's a real zone") }
 
 // Returns the periods that start in the 48 hours from this time.
 fn periods_from(start: Str, kind: DateKind, clocks: Zone = london()) -> List<Text> {
@@ -42,9 +40,7 @@ test "each minute is in the period that a watcher of the clocks would say" (
   from: TimeOfDay,
   until: TimeOfDay,
 ) {
-  (name, date) = each(clock_changes)
-  clocks = zone_named(name)
-  change = clock.parse("{date} 00:00Z", clocks)
+  (clocks, change) = each(clock_changes())
   range = span(change - 2 * day, change + 2 * day)
   periods = Calendar(clocks, kind_between(from, until), range).periods
 

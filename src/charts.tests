@@ -1,7 +1,6 @@
-import ./agreement { Agreement, RollingLimit }
-import ./audit { Audit }
+import ./agreement { RollingLimit }
 import ./lengths { hour }
-import ./samples { daily_rest, duty, london, rolling_check }
+import ./samples { audit_of, daily_rest, duty, rolling_check }
 import ./scenes { Rota, Row, Scene, expect_shading, rows_of }
 
 fn drawn(app: App, rows: Int) -> List<Row> {
@@ -75,12 +74,7 @@ test "with room for one chart, it's the selected breach's" (scene: Scene) {
 
 test "bars are in proportion, for work and for lack of rest" {
   limit = each(daily_rest, RollingLimit { measure: :work, amount: 13 * hour, window: 24 * hour })
-  var app = App(Audit([duty(:shift, 0, 20)], Agreement {
-    zone: london(),
-    on_call: :rest,
-    limits: [:rolling(limit)],
-  }))
-
+  var app = App(audit_of([duty(:shift, 0, 20)], [:rolling(limit)]))
   app.resize(41)
   app.viewport.frame(samples.hours(0, 40), 0)
 

@@ -1,6 +1,6 @@
 import time
 import tzdata
-import ./samples { clock_changes, london }
+import ./samples { clock_changes, london, zone_named }
 
 // The offsets are in minutes, and are written out here so as not to come from the zone's own data.
 data Change { zone: Str, utc: Str, before: Int, after: Int }
@@ -32,7 +32,7 @@ fn problem_in(text: Str, clocks: Zone) -> Text {
 
 test "each time around a change of the clocks is its one real minute, or else is refused" {
   change = changes[each(0..changes.size)]
-  clocks = tzdata.load(change.zone) else panic("it's a real zone")
+  clocks = zone_named(change.zone)
   at = (time.parse(change.utc) else panic("it's a real time")).seconds() / 60
   for wall in at + change.before - 150..at + change.before + 150 {
     // The offsets under which a clock really shows this time.
@@ -65,7 +65,7 @@ test "a span gives the date of its end, unless that's the very same day" {
 
 test "a range of two times is refused, unless it reads as the first by her own clocks" {
   name = each("Europe/London", "America/Los_Angeles", "America/St_Johns", "Asia/Kolkata")
-  clocks = tzdata.load(name) else panic("it's a real zone")
+  clocks = zone_named(name)
   (date, dash) = (each("2027-01-04", "2027-07-05"), each("-", " -"))
   times = List.filled_by(48, at => written_offset(at * 30).replace("+", ""))
   for first in times {
@@ -77,7 +77,7 @@ test "a range of two times is refused, unless it reads as the first by her own c
 }
 
 test "a time that's exported in UTC, or ahead of it, is read in any zone" {
-  clocks = tzdata.load(each("Europe/London", "America/New_York")) else panic("it's a real zone")
+  clocks = zone_named(each("Europe/London", "America/New_York"))
   text = each("1970-01-02 08:00Z", "1970-01-02T08:00:00+00:00", "1970-01-02 13:30+05:30")
   expect parse(text, clocks) == 32 * 60
 }
@@ -166,9 +166,7 @@ fn span_of(start: Str, end: Str, clocks: Zone) -> Span? {
 }
 
 test "every time alone ends a duty when a watcher of the clocks would, as its full end does" {
-  (name, date) = each(clock_changes)
-  clocks = tzdata.load(name) else panic("it's a real zone")
-  midnight = parse("{date} 00:00Z", clocks)
+  (clocks, midnight) = each(clock_changes())
   change = (clocks.next_change(moment(midnight - day)) else panic("they change")).seconds() / 60
   for distance in [0, 1, 15, 30, 59, 60, 61, 5 * hour, 23 * hour, day - 1, day, 25 * hour] {
     for start in [change - distance, change + distance] {
@@ -195,7 +193,7 @@ test "every time alone ends a duty when a watcher of the clocks would, as its fu
 
 test "a time alone works on the first and the last dates that can be written, in any zone" {
   for name in tzdata.names() {
-    clocks = tzdata.load(name) else panic("it's a real zone")
+    clocks = zone_named(name)
     for date in ["0000-01-01", "9999-12-31"] {
       start = "{date} 20:00"
       is_readable = problem_in(start, clocks) == "none"

@@ -13,7 +13,7 @@ pub fn text_of(name: Str) -> Str {
   bytes.utf8() else panic("the examples are text")
 }
 
-fn audit_of(names: [Str], more_lines: Str = "") -> Audit {
+fn audit_of_files(names: [Str], more_lines: Str = "") -> Audit {
   {
     agreed = agreement.parse(text_of("agreement.txt") + more_lines)
     duties = names.flat_map(name => schedule.parse(text_of("{name}.csv"), name, agreed.zone))
@@ -25,7 +25,7 @@ fn audit_of(names: [Str], more_lines: Str = "") -> Audit {
 
 const schedules: [Str] = ["Emergency", "Surgery", "Medicine", "Paediatrics", "call-outs"]
 
-pub fn year(more_lines: Str = "") -> Audit { audit_of(schedules, more_lines) }
+pub fn year(more_lines: Str = "") -> Audit { audit_of_files(schedules, more_lines) }
 
 const readme: [u8] = embed "../README.md"
 
@@ -46,8 +46,8 @@ fn summary(audit: Audit) -> List<Text> {
 }
 
 test "by itself, each department's schedule is within the limits, but for the clocks going back" {
-  expect summary(audit_of(["Emergency"])) == ["10h30 of rest in 24h to 2026-10-25 08:30"]
-  expect summary(audit_of([each("Surgery", "Medicine", "Paediatrics")])) == []
+  expect summary(audit_of_files(["Emergency"])) == ["10h30 of rest in 24h to 2026-10-25 08:30"]
+  expect summary(audit_of_files([each("Surgery", "Medicine", "Paediatrics")])) == []
 }
 
 // A separate program, which counts every minute and has its own time zones, gave the same list.

@@ -1,8 +1,7 @@
-import ./agreement { Agreement, OnCall }
-import ./audit { Audit }
+import ./agreement { OnCall }
 import ./lengths { hour }
 import ./limits { Breach }
-import ./samples { duty, london, rolling_limit }
+import ./samples { audit_of, duty, rolling_limit }
 import ./scenes { Rota, Row, Scene, expect_shading, rows_of }
 import ./schedule { Duty }
 import ./timeline { Span }
@@ -136,7 +135,7 @@ test "on-call is highlighted, and breaks her rest, just as the agreement says" {
   }
 
   duties = [duty(:shift, 0, 14), duty(:on_call, 18, 21), duty(:shift, 24, 26)]
-  var app = App(Audit(duties, Agreement { zone: london(), on_call, limits: [limit] }))
+  var app = App(audit_of(duties, [limit], on_call))
   app.jump_to(0)
   expect row_named(app, "On call").text().contains("▓")
     == if is_work_limit { is_work } else { on_call is not :rest }
@@ -145,8 +144,8 @@ test "on-call is highlighted, and breaks her rest, just as the agreement says" {
 
 test "the axis has each time over its own column, by the agreement's clocks" {
   // London was an hour ahead of UTC all through 1970.
-  agreed = Agreement { zone: london(), on_call: :rest, limits: [:rolling(samples.daily_rest)] }
-  var app = App(Audit([duty(:shift, 8, 16, "Ward"), duty(:shift, 18, 19, "Clinic")], agreed))
+  duties = [duty(:shift, 8, 16, "Ward"), duty(:shift, 18, 19, "Clinic")]
+  var app = App(audit_of(duties, [:rolling(samples.daily_rest)]))
   app.resize(41)
   rows = drawn(app)
   expect rows[1].name == "30m a column"

@@ -1,4 +1,3 @@
-import tzdata
 import zone { Zone }
 import ./agreement { DateKind, RunRule }
 import ./clock { TimeOfDay }
@@ -56,9 +55,7 @@ test "whatever the clocks do, a date that she works right through counts, unless
   until: TimeOfDay,
   slack: u8,
 ) {
-  (name, date) = each(clock_changes)
-  clocks = tzdata.load(name) else panic("it's a real zone")
-  change = clock.parse("{date} 00:00Z", clocks)
+  (clocks, change) = each(clock_changes())
   shift = Duty { kind: :shift, span: span(change - 3 * day, change + 3 * day), department: "Ward" }
 
   // The work that's asked for is close to the most that an agreement may ask.

@@ -1,8 +1,10 @@
 // Values that several modules' tests share.
 import tzdata
 import zone { Zone }
-import ./agreement { DateKind, Limit, Measure, RollingLimit, RunLimit }
+import ./agreement { Agreement, DateKind, Limit, Measure, OnCall, RollingLimit, RunLimit }
+import ./audit { Audit }
 import ./check { RollingBreach, RollingCheck }
+import ./clock
 import ./lengths { hour }
 import ./limits { Breach, Check }
 import ./schedule { Duty, Kind }
@@ -26,13 +28,27 @@ pub fn SmallLimit.limit(self) -> RollingLimit {
   RollingLimit { measure: @measure, amount: @amount, window: @amount + @slack }
 }
 
-pub fn london() -> Zone {
-  tzdata.load("Europe/London") else panic("London has a time zone")
+pub fn zone_named(name: Str) -> Zone { tzdata.load(name) else panic("it's a real zone") }
+
+pub fn london() -> Zone { zone_named("Europe/London") }
+
+pub fn audit_of(
+  duties: [Duty],
+  take limits: List<Limit>,
+  on_call: OnCall = :rest,
+  clocks: Zone = london(),
+) -> Audit {
+  Audit(duties, Agreement { zone: clocks, on_call, limits })
+}
+
+// The limits begin on line 3.
+pub fn agreement_text(limits: Str, on_call: Str = "rest", clocks: Str = "Europe/London") -> Text {
+  "clocks: {clocks}\non-call: {on_call}\n{limits}"
 }
 
 // These include a change at midnight, one back across it, one of half an hour, a date that was
 // skipped, a date that was repeated, and an offset that isn't whole minutes.
-pub const clock_changes = [
+const change_dates = [
   ("Europe/London", "2026-10-25"),
   ("Europe/London", "2027-03-28"),
   ("America/Santiago", "2026-09-06"),
@@ -43,6 +59,11 @@ pub const clock_changes = [
   ("America/Sitka", "1867-10-19"),
   ("Europe/London", "1847-12-01"),
 ]
+
+// Returns zones, each with a midnight in UTC that's within a day of a change of its clocks.
+pub fn clock_changes() -> List<(Zone, Int)> {
+  change_dates.map(((name, date)) => (zone_named(name), clock.parse("{date} 00:00Z", london())))
+}
 
 pub fn hours(start: Int, end: Int) -> Span { span(start * hour, end * hour) }
 

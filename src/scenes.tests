@@ -1,11 +1,11 @@
 // Generated things to look at, and a way to read the screen cell by cell. The audit is proved, so
 // the tests that use these check that each cell says what the audit does.
 import extra/tui { Frame, Style }
-import ./agreement { Agreement, Limit, OnCall }
+import ./agreement { Limit, OnCall }
 import ./app { App }
 import ./audit { Audit }
 import ./plot
-import ./samples { RotaDuty, RotaLimit, SmallDuty, SmallLimit, london }
+import ./samples { RotaDuty, RotaLimit, SmallDuty, SmallLimit, audit_of }
 import ./schedule { Duty }
 
 pub type Width = Int where 41 <= it <= 90
@@ -20,13 +20,9 @@ pub data Scene {
 }
 
 pub fn Scene.audit(self) -> Audit {
-  others = @others.first_items(8).map(((each, is_in_clinic)) => {
-    Duty { ..each.duty(), department: if is_in_clinic { "Clinic" } else { "Ward" } }
-  })
-
   var limits: List<Limit> = [:rolling(@limits.0.limit())]
   limits.push_unique(:rolling(@limits.1.limit()))
-  Audit([@first.duty()] + others, Agreement { zone: london(), on_call: @on_call, limits })
+  audit_of(duties_of(@first, @others, each => each.duty()), limits, @on_call)
 }
 
 // A few days of duties, with two limits on runs and a rolling one between them.
@@ -40,13 +36,15 @@ pub data Rota {
 }
 
 pub fn Rota.audit(self) -> Audit {
-  others = @others.first_items(8).map(((each, is_in_clinic)) => {
-    Duty { ..each.duty(), department: if is_in_clinic { "Clinic" } else { "Ward" } }
-  })
-
   var limits: List<Limit> = [:runs(@limits.0.limit()), :rolling(samples.daily_rest)]
   limits.push_unique(:runs(@limits.1.limit()))
-  Audit([@first.duty()] + others, Agreement { zone: london(), on_call: @on_call, limits })
+  audit_of(duties_of(@first, @others, each => each.duty()), limits, @on_call)
+}
+
+fn duties_of<T>(first: T, others: [(T, Bool)], as_duty: fn(T) -> Duty) -> List<Duty> {
+  [as_duty(first)] + others.first_items(8).map(((each, is_in_clinic)) => {
+    Duty { ..as_duty(each), department: if is_in_clinic { "Clinic" } else { "Ward" } }
+  })
 }
 
 pub fn Scene.views(self) -> List<App> { views_of(@audit(), @columns, @steps) }

@@ -1,10 +1,11 @@
 // A Session runs the view with no terminal.
-import tzdata
-import ./agreement { Agreement, Limit, Measure }
+import ./agreement { Measure }
 import ./audit { Audit }
 import ./example { night_lines }
 import ./lengths { hour }
-import ./samples { duty, london, rolling_breach, rolling_limit, span }
+import ./samples {
+  agreement_text, audit_of, duty, london, rolling_breach, rolling_limit, span, zone_named,
+}
 import ./scenes { Rota }
 import ./schedule { Duty }
 
@@ -45,10 +46,6 @@ test "it zooms to one night, where a call-out splits the rest, and back to the y
 
 test "a terminal that's too small says so" {
   expect screen_after("", size: each((59, 24), (80, 17))).contains("at least 60 by 18")
-}
-
-fn audit_of(duties: [Duty], take limits: List<Limit>) -> Audit {
-  Audit(duties, Agreement { zone: london(), on_call: :rest, limits })
 }
 
 test "a breach of one minute crosses the line, even with the whole year on the screen" {
@@ -243,7 +240,7 @@ test "a window of a year doesn't seem to end before it starts" {
 
 // Reads limits, and rows of a schedule, by London's clocks.
 fn audit_from(limits: Str, rows: Str, on_call: Str = "rest") -> Audit {
-  agreed = agreement.parse("clocks: Europe/London\non-call: {on_call}\n{limits}")
+  agreed = agreement.parse(agreement_text(limits, on_call))
   Audit(schedule.parse("kind,start,end,department\n{rows}", "", agreed.zone), agreed)
 }
 
@@ -358,14 +355,14 @@ test "at any size, a breach's hours and times are all there, with a duty in sigh
   spare: (Spare, Spare),
 ) {
   // No offset has a longer name than Chatham's +1245.
-  clocks = tzdata.load(each("Europe/London", "Pacific/Chatham")) else panic("it's a real zone")
+  clocks = zone_named(each("Europe/London", "Pacific/Chatham"))
   window = amount.minutes() + slack.minutes()
   limit = rolling_limit(measure, amount.minutes(), window)
 
   start = clock.parse("2026-10-24 20:00", clocks)
   length = max(amount.minutes(), slack.minutes()) + extra.minutes()
   shift = Duty { kind: :shift, span: span(start, start + length), department: "Ward" }
-  audit = Audit([shift], Agreement { zone: clocks, on_call: :rest, limits: [limit] })
+  audit = audit_of([shift], [limit], clocks: clocks)
   [breach] = audit.breaches else panic("the shift is too long")
   broken = rolling_breach(breach).broken_span()
 
@@ -624,7 +621,7 @@ test "at any size, a run's limit, finding and window are all there, with a duty 
   owed = "at least {lengths.in_hours(rest.minutes() + 1)} of rest after 1 or more nights"
   limits = ["at most 1 nights in a row", owed[..]]
   definition = night_lines.lines()[0]
-  agreed = agreement.parse("clocks: {zone}\non-call: rest\n{definition}\n{limits.join("\n")}")
+  agreed = agreement.parse(agreement_text("{definition}\n{limits.join("\n")}", clocks: zone))
 
   // One shift makes a run of up to three years, and a call-out comes just before her rest is over.
   start = clock.parse("2026-10-24 20:00", agreed.zone)
