@@ -4,13 +4,13 @@ import system { FakeDisk, FakeEnv, FakeLog, FakeStdin, FakeStdout }
 import unix { FakeTerminal }
 import extra/tui
 import ./example
+import ./samples { agreement_text }
 
 const schedule_header = "kind,start,end\n"
 
 fn disk_with_files() -> FakeDisk {
   var disk = FakeDisk.new()
-  limits = "clocks: Europe/London\non-call: rest\nat least 11h of rest in any 24h\n"
-  disk.files["mine.txt"] = copy limits.bytes
+  disk.files["mine.txt"] = agreement_text("at least 11h of rest in any 24h\n").into_bytes()
   disk.files["Ward.csv"] = concat([schedule_header, "shift,2027-01-04 20:00,2027-01-05 08:00\n"])
   disk.files["Clinic.csv"] = concat([schedule_header, "shift,2027-01-05 13:00,2027-01-05 17:00\n"])
   disk
@@ -32,6 +32,21 @@ fn last_screen() -> Text {
   screen.frame(0).text()
 }
 
+// Runs the program, which has to exit with 1 before it shows anything, and returns its message.
+fn refusal() -> Text {
+  Stdin.after(1s, "q")
+  expect main() == 1 and Stdout.out.is_empty() and Log.lines.size == 1
+  Log.lines[0]
+}
+
+// Makes this a schedule's only row, which has to be refused by its line, and returns the reason.
+fn refusal_of_row(row: Str, header: Str = schedule_header) -> Text {
+  Fs.files["Ward.csv"] = concat([header, row])
+  (message, place) = (refusal(), "rest: Ward.csv:2: ")
+  expect message.starts_with(place)
+  message.trim_prefix(place)
+}
+
 test "q quits, and the terminal is put back" {
   // If the q were lost, the program would rightly keep running.
   run_as_written()
@@ -42,7 +57,7 @@ test "q quits, and the terminal is put back" {
 
 test "schedules are read and shown by the agreement's clocks" {
   run_as_written()
-  limits = "clocks: America/New_York\non-call: rest\nat most 12h of work in any 24h\n"
+  limits = agreement_text("at most 12h of work in any 24h\n", clocks: "America/New_York")
   Fs.files["mine.txt"] = copy limits.bytes
 
   // This night has an extra hour in New York, and not in London.
@@ -94,9 +109,7 @@ test "it says so if there's no terminal" {
 
 test "a mistake is reported with its file and line, and nothing is shown" {
   Fs.files["Clinic.csv"] = concat([schedule_header, "shift,2027-01-05 13:00,2027-01-05 12:00\n"])
-  Stdin.after(1s, "q")
-  expect main() == 1 and Stdout.out.is_empty()
-  expect Log.lines == ["rest: Clinic.csv:2: a duty has to end after it starts"]
+  expect refusal() == "rest: Clinic.csv:2: a duty has to end after it starts"
 }
 
 test "a mistake in the agreement is reported too, with its line if it has one" {
@@ -105,8 +118,7 @@ test "a mistake in the agreement is reported too, with its line if it has one" {
     ("on-call: rest", "mine.txt: add a line such as `clocks: Europe/London`"),
   )
   Fs.files["mine.txt"] = copy text.bytes
-  Stdin.after(1s, "q")
-  expect main() == 1 and Stdout.out.is_empty() and Log.lines == ["rest: {message}"]
+  expect refusal() == "rest: {message}"
 }
 
 test "a line that isn't UTF-8 is named" {
@@ -114,20 +126,17 @@ test "a line that isn't UTF-8 is named" {
   row = "shift,2027-01-05 13:00,2027-01-05 17:00"
   accent: [u8] = [0xe9]
   Fs.files["Clinic.csv"] = concat(["kind,start,end,note\r\n{row},é\r\n{row},caf", accent, "\r\n"])
-  Stdin.after(1s, "q")
-  expect main() == 1 and Log.lines == ["rest: Clinic.csv:3: this line isn't UTF-8 text"]
+  expect refusal() == "rest: Clinic.csv:3: this line isn't UTF-8 text"
 }
 
 test "a missing schedule isn't skipped" {
   _ = Fs.files.swap_remove("Clinic.csv")
-  Stdin.after(1s, "q")
-  expect main() == 1 and Log.lines == ["rest: Clinic.csv: no such file or folder"]
+  expect refusal() == "rest: Clinic.csv: no such file or folder"
 }
 
 test "it says so if there are no duties" {
   for name in ["Ward.csv", "Clinic.csv"] { Fs.files[name] = copy schedule_header.bytes }
-  Stdin.after(1s, "q")
-  expect main() == 1 and Log.lines == ["rest: the schedules don't list any duties"]
+  expect refusal() == "rest: the schedules don't list any duties"
 }
 
 test "a department is named after its file" {
@@ -137,8 +146,7 @@ test "a department is named after its file" {
 test "a line that isn't UTF-8 is named in an agreement whose lines end in CR" {
   accent: [u8] = [0xe9]
   Fs.files["mine.txt"] = concat(["clocks: UTC\ron-call: rest\r# caf", accent, "\r"])
-  Stdin.after(1s, "q")
-  expect main() == 1 and Log.lines == ["rest: mine.txt:3: this line isn't UTF-8 text"]
+  expect refusal() == "rest: mine.txt:3: this line isn't UTF-8 text"
 }
 
 type Ending = Int where 0 <= it <= 3
@@ -156,7 +164,7 @@ test "a bad byte is given the same line as any other mistake there" (endings: Li
 
 // This night lasts 13h30 in London, and 12h30 where the clocks don't change in it.
 fn write_long_night(clocks: Str) {
-  limits = "clocks: {clocks}\non-call: rest\nat most 13h of work in any 24h\n"
+  limits = agreement_text("at most 13h of work in any 24h\n", clocks: clocks)
   Fs.files["mine.txt"] = copy limits.bytes
   Fs.files["Ward.csv"] = concat([schedule_header, "shift,2026-10-24 20:00,2026-10-25 08:30\n"])
   Env.arguments = ["mine.txt", "Ward.csv"]
@@ -165,11 +173,8 @@ fn write_long_night(clocks: Str) {
 test "clocks such as GMT are refused, and can't hide a long night" {
   name = each("GMT", "GMT0", "EST", "MST", "Etc/GMT", "Etc/GMT+1", "Greenwich", "CET", "Japan")
   write_long_night(name)
-  Stdin.after(1s, "q")
-  expect main() == 1 and Stdout.out.is_empty()
-
   advice = "name your city's zone, such as Europe/London"
-  expect Log.lines == ["rest: mine.txt:1: `{name}` may not follow your clocks: {advice}"]
+  expect refusal() == "rest: mine.txt:1: `{name}` may not follow your clocks: {advice}"
 }
 
 test "UTC and the zone of a place are accepted, and the night is too long only in London" {
@@ -195,37 +200,31 @@ test "a mistake about runs is refused by its line" {
     "at most 0 nights in a row",
     "at least 46h of rest after 1001 or more nights",
   )
-  Fs.files["mine.txt"] =
-    concat(["clocks: Europe/London\non-call: rest\n", example.night_lines, line])
-  Stdin.after(1s, "q")
-  expect main() == 1 and Stdout.out.is_empty() and Log.lines[0].starts_with("rest: mine.txt:6: ")
+  Fs.files["mine.txt"] = agreement_text(example.night_lines + line).into_bytes()
+  expect refusal().starts_with("rest: mine.txt:6: ")
 }
 
 test "an agreement with a definition and no limit is refused" {
   definition = example.night_lines.lines()[0]
-  Fs.files["mine.txt"] = concat(["clocks: Europe/London\non-call: rest\n", definition])
-  Stdin.after(1s, "q")
-  expect main() == 1 and Log.lines[0].starts_with("rest: mine.txt: add a limit")
+  Fs.files["mine.txt"] = agreement_text(definition).into_bytes()
+  expect refusal().starts_with("rest: mine.txt: add a limit")
 }
 
 test "an end that isn't HH:MM or a full one is refused by its line" {
   end = each("8:30", "0830", "08:60", "24:01", "08:30:00", "08:30+00:00", "20:00-08:30", "")
-  expect_refused("shift,2027-02-01 20:00,{end}")
+  expect refusal_of_row("shift,2027-02-01 20:00,{end}").starts_with("`{end}` isn't a date and time")
 }
 
 test "a start still needs its date, and a full end isn't moved to the next day" {
-  expect_refused(each("shift,20:00,2027-02-02 08:30", "shift,2027-02-01 20:00,2027-02-01 08:30"))
+  (row, reason) = each(
+    ("shift,20:00,2027-02-02 08:30", "isn't a date and time"),
+    ("shift,2027-02-01 20:00,2027-02-01 08:30", "has to end after it starts"),
+  )
+  expect refusal_of_row(row).contains(reason)
 }
 
 test "a time alone is refused after a start in UTC, in summer" {
-  expect_refused("shift,2027-07-01 19:00Z,08:30")
-  expect Log.lines[0].contains("write the full end")
-}
-
-fn expect_refused(row: Str) {
-  Fs.files["Ward.csv"] = concat([schedule_header, row])
-  Stdin.after(1s, "q")
-  expect main() == 1 and Stdout.out.is_empty() and Log.lines[0].starts_with("rest: Ward.csv:2: ")
+  expect refusal_of_row("shift,2027-07-01 19:00Z,08:30").contains("write the full end")
 }
 
 test "a mistyped row between two ditto marks is refused, by the line of the first" {
@@ -240,22 +239,16 @@ test "a mistyped row between two ditto marks is refused, by the line of the firs
     + "{row},\"\n"
     + "shift,2027-02-02 08:00,17:00,\n"
   Fs.files["Ward.csv"] = copy text.replace(",", each(",", ";")).bytes
-  Stdin.after(1s, "q")
-  expect main() == 1 and Stdout.out.is_empty()
-  expect Log.lines == [
-    "rest: Ward.csv:2: a quote in this row runs on over what may be another row: "
-      + "remove the stray quote, or put the cell on one line",
-  ]
+  expect refusal()
+    == "rest: Ward.csv:2: a quote in this row runs on over what may be another row: "
+      + "remove the stray quote, or put the cell on one line"
 }
 
 test "a time alone is refused beside a column with the end's date" {
   heading = each("end date", "End_Date", "end-date", "EndDate")
   Fs.files["Ward.csv"] =
     concat(["kind,start,end,{heading}\n", "shift,2027-02-05 20:00,08:00,2027-02-08\n"])
-  Stdin.after(1s, "q")
-  expect main() == 1 and Stdout.out.is_empty()
-  expect Log.lines == [
-    "rest: Ward.csv:2: an end's date isn't read from a column of its own: "
-      + "write the full end, with its date, under `end`",
-  ]
+  expect refusal()
+    == "rest: Ward.csv:2: an end's date isn't read from a column of its own: "
+      + "write the full end, with its date, under `end`"
 }

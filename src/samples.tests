@@ -46,6 +46,17 @@ pub fn agreement_text(limits: Str, on_call: Str = "rest", clocks: Str = "Europe/
   "clocks: {clocks}\non-call: {on_call}\n{limits}"
 }
 
+// Reads limits, and rows of a schedule, by London's clocks.
+pub fn audit_from(limits: Str, rows: Str, on_call: Str = "rest") -> Audit {
+  agreed = agreement.parse(agreement_text(limits, on_call))
+  Audit(schedule.parse("kind,start,end,department\n{rows}", "", agreed.zone), agreed)
+}
+
+// The rows are under `kind,start,end`.
+pub fn audit_of_rows(rows: [Str], limits: Str = "at most 12h of work in any 24h") -> Audit {
+  audit_from(limits, rows.map(row => "{row},Ward").join("\n"))
+}
+
 // These include a change at midnight, one back across it, one of half an hour, a date that was
 // skipped, a date that was repeated, and an offset that isn't whole minutes.
 const change_dates = [

@@ -1,31 +1,16 @@
-// A Session runs the view with no terminal.
 import ./agreement { Measure }
 import ./audit { Audit }
 import ./example { night_lines }
 import ./lengths { hour }
 import ./samples {
-  agreement_text, audit_of, duty, london, rolling_breach, rolling_limit, span, zone_named,
+  agreement_text, audit_from, audit_of, audit_of_rows, duty, london, rolling_breach, rolling_limit,
+  span, zone_named,
 }
 import ./scenes { Rota }
 import ./schedule { Duty }
-
-fn render(edit session: ui.Session, edit app: App) -> Text {
-  session.render((edit provider) => with ui.View = edit provider { show(edit app) }).text()
-}
-
-// Returns the text on the screen after these keys are typed.
-fn screen_after(keys: Str, audit: Audit = example.year(), size: (Int, Int) = (80, 24)) -> Text {
-  var app = App(audit), session = ui.Session.new(size)
-  _ = render(edit session, edit app)
-  session.send_keys(keys)
-  render(edit session, edit app)
-}
-
-// Returns what's drawn to the right of a name.
-fn row_named(screen: Str, name: Str) -> Text {
-  line =
-    screen.lines().first_where(each => each.starts_with(name)) else panic("no {name} in {screen}")
-  line.trim_prefix(name).trim()
+import ./screens {
+  Viewer, down, escape, has_no_breach, listed_duties, marks_of, only_run_breach, row_named,
+  screen_after,
 }
 
 test "it opens on the whole year, with every rotation on one timeline" {
@@ -74,10 +59,8 @@ test "a jump highlights the window and the duties that broke the rest, until Esc
   expect row_named(screen, "Call-outs") == "▓▓"
   expect row_named(screen, "Shifts").count("▓") == 18    // both days, at an hour a column
   expect not row_named(screen, "On call").contains("▓")  // since this agreement counts it as rest
-  expect not screen_after("nnnnn\x1b").contains("▓")
+  expect not screen_after("nnnnn" + escape).contains("▓")
 }
-
-const down = "\x1b[B"
 
 test "a breach at a join names both departments, and its duties can be scrolled" {
   screen = screen_after("nnn")
@@ -101,8 +84,8 @@ test "a shift that's partly in the window says how much counts" {
 
 test "with no breach selected, it says what's at the cursor" {
   expect screen_after("").contains("Wed 5 Aug 08:00 – 17:00")
-  expect screen_after("nnnnn\x1b").contains("from home")
-  expect screen_after("nd" + "l".repeat(9) + "\x1b")
+  expect screen_after("nnnnn" + escape).contains("from home")
+  expect screen_after("nd" + "l".repeat(9) + escape)
     .contains("No duties. Rest of 95h30: Sun 25 Oct 08:30")
 }
 
@@ -178,7 +161,7 @@ test "the list says so if there are no breaches" {
 
 test "the help opens and closes" {
   expect screen_after("?").contains("one night") and screen_after("?").contains("Taller is worse")
-  expect screen_after("?" + each("?", "\x1b")) == screen_after("")
+  expect screen_after("?" + each("?", escape)) == screen_after("")
 }
 
 // The years are the first and the last that can be written, and the offset in one isn't whole
@@ -201,15 +184,13 @@ test "any keys at any size draw a screen" (choices: List<(u8, u8)>, is_odd: Bool
 }
 
 fn press_any_keys(take audit: Audit, choices: [(u8, u8)]) {
-  var app = App(audit)
-  var session = ui.Session.new((80, 24))
-  _ = render(edit session, edit app)
+  var viewer = Viewer(audit)
   for (choice, size) in choices.first_items(30) {
-    if choice % 8 == 7 { session.resize((size, choice / 4)) }
-    events = session.active_events()
-    if not events.is_empty() { session.send_event(events[choice % events.size]) }
-    _ = render(edit session, edit app)
-    expect app.viewport.visible().has(app.viewport.cursor)
+    if choice % 8 == 7 { viewer.session.resize((size, choice / 4)) }
+    events = viewer.session.active_events()
+    if not events.is_empty() { viewer.session.send_event(events[choice % events.size]) }
+    viewer.draw()
+    expect viewer.app.viewport.visible().has(viewer.app.viewport.cursor)
   }
 }
 
@@ -236,12 +217,6 @@ test "a window of a year doesn't seem to end before it starts" {
   limit = rolling_limit(:work, 7 * hour, 52 * week)
   screen = screen_after("n", audit_of([duty(:shift, 8000, 8008)], [limit]))
   expect screen.contains("Mon 1 Dec 1969 17:00 – Mon 30 Nov 1970 17:00")
-}
-
-// Reads limits, and rows of a schedule, by London's clocks.
-fn audit_from(limits: Str, rows: Str, on_call: Str = "rest") -> Audit {
-  agreed = agreement.parse(agreement_text(limits, on_call))
-  Audit(schedule.parse("kind,start,end,department\n{rows}", "", agreed.zone), agreed)
 }
 
 // She works 91 hours a week, for two weeks in each of two departments.
@@ -271,14 +246,6 @@ test "four weeks of overload are one breach, which says how long it lasts" {
   expect screen.contains("91h of work, 19h over: Sun 3 Jan 21:00 – Sun 10 Jan 21:00")
   expect screen.contains("Broken for 574h59: Sat 9 Jan 15:01 – Tue 2 Feb 14:00")
 }
-
-fn listed_duties(screen: Str) -> List<Text> {
-  screen.lines()
-    .filter(line => line.starts_with("▓ ") or line.starts_with("░ "))
-    .map(line => copy line)
-}
-
-fn marks_of(rows: [Text]) -> Text { rows.map(row => row.cut(' ').0).join("") }
 
 test "four weeks of overload show every shift, and name both departments" {
   audit = four_long_weeks()
@@ -407,21 +374,12 @@ fn lines_without(words: Str) -> Text {
   night_lines.lines().filter(line => not line.contains(words)).join("\n")
 }
 
-// Returns the screen after a jump to the only breach, with room for all of its duties.
-fn only_breach(audit: Audit) -> Text {
-  screen = screen_after("n", audit, (100, 40))
-  expect screen.contains("Breach 1 of 1: ") and not screen.contains("Broken for")
-  screen
-}
-
-fn has_no_breach(audit: Audit) -> Bool { screen_after("", audit).contains(" 0 breaches") }
-
 fn five_nights() -> Audit {
   audit_from(night_lines, nights([1, 2]) + nights([3, 4, 5], "ICU"))
 }
 
 test "two nights in one department and three in the next are five in a row" {
-  screen = only_breach(five_nights())
+  screen = only_run_breach(five_nights())
   expect screen.contains("Breach 1 of 1: at most 4 nights in a row")
   expect screen.contains("5 in a row, 1 over: Mon 1 Feb 20:00 – Sat 6 Feb 08:30")
   expect screen.contains("5 duties in ED + ICU") and marks_of(listed_duties(screen)) == "▓▓▓▓▓"
@@ -435,7 +393,7 @@ fn two_nights_then(start: Str, limits: Str = night_lines) -> Audit {
 
 test "a shift in the next department cuts short the rest after nights" {
   limits = each(copy night_lines, lines_without("in a row"))
-  screen = only_breach(two_nights_then("04 08:00", limits))
+  screen = only_run_breach(two_nights_then("04 08:00", limits))
   expect screen.contains("Breach 1 of 1: at least 46h of rest after 1 or more nights")
   expect screen.contains("23h30 of rest, 22h30 short: Wed 3 Feb 08:30 – Fri 5 Feb 06:30")
   expect screen.contains("1 duty in ICU, and 2 others in ED")
@@ -443,7 +401,7 @@ test "a shift in the next department cuts short the rest after nights" {
   expect screen.contains("Fri 5 Feb 2027 06:29 GMT")
 
   expect has_no_breach(two_nights_then("05 06:30", limits))
-  expect only_breach(two_nights_then("05 06:29", limits)).contains("45h59 of rest, 1m short")
+  expect only_run_breach(two_nights_then("05 06:29", limits)).contains("45h59 of rest, 1m short")
 }
 
 test "on-call after a night is rest, a disturbance or more nights, as the agreement says" {
@@ -454,12 +412,12 @@ test "on-call after a night is rest, a disturbance or more nights, as the agreem
     ("rest", "41h30 of rest, 4h30 short", "▓ call-out, ░ shift"),
     ("neither", "0h of rest, 46h short", "▓ on-call, ▓ call-out, ░ shift"),
   )
-  screen = only_breach(audit_from(night_lines, rows, on_call))
+  screen = only_run_breach(audit_from(night_lines, rows, on_call))
   expect screen.contains("\n{finding}: Tue 2 Feb 08:30 – Thu 4 Feb 06:30")
   expect listed_duties(screen).map(row => row.words().list()[..2].join(" ")).join(", ") == marked
 
   expect has_no_breach(audit_from(night_lines, rows, "work"))
-  expect only_breach(audit_from(night_lines.replace("most 4", "most 3"), rows, "work"))
+  expect only_run_breach(audit_from(night_lines.replace("most 4", "most 3"), rows, "work"))
     .contains("4 in a row, 1 over")
 }
 
@@ -470,7 +428,8 @@ test "a period's overlapping shifts count once, and a call-out can make it a nig
   limits = lines_without("rest after")
   expect has_no_breach(audit_from(limits, rows))
 
-  screen = only_breach(audit_from(limits, rows + "call-out,2027-02-04 05:30,2027-02-04 06:10,ED"))
+  screen =
+    only_run_breach(audit_from(limits, rows + "call-out,2027-02-04 05:30,2027-02-04 06:10,ED"))
   expect screen.contains("5 in a row, 1 over: Mon 1 Feb 20:00 – Sat 6 Feb 08:30")
   expect screen.contains("7 duties in ED")
 }
@@ -480,7 +439,7 @@ const march_night = "shift,2027-03-26 20:00,2027-03-27 08:30,ED\n"
 test "a night's work is in real minutes when the clocks change" {
   limits = lines_without("rest after").replace("most 4", "most 1")
   autumn = "shift,2026-10-23 20:00,2026-10-24 08:30,ED\nshift,2026-10-25 00:00,2026-10-25 02:00,ED"
-  expect only_breach(audit_from(limits, autumn))
+  expect only_run_breach(audit_from(limits, autumn))
     .contains("2 in a row, 1 over: Fri 23 Oct 20:00 BST – Sun 25 Oct 02:00 GMT")
   expect has_no_breach(
     audit_from(limits, march_night + "shift,2027-03-28 00:00,2027-03-28 03:00,ED")
@@ -509,7 +468,7 @@ test "a period may start at a time that's skipped, or that happens twice" {
     ),
   )
   rows = "shift,{first} 01:30,{first} 02:30,ED\nshift,{second},ED"
-  expect only_breach(audit_from(limits, rows)).contains("2 in a row, 1 over: {window}")
+  expect only_run_breach(audit_from(limits, rows)).contains("2 in a row, 1 over: {window}")
 }
 
 // Seven nights from 24 March 2027, with these rows for the one in which the clocks go forward.
@@ -525,14 +484,14 @@ test "a night that the clocks shorten counts if she works right through it" {
     ["shift,2027-03-27 20:00,03:00", "shift,2027-03-28 03:00,08:30"]
   }
 
-  screen = only_breach(spring_nights(rows))
+  screen = only_run_breach(spring_nights(rows))
   expect screen.contains("7 in a row, 3 over: Wed 24 Mar 20:00 GMT – Wed 31 Mar 08:30 BST")
   expect screen.contains("\n{6 + rows.size} duties in Ward")
 }
 
 test "with a minute off, that night needs the full amount of work" {
   audit = spring_nights(["shift,2027-03-27 20:00,03:00", "shift,2027-03-28 03:01,08:30"])
-  expect only_breach(audit)
+  expect only_run_breach(audit)
     .contains("11h30 of rest, 34h30 short: Sat 27 Mar 08:30 GMT – Mon 29 Mar 07:30 BST")
 }
 
@@ -573,16 +532,16 @@ test "the list gives a run's name in place of a window's length" {
 }
 
 test "the chart reads 1 to 5 over five nights, and only the last crosses the line" {
-  var app = App(five_nights()), session = ui.Session.new((80, 24))
-  _ = render(edit session, edit app)
+  var viewer = Viewer(five_nights())
   for date in 2..=6 {
     two_in_the_morning = clock.parse("2027-02-0{date} 02:00", london())
-    app.viewport.frame(app.audit.extent, two_in_the_morning)
-    screen = render(edit session, edit app)
+    viewer.app.viewport.frame(viewer.app.audit.extent, two_in_the_morning)
+    viewer.draw()
+    screen = viewer.screen
     expect screen.contains("≤4 nights in a row") and screen.contains(" {date - 1} at cursor")
 
     line = screen.lines().first_where(each => each.contains("___")) else panic("it has its line")
-    cell = line.char_list()[plot.gutter + app.viewport.column_of(two_in_the_morning)]
+    cell = line.char_list()[plot.gutter + viewer.app.viewport.column_of(two_in_the_morning)]
     expect (cell == '_') == (date < 6)
   }
 }
@@ -678,11 +637,6 @@ test "the help explains runs, and scrolls to them on a short screen" {
   expect screen_after("?", size: size).contains("↓ for nights") == (size.1 == 18)
 }
 
-// The rows are under `kind,start,end`.
-fn audit_of_rows(rows: [Str], limits: Str = "at most 12h of work in any 24h") -> Audit {
-  audit_from(limits, rows.map(row => "{row},Ward").join("\n"))
-}
-
 test "a shift whose end is a time alone has its breach" {
   (cells, finding) = each(
     ("2027-02-01 08:00,20:30", "12h30 of work, 30m over: Sun 31 Jan 20:30 – Mon 1 Feb 20:30"),
@@ -747,13 +701,12 @@ test "looking at each breach's night doesn't change which one comes next" {
 }
 
 test "a breach that ends around midday is shown with the night before it" {
-  var app = App(two_long_nights("13:00")), session = ui.Session.new((each(60, 120), 24))
-  _ = render(edit session, edit app)
-  session.send_keys("nd")
-  expect render(edit session, edit app).contains("Tue 2 Feb 2027 12:59 GMT")
+  var viewer = Viewer(two_long_nights("13:00"), (each(60, 120), 24))
+  viewer.press("nd")
+  expect viewer.screen.contains("Tue 2 Feb 2027 12:59 GMT")
 
   night = clock.parse_span("2027-02-01 15:00", "13:00", london())
-  visible = app.viewport.visible()
+  visible = viewer.app.viewport.visible()
   expect visible.hull(night) == visible and visible.length() < 2 * day
 }
 
@@ -763,28 +716,25 @@ test "no zooms, Esc or resizing move the cursor from a breach, or change its nei
   looks: List<(u8, Spare)>,
   is_forward: Bool,
 ) {
-  var app = App(rota.audit()), session = ui.Session.new((plot.gutter + rota.columns, 24))
-  count = app.audit.breaches.size
+  var viewer = Viewer(rota.audit(), (plot.gutter + rota.columns, 24))
+  count = viewer.app.audit.breaches.size
   if count == 0 { return }
   at = Int(jumps) % count
-  _ = render(edit session, edit app)
-  app.jump_to(at)
+  viewer.app.jump_to(at)
 
-  keys = ["d", "y", "m", "w", "+", "-", "\x1b"]
+  keys = ["d", "y", "m", "w", "+", "-", escape]
   for (choice, spare) in looks.first_items(8) {
     if keys.get(choice % 8) is some(key) {
-      session.send_keys(key)
+      viewer.press(key)
     } else {
-      session.resize((60 + spare, 24))
+      viewer.resize((60 + spare, 24))
     }
 
-    _ = render(edit session, edit app)
-    expect app.viewport.cursor == app.audit.breaches[at].window().end - 1
+    expect viewer.app.viewport.cursor == viewer.app.audit.breaches[at].window().end - 1
   }
 
-  session.send_keys(if is_forward { "n" } else { "p" })
-  _ = render(edit session, edit app)
-  expect app.selected == (if is_forward { at + 1 } else { at - 1 }).floor_mod(count)
+  viewer.press(if is_forward { "n" } else { "p" })
+  expect viewer.app.selected == (if is_forward { at + 1 } else { at - 1 }).floor_mod(count)
 }
 
 fn long_days(rows: [Str]) -> Audit {
@@ -794,7 +744,7 @@ fn long_days(rows: [Str]) -> Audit {
 
 test "the README's long days count shifts that start early" {
   rows = [1, 2, 3, 4, 5].map(date => "shift,2027-02-0{date} 06:00,17:00")
-  expect only_breach(long_days(rows.map(row => row[..])))
+  expect only_run_breach(long_days(rows.map(row => row[..])))
     .contains("5 in a row, 1 over: Mon 1 Feb 06:00 – Fri 5 Feb 17:00")
 }
 
@@ -803,7 +753,7 @@ test "an early shift or a call-out cuts short the rest after one of the README's
     ("shift,2027-02-02 06:30,15:00", "10h30 of rest, 35h30 short"),
     ("call-out,2027-02-02 02:00,03:00", "6h of rest, 40h short"),
   )
-  expect only_breach(long_days(["shift,2027-02-01 08:00,20:00", row]))
+  expect only_run_breach(long_days(["shift,2027-02-01 08:00,20:00", row]))
     .contains("\n{finding}: Mon 1 Feb 20:00 – Wed 3 Feb 18:00")
 }
 
