@@ -27,6 +27,15 @@ const schedules: [Str] = ["Emergency", "Surgery", "Medicine", "Paediatrics", "ca
 
 pub fn year(more_lines: Str = "") -> Audit { audit_of_files(schedules, more_lines) }
 
+pub const night_lines = "nights have 3h of work between 23:00 and 06:00\n"
+  + "at most 4 nights in a row\n"
+  + "at least 46h of rest after 1 or more nights\n"
+
+pub fn year_with_runs() -> Audit {
+  long_days = "long-days have 10h01 of work between 07:00 and 07:00\nat most 4 long-days in a row"
+  year(night_lines + long_days)
+}
+
 const readme: [u8] = embed "../README.md"
 
 // The line that the README suggests for long days, which she's likely to copy.
@@ -43,6 +52,17 @@ fn summary(audit: Audit) -> List<Text> {
     window = lengths.in_natural_units(breach.limit.window)
     "{lengths.in_hours(breach.worst.minutes)} of {breach.limit.measure.name} in {window} to {end}"
   })
+}
+
+// Takes the date off every end, which is each row's third cell.
+fn with_short_ends(text: Str) -> Text {
+  rows = text.lines()[1..].map(row => {
+    var cells = row.split(',').list()
+    cells[2] = cells[2]["2026-10-25 ".size..]
+    cells.join(",")
+  })
+
+  "{text.lines()[0]}\n{rows.join("\n")}"
 }
 
 test "by itself, each department's schedule is within the limits, but for the clocks going back" {
@@ -69,21 +89,6 @@ test "together, they break the limits at each join and after three of the call-o
     "15h of rest in 7d to 2027-05-08 17:00",
     "0h of rest in 24h to 2027-05-28 08:00",
   ]
-}
-
-pub const night_lines = "nights have 3h of work between 23:00 and 06:00\n"
-  + "at most 4 nights in a row\n"
-  + "at least 46h of rest after 1 or more nights\n"
-
-// Takes the date off every end, which is each row's third cell.
-fn with_short_ends(text: Str) -> Text {
-  rows = text.lines()[1..].map(row => {
-    var cells = row.split(',').list()
-    cells[2] = cells[2]["2026-10-25 ".size..]
-    cells.join(",")
-  })
-
-  "{text.lines()[0]}\n{rows.join("\n")}"
 }
 
 test "with no date on any end, the year has the same duties and the same 15 breaches" {

@@ -57,6 +57,11 @@ pub fn audit_of_rows(rows: [Str], limits: Str = "at most 12h of work in any 24h"
   audit_from(limits, rows.map(row => "{row},Ward").join("\n"))
 }
 
+// From 20:00 on each of these dates in February 2027 to 08:30 on the next.
+pub fn nights(dates: [Int], department: Str = "ED") -> Text {
+  dates.map(date => "shift,2027-02-0{date} 20:00,2027-02-0{date + 1} 08:30,{department}\n").join("")
+}
+
 // These include a change at midnight, one back across it, one of half an hour, a date that was
 // skipped, a date that was repeated, and an offset that isn't whole minutes.
 const change_dates = [

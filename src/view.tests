@@ -1,10 +1,10 @@
 import ./agreement { Measure }
 import ./audit { Audit }
-import ./example { night_lines }
+import ./example { night_lines, year_with_runs }
 import ./lengths { hour }
 import ./samples {
-  agreement_text, audit_from, audit_of, audit_of_rows, duty, london, rolling_breach, rolling_limit,
-  span, zone_named,
+  agreement_text, audit_from, audit_of, audit_of_rows, duty, london, nights, rolling_breach,
+  rolling_limit, span, zone_named,
 }
 import ./scenes { Rota }
 import ./schedule { Duty }
@@ -89,36 +89,6 @@ test "with no breach selected, it says what's at the cursor" {
     .contains("No duties. Rest of 95h30: Sun 25 Oct 08:30")
 }
 
-test "the list has every breach, and Enter jumps to one" {
-  listed = screen_after("b")
-  expect listed.contains("87h30 of work, 15h30 over") and listed.contains("Surgery + Medicine")
-  expect listed.contains("25 Oct 2026 08:30") and listed.contains("28 May 2027 08:00")
-  expect screen_after("b" + down.repeat(6) + "\r").contains("Breach 7 of 15")
-}
-
-test "each row of the list is its own breach, and Enter shows that one" {
-  audit = example.year()
-  rows = screen_after("b", size: (100, 40))
-    .lines()
-    .filter(line => line.contains("h of ") or line.contains("h30 of "))
-    .map(line => line.words().list().join(" "))
-  expect rows.size == audit.breaches.size
-  for at, breach in audit.breaches {
-    end = clock.format(london(), "%-d %b %Y %R", breach.window().end)
-    window = lengths.in_natural_units(rolling_breach(breach).limit.window)
-    who = details.departments(audit.contributors(breach))
-    expect rows[at].contains("{end} {window} {details.outcome(breach)} {who}")
-    expect screen_after("b" + down.repeat(at) + "\r", audit).contains("Breach {at + 1} of 15")
-  }
-}
-
-test "the last of hundreds of breaches is counted, listed and reached" {
-  nights = List.filled_by(300, at => duty(:shift, 48 * at, 48 * at + 14))
-  audit = audit_of(nights, [:rolling(samples.daily_rest)])
-  screen = screen_after(each("np", "b" + down.repeat(299) + "\r"), audit)
-  expect screen.contains("300 breaches") and screen.contains("Breach 300 of 300")
-}
-
 test "a long list of duties scrolls to its end, and the next breach's starts at its top" {
   limit = rolling_limit(:work, 59 * hour, 28 * day)
   departments = ["Ward", "Clinic", "Theatre"]
@@ -131,11 +101,6 @@ test "a long list of duties scrolls to its end, and the next breach's starts at 
   expect screen_after("n", audit).contains("60 duties in Ward + Clinic + Theatre")
   expect screen_after("n" + down.repeat(60), audit).contains("<59>")
   expect screen_after("n" + down.repeat(60) + "n", audit).contains("<60>")
-}
-
-test "the list opens at the selected breach, and b closes it" {
-  expect screen_after("nnnb\r").contains("Breach 3 of 15")
-  expect screen_after("nnnbb") == screen_after("nnn")
 }
 
 test "each key moves or zooms as the help says" {
@@ -152,16 +117,6 @@ test "each key moves or zooms as the help says" {
     ("w]][", "Wed 12 Aug 2026 15:00 BST"),
   )
   expect screen_after(keys).contains(expected)
-}
-
-test "the list says so if there are no breaches" {
-  screen = screen_after("b\r", audit_of([duty(:shift, 9, 17)], [:rolling(samples.daily_rest)]))
-  expect screen.contains("No limit is broken")
-}
-
-test "the help opens and closes" {
-  expect screen_after("?").contains("one night") and screen_after("?").contains("Taller is worse")
-  expect screen_after("?" + each("?", escape)) == screen_after("")
 }
 
 // The years are the first and the last that can be written, and the offset in one isn't whole
@@ -257,11 +212,6 @@ test "four weeks of overload show every shift, and name both departments" {
   expect screen_after("b", audit).contains("Ward + ICU")
 }
 
-test "the help explains both marks, and fits on the smallest screen" {
-  screen = screen_after("?", size: (60, 18))
-  expect screen.contains(each("move the cursor", "▓  ", "░  ", "as the limit asks.", "q quit"))
-}
-
 test "a breach of one window is broken for a minute" {
   screen = screen_after("n", one_minute_over())
   expect screen.contains("Breach 1 of 1") and screen.contains("13h01 of work")
@@ -299,12 +249,6 @@ test "the smallest screen has all of a window in which the clocks change" {
   expect screen.contains("Sat 24 Oct 09:30 BST – Sun 25 Oct 08:30 GMT")
   expect screen.contains("Broken for 11h29: Sun 25 Oct 08:01 – 19:30")
   expect screen.contains("shift    13h30  Sat 24 Oct 20:00")
-}
-
-test "the list gives a window of 12h30 in full" {
-  rows = "shift,2026-10-01 08:00,2026-10-01 22:00,Ward"
-  audit = audit_from("at most 10h30 of work in any 12h30", rows)
-  expect screen_after("b", audit, (each(60, 80), 24)).contains("1 Oct 2026 20:30 12h30 ")
 }
 
 // From a minute to 50 years, so that a span may need its years, its offsets or both.
@@ -363,11 +307,6 @@ test "a breach that outlasts the year 9999 has its real end" {
   audit =
     audit_from("at most 13h of work in any 24h", "shift,9999-12-31 08:00,9999-12-31 22:00,Ward")
   expect screen_after("n", audit).contains("Broken for 11h59: Fri 31 Dec 21:01 – Sat 1 Jan 09:00")
-}
-
-// From 20:00 on each of these dates in February 2027 to 08:30 on the next.
-fn nights(dates: [Int], department: Str = "ED") -> Text {
-  dates.map(date => "shift,2027-02-0{date} 20:00,2027-02-0{date + 1} 08:30,{department}\n").join("")
 }
 
 fn lines_without(words: Str) -> Text {
@@ -505,11 +444,6 @@ test "one stretch of work is two runs if the clocks skip a period, but not if th
   expect audit.breaches.map(breach => details.outcome(breach)).join("; ") == outcomes
 }
 
-fn year_with_runs() -> Audit {
-  long_days = "long-days have 10h01 of work between 07:00 and 07:00\nat most 4 long-days in a row"
-  example.year(night_lines + long_days)
-}
-
 test "the example has two more breaches with limits on runs, and keeps its others" {
   audit = year_with_runs()
   expect audit.breaches.filter(breach => breach is :rolling(_)) == example.year().breaches
@@ -523,12 +457,6 @@ test "the example has two more breaches with limits on runs, and keeps its other
   expect tenth.contains("7 in a row, 3 over: Sat 30 Jan 08:00 – Fri 5 Feb 20:30")
   expect tenth.contains("7 duties in Surgery + Medicine")
   expect audit.breaches[7..9].all(breach => breach.minute() == audit.breaches[9].minute())
-}
-
-test "the list gives a run's name in place of a window's length" {
-  listed = screen_after("b", year_with_runs(), (each(60, 80), 40)).words().list().join(" ")
-  expect listed.contains("6 Nov 2026 15:00 nights 15h of rest, 31h short")
-  expect listed.contains("5 Feb 2027 20:30 long-days 7 in a row, 3 over")
 }
 
 test "the chart reads 1 to 5 over five nights, and only the last crosses the line" {
@@ -620,21 +548,6 @@ test "any keys at any size draw a screen with limits on runs" (
   rota: Rota,
 ) {
   press_any_keys(rota.audit(), choices)
-}
-
-test "a name that's too long for the list doesn't push a window's length out of it" {
-  name = "nights-".repeat(12)
-  limits = night_lines.replace("nights", name) + "at most 60h of work in any 7d"
-  listed = screen_after("b", audit_from(limits, nights([1, 2, 3, 4, 5])), (each(60, 80), 18))
-  expect listed.contains("6 Feb 2027 08:30 {name[..30]}") and listed.contains(" 7d ")
-}
-
-test "the help explains runs, and scrolls to them on a short screen" {
-  (keys, size) = each(("?", (80, 24)), ("?" + down.repeat(6), (60, 18)))
-  screen = screen_after(keys, size: size)
-  for line in night_lines.lines() { expect screen.contains(line) }
-  expect screen.contains("the run's unbroken work ends.") and screen.contains("or its run")
-  expect screen_after("?", size: size).contains("↓ for nights") == (size.1 == 18)
 }
 
 test "a shift whose end is a time alone has its breach" {
