@@ -8,6 +8,9 @@ import ./view
 pub const down = "\x1b[B"
 pub const escape = "\x1b"
 
+// Columns or rows beyond those of the smallest screen.
+pub type Spare = Int where 0 <= it <= 30
+
 // `screen` is drawn again after each step.
 pub data Viewer { app: App, session: ui.Session, screen: Text = "" }
 
