@@ -57,6 +57,9 @@ pub fn audit_of_rows(rows: [Str], limits: Str = "at most 12h of work in any 24h"
   audit_from(limits, rows.map(row => "{row},Ward").join("\n"))
 }
 
+// A row for the night in which London's clocks go back, which lasts 13h30.
+pub const long_night = "shift,2026-10-24 20:00,2026-10-25 08:30,Ward"
+
 // From 20:00 on each of these dates in February 2027 to 08:30 on the next.
 pub fn nights(dates: [Int], department: Str = "ED") -> Text {
   dates.map(date => "shift,2027-02-0{date} 20:00,2027-02-0{date + 1} 08:30,{department}\n").join("")
