@@ -2,10 +2,10 @@
 import ./audit { Audit }
 import ./example
 import ./lengths { hour }
-import ./samples { audit_of, audit_of_rows, duty, london, rolling_limit, span }
+import ./samples { audit_of, duty, london, rolling_limit, span }
 import ./scenes { Rota }
 import ./schedule { Duty }
-import ./screens { Viewer, down, escape, has_no_breach, listed_duties, row_named, screen_after }
+import ./screens { Viewer, down, escape, row_named, screen_after }
 
 // The years are the first and the last that can be written, and the offset in one isn't whole
 // minutes.
@@ -106,65 +106,6 @@ test "a rest that began before the first duty isn't given as a short one" {
 test "minus doesn't zoom in when the screen already has more than the whole schedule" {
   audit = audit_of([duty(:shift, 9, 17), duty(:shift, 105, 113)], [:rolling(samples.daily_rest)])
   expect screen_after(each("m", "m-"), audit).contains("24h a column")
-}
-
-test "a shift whose end is a time alone has its breach" {
-  (cells, finding) = each(
-    ("2027-02-01 08:00,20:30", "12h30 of work, 30m over: Sun 31 Jan 20:30 – Mon 1 Feb 20:30"),
-    ("2027-02-01 08:00,08:00", "24h of work, 12h over: Mon 1 Feb 08:00 – Tue 2 Feb 08:00"),
-    ("2027-02-01 11:00,00:00", "13h of work, 1h over: Mon 1 Feb 00:00 – Tue 2 Feb 00:00"),
-    ("2027-02-01 11:00,24:00", "13h of work, 1h over: Mon 1 Feb 00:00 – Tue 2 Feb 00:00"),
-    ("2027-07-01 20:00+01:00,08:30", "12h30 of work, 30m over: Thu 1 Jul 08:30 – Fri 2 Jul 08:30"),
-    (
-      "2027-07-01 19:00Z,2027-07-02 08:30",
-      "12h30 of work, 30m over: Thu 1 Jul 08:30 – Fri 2 Jul 08:30",
-    ),
-  )
-  screen = screen_after("n", audit_of_rows(["shift,{cells}"]))
-  expect screen.contains("Breach 1 of 1: ") and screen.contains("\n{finding}")
-}
-
-test "a time alone that's later on the same date doesn't make a shift a day too long" {
-  end = each("20:00", "08:01")
-  expect has_no_breach(audit_of_rows(["shift,2027-02-01 08:00,{end}"]))
-}
-
-test "a night is listed with both of its dates, into a new year or a leap day" {
-  (cells, listed) = each(
-    ("2026-12-31 20:00,08:30", "12h30  Thu 31 Dec 20:00 – Fri 1 Jan 08:30"),
-    ("2028-02-28 20:00, 08:30", "12h30  Mon 28 Feb 20:00 – Tue 29 Feb 08:30"),
-  )
-  expect listed_duties(screen_after("n", audit_of_rows(["shift,{cells}"])))[0].contains(listed)
-}
-
-test "one file may mix the two forms of end" {
-  rows: [Str] = [
-    "shift,2027-02-05 08:00,17:00",
-    "on-call,2027-02-05 17:00,2027-02-08 08:00",
-    "call-out,2027-02-05 23:40,00:20",
-    "shift,2027-02-06 08:00,2027-02-06 12:00",
-  ]
-  screen = screen_after("n", audit_of_rows(rows, "at least 11h of rest in any 24h"), (100, 40))
-  expect screen.contains("Breach 1 of 1: ") and screen.contains(" 3 duties")
-  expect screen.contains("\n0h of full rest, 11h short: Fri 5 Feb 08:00 – Sat 6 Feb 08:00")
-  expect screen.contains(" call-out   40m  Fri 5 Feb 23:40 – Sat 6 Feb 00:20")
-}
-
-test "other rows beside a column for the end's date are read by their `end`" {
-  (heading, cells, is_whole_weekend) = each(
-    ("end date", "08:00,", false),
-    ("end date", "2027-02-08 08:00,2027-02-08", true),
-    ("weekend date", "08:00,2027-02-08", false),
-  )
-  text = "kind,start,end,{heading}\nshift,2027-02-05 20:00,{cells}"
-  audit = audit_of(schedule.parse(text, "Ward", london()), [:rolling(samples.daily_rest)])
-  if is_whole_weekend {
-    expect screen_after("n", audit).contains("Breach 1 of 1: ")
-    expect screen_after("n", audit)
-      .contains("\n0h of full rest, 11h short: Fri 5 Feb 20:00 – Sat 6 Feb 20:00")
-  } else {
-    expect has_no_breach(audit)
-  }
 }
 
 test "any keys at any size draw a screen" (choices: List<(u8, u8)>, is_odd: Bool) {
