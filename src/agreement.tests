@@ -131,7 +131,7 @@ test "of all the known zones, just UTC and those of places can be her clocks" {
   }
 }
 
-test "a zone that isn't known gets the same advice" {
+test "if a zone isn't known, she's told to name her city's" {
   name = each("BST", "utc", "London", "Europe/", "Etc/London", "europe/london")
   expect problem_in("clocks: {name}")
     == "1: `{name}` isn't a time zone: name your city's zone, such as Europe/London"

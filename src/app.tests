@@ -136,7 +136,7 @@ test "away from a breach, midday still goes to the night around the nearest midn
   expect app.viewport.cursor == clock.parse(midnight, london())
 }
 
-test "a breach after the year 9999 has its own night too" {
+test "a breach after the year 9999 has its own night" {
   minute = clock.parse("9999-12-31 00:00", london()) + 10 * day + each(3, 12, 20) * hour
   var app = app_with_breach_at(minute, london())
   app.jump_to(0)

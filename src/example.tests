@@ -71,7 +71,7 @@ test "by itself, each department's schedule is within the limits, but for the cl
 }
 
 // A separate program, which counts every minute and has its own time zones, gave the same list.
-test "together, they break the limits at each join and after three of the call-outs" {
+test "the schedules together break the limits at each join and after three of the call-outs" {
   expect summary(year()) == [
     "10h30 of rest in 24h to 2026-10-25 08:30",
     "3h of rest in 24h to 2026-11-04 17:00",

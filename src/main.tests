@@ -47,6 +47,18 @@ fn refusal_of_row(row: Str, header: Str = schedule_header) -> Text {
   message.trim_prefix(place)
 }
 
+// This night lasts 13h30 in London, and 12h30 where the clocks don't change in it.
+fn write_long_night(clocks: Str) {
+  limits = agreement_text("at most 13h of work in any 24h\n", clocks: clocks)
+  Fs.files["mine.txt"] = copy limits.bytes
+  Fs.files["Ward.csv"] = concat([schedule_header, "shift,2026-10-24 20:00,2026-10-25 08:30\n"])
+  Env.arguments = ["mine.txt", "Ward.csv"]
+}
+
+type Ending = Int where 0 <= it <= 3
+
+// The terminal
+
 test "q quits, and the terminal is put back" {
   // If the q were lost, the program would rightly keep running.
   run_as_written()
@@ -54,6 +66,26 @@ test "q quits, and the terminal is put back" {
   expect main() == 0 and Terminal.mode is :normal
   expect last_screen().contains("1 breach")
 }
+
+test "Ctrl-C isn't a success" {
+  run_as_written()
+  Stdin.after(1s, "\x03")
+  expect main() == 130
+}
+
+test "the terminal is put back after SIGTERM" {
+  run_as_written()  // If the signal were lost, the program would rightly keep running.
+  Signals.after(1s, :term)
+  _ = main()
+  expect Terminal.mode is :normal and Signals.exit_signal == :term
+}
+
+test "it says so if there's no terminal" {
+  Terminal.attached = false
+  expect main() == 1 and Log.lines.any(line => line.contains("can't use the terminal"))
+}
+
+// Loading the files
 
 test "schedules are read and shown by the agreement's clocks" {
   run_as_written()
@@ -89,44 +121,8 @@ test "every kind of duty and every limit reaches the audit" {
   expect loaded.agreement.limits == expected.agreement.limits
 }
 
-test "Ctrl-C isn't a success" {
-  run_as_written()
-  Stdin.after(1s, "\x03")
-  expect main() == 130
-}
-
-test "the terminal is put back after SIGTERM" {
-  run_as_written()  // If the signal were lost, the program would rightly keep running.
-  Signals.after(1s, :term)
-  _ = main()
-  expect Terminal.mode is :normal and Signals.exit_signal == :term
-}
-
-test "it says so if there's no terminal" {
-  Terminal.attached = false
-  expect main() == 1 and Log.lines.any(line => line.contains("can't use the terminal"))
-}
-
-test "a mistake is reported with its file and line, and nothing is shown" {
-  Fs.files["Clinic.csv"] = concat([schedule_header, "shift,2027-01-05 13:00,2027-01-05 12:00\n"])
-  expect refusal() == "rest: Clinic.csv:2: a duty has to end after it starts"
-}
-
-test "a mistake in the agreement is reported too, with its line if it has one" {
-  (text, message) = each(
-    ("clocks: UTC\non-call: maybe", "mine.txt:2: on-call has to be work, rest or neither"),
-    ("on-call: rest", "mine.txt: add a line such as `clocks: Europe/London`"),
-  )
-  Fs.files["mine.txt"] = copy text.bytes
-  expect refusal() == "rest: {message}"
-}
-
-test "a line that isn't UTF-8 is named" {
-  // A spreadsheet may save an accent as this one byte.
-  row = "shift,2027-01-05 13:00,2027-01-05 17:00"
-  accent: [u8] = [0xe9]
-  Fs.files["Clinic.csv"] = concat(["kind,start,end,note\r\n{row},é\r\n{row},caf", accent, "\r\n"])
-  expect refusal() == "rest: Clinic.csv:3: this line isn't UTF-8 text"
+test "a department is named after its file" {
+  expect department_of(each("Surgery", "Surgery.csv", "../2026.27/Surgery.csv")) == "Surgery"
 }
 
 test "a missing schedule isn't skipped" {
@@ -139,8 +135,12 @@ test "it says so if there are no duties" {
   expect refusal() == "rest: the schedules don't list any duties"
 }
 
-test "a department is named after its file" {
-  expect department_of(each("Surgery", "Surgery.csv", "../2026.27/Surgery.csv")) == "Surgery"
+test "a line that isn't UTF-8 is named" {
+  // A spreadsheet may save an accent as this one byte.
+  row = "shift,2027-01-05 13:00,2027-01-05 17:00"
+  accent: [u8] = [0xe9]
+  Fs.files["Clinic.csv"] = concat(["kind,start,end,note\r\n{row},é\r\n{row},caf", accent, "\r\n"])
+  expect refusal() == "rest: Clinic.csv:3: this line isn't UTF-8 text"
 }
 
 test "a line that isn't UTF-8 is named in an agreement whose lines end in CR" {
@@ -148,8 +148,6 @@ test "a line that isn't UTF-8 is named in an agreement whose lines end in CR" {
   Fs.files["mine.txt"] = concat(["clocks: UTC\ron-call: rest\r# caf", accent, "\r"])
   expect refusal() == "rest: mine.txt:3: this line isn't UTF-8 text"
 }
-
-type Ending = Int where 0 <= it <= 3
 
 test "a bad byte is given the same line as any other mistake there" (endings: List<Ending>) {
   before = endings.map(ending => ["\n", "\r\n", "\r", "# é\n"][ending]).join("")
@@ -162,12 +160,15 @@ test "a bad byte is given the same line as any other mistake there" (endings: Li
   panic("nonsense is refused")
 }
 
-// This night lasts 13h30 in London, and 12h30 where the clocks don't change in it.
-fn write_long_night(clocks: Str) {
-  limits = agreement_text("at most 13h of work in any 24h\n", clocks: clocks)
-  Fs.files["mine.txt"] = copy limits.bytes
-  Fs.files["Ward.csv"] = concat([schedule_header, "shift,2026-10-24 20:00,2026-10-25 08:30\n"])
-  Env.arguments = ["mine.txt", "Ward.csv"]
+// Mistakes in the agreement
+
+test "a mistake in the agreement is reported, with its line if it has one" {
+  (text, message) = each(
+    ("clocks: UTC\non-call: maybe", "mine.txt:2: on-call has to be work, rest or neither"),
+    ("on-call: rest", "mine.txt: add a line such as `clocks: Europe/London`"),
+  )
+  Fs.files["mine.txt"] = copy text.bytes
+  expect refusal() == "rest: {message}"
 }
 
 test "clocks such as GMT are refused, and can't hide a long night" {
@@ -210,6 +211,13 @@ test "an agreement with a definition and no limit is refused" {
   expect refusal().starts_with("rest: mine.txt: add a limit")
 }
 
+// Mistakes in a schedule, as she meets them. The schedule*.tests files try each rule in full.
+
+test "a mistake is reported with its file and line, and nothing is shown" {
+  Fs.files["Clinic.csv"] = concat([schedule_header, "shift,2027-01-05 13:00,2027-01-05 12:00\n"])
+  expect refusal() == "rest: Clinic.csv:2: a duty has to end after it starts"
+}
+
 test "an end that isn't HH:MM or a full one is refused by its line" {
   end = each("8:30", "0830", "08:60", "24:01", "08:30:00", "08:30+00:00", "20:00-08:30", "")
   expect refusal_of_row("shift,2027-02-01 20:00,{end}").starts_with("`{end}` isn't a date and time")
@@ -227,6 +235,13 @@ test "a time alone is refused after a start in UTC, in summer" {
   expect refusal_of_row("shift,2027-07-01 19:00Z,08:30").contains("write the full end")
 }
 
+test "a time alone is refused beside a column with the end's date" {
+  heading = each("end date", "End_Date", "end-date", "EndDate")
+  expect refusal_of_row("shift,2027-02-05 20:00,08:00,2027-02-08\n", "kind,start,end,{heading}\n")
+    == "an end's date isn't read from a column of its own: "
+      + "write the full end, with its date, under `end`"
+}
+
 test "a mistyped row between two ditto marks is refused, by the line of the first" {
   row = each(
     "call-out,2027-02-02 1:00,02:00",
@@ -242,13 +257,4 @@ test "a mistyped row between two ditto marks is refused, by the line of the firs
   expect refusal()
     == "rest: Ward.csv:2: a quote in this row runs on over what may be another row: "
       + "remove the stray quote, or put the cell on one line"
-}
-
-test "a time alone is refused beside a column with the end's date" {
-  heading = each("end date", "End_Date", "end-date", "EndDate")
-  Fs.files["Ward.csv"] =
-    concat(["kind,start,end,{heading}\n", "shift,2027-02-05 20:00,08:00,2027-02-08\n"])
-  expect refusal()
-    == "rest: Ward.csv:2: an end's date isn't read from a column of its own: "
-      + "write the full end, with its date, under `end`"
 }

@@ -104,7 +104,7 @@ test "a limit stays broken after the work has ended" {
     .contains("Broken for 11h29: Sun 25 Oct 08:01 – 19:30")
 }
 
-test "a long lack of rest says how long it lasts too" {
+test "a long lack of rest says how long it lasts" {
   days = [4, 5, 6, 7, 8].map(date => "shift,2027-01-0{date} 08:00,2027-01-0{date} 22:00,Ward")
   screen = screen_after("n", audit_from("at least 11h of rest in any 24h", days.join("\n")))
   expect screen.contains("Breach 1 of 1") and screen.contains("5 duties in Ward:")
