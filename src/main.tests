@@ -242,6 +242,19 @@ test "a time alone is refused beside a column with the end's date" {
       + "write the full end, with its date, under `end`"
 }
 
+test "a row's mistakes are looked for in its kind, its `end date`, its start and then its end" {
+  (cells, reason) = each(
+    ("leave,soon,08:00", "`leave` has to be shift, on-call or call-out"),
+    ("shift,soon,08:00", "an end's date isn't read from a column of its own"),
+    ("shift,soon,8:00", "`soon` isn't a date and time"),
+    (
+      "shift,2027-07-01 19:00Z,8:00",
+      "`8:00` isn't a date and time, such as 2026-10-25 08:00, or a time",
+    ),
+  )
+  expect refusal_of_row("{cells},2027-07-04", "kind,start,end,end date\n").starts_with(reason)
+}
+
 test "a mistyped row between two ditto marks is refused, by the line of the first" {
   row = each(
     "call-out,2027-02-02 1:00,02:00",

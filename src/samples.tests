@@ -65,6 +65,23 @@ pub fn nights(dates: [Int], department: Str = "ED") -> Text {
   dates.map(date => "shift,2027-02-0{date} 20:00,2027-02-0{date + 1} 08:30,{department}\n").join("")
 }
 
+// Its breaches are of work, of rest, of nights in a row and of the rest after them, in that order.
+pub fn one_breach_of_each_kind() -> Audit {
+  limits = """
+    at most 13h of work in any 24h
+    at least 11h of rest in any 24h
+    nights have 3h of work between 23:00 and 06:00
+    at most 1 nights in a row
+    at least 46h of rest after 1 or more nights
+    """
+  rows: [Str] = [
+    "shift,2027-02-01 22:00,08:00",
+    "shift,2027-02-02 18:00,06:00",
+    "shift,2027-02-04 09:00,17:00",
+  ]
+  audit_of_rows(rows, limits)
+}
+
 // These include a change at midnight, one back across it, one of half an hour, a date that was
 // skipped, a date that was repeated, and an offset that isn't whole minutes.
 const change_dates = [

@@ -151,6 +151,7 @@ test "a row is read by its `end` if that's a full one, or nothing is under `end 
     ("end date", "08:00,", false),
     ("end date", "2027-02-08 08:00,2027-02-08", true),
     ("weekend date", "08:00,2027-02-08", false),
+    ("until", "08:00,2027-02-08", false),
   )
   text = "kind,start,end,{heading}\nshift,2027-02-05 20:00,{cells}"
   audit = audit_of(schedule.parse(text, "Ward", london()), [:rolling(samples.daily_rest)])

@@ -2,7 +2,7 @@
 import ./audit { Audit }
 import ./example
 import ./lengths { hour }
-import ./samples { audit_of, duty, london, rolling_limit, span }
+import ./samples { audit_of, duty, london, one_breach_of_each_kind, rolling_limit, span }
 import ./scenes { Rota }
 import ./schedule { Duty }
 import ./screens { Viewer, down, escape, row_named, screen_after }
@@ -63,6 +63,27 @@ test "with no breach selected, it says what's at the cursor" {
   expect screen_after("nnnnn" + escape).contains("from home")
   expect screen_after("nd" + "l".repeat(9) + escape)
     .contains("No duties. Rest of 95h30: Sun 25 Oct 08:30")
+}
+
+test "each kind of breach has its own finding, marks and lengths" {
+  audit = one_breach_of_each_kind()
+  (number, finding, listed) = each(
+    (1, "14h of work, 1h over: Mon 1 Feb 22:00 – Tue 2 Feb 22:00", "▓10h, ▓4h of 12h"),
+    (2, "0h of full rest, 11h short: Mon 1 Feb 22:00 – Tue 2 Feb 22:00", "10h, 12h"),
+    (3, "2 in a row, 1 over: Mon 1 Feb 22:00 – Wed 3 Feb 06:00", "▓10h, ▓12h"),
+    (4, "27h of rest, 19h short: Wed 3 Feb 06:00 – Fri 5 Feb 04:00", "▓8h, ░10h, ░12h"),
+  )
+  screen = screen_after("n".repeat(number), audit, (120, 40))
+  expect screen.contains("Breach {number} of 4: ") and screen.contains("\n{finding}\n")
+  expect screen.contains("Broken for") == (number <= 2)
+
+  marks_and_lengths = screen.lines().filter_map(line => {
+    (mark, rest) = line.cut_text(" shift ")
+    (length, _) = (try rest).trim().cut_text("  ")
+    "{mark}{length}"
+  })
+
+  expect marks_and_lengths.join(", ") == listed
 }
 
 test "a long list of duties scrolls to its end, and the next breach's starts at its top" {

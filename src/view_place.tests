@@ -3,7 +3,7 @@ import ./audit { Audit }
 import ./clock
 import ./lengths { day }
 import ./plot
-import ./samples { audit_of_rows, london }
+import ./samples { audit_of_rows, london, one_breach_of_each_kind }
 import ./scenes { Rota }
 import ./screens { Spare, Viewer, escape, screen_after }
 
@@ -36,6 +36,23 @@ test "a breach that ends around midday is shown with the night before it" {
   night = clock.parse_span("2027-02-01 15:00", "13:00", london())
   visible = viewer.app.viewport.visible()
   expect visible.hull(night) == visible and visible.length() < 2 * day
+}
+
+test "Esc clears the breach and keeps her place, even through a resize" {
+  var viewer = Viewer(one_breach_of_each_kind(), (120, 40))
+  viewer.press("nn" + escape)
+  viewer.resize((70, 24))
+  expect viewer.app.selected_breach() is none and not viewer.screen.contains("Breach 2")
+  expect viewer.screen.contains("Tue 2 Feb 2027 21:59 GMT")
+
+  viewer.press("n")
+  expect viewer.screen.contains("Breach 3 of 4")
+}
+
+test "the list opens at its top after Esc, and a jump goes by the cursor once that has moved" {
+  var viewer = Viewer(one_breach_of_each_kind(), (120, 40))
+  for key in each("nn{escape}b\r", "nnhn").chars { viewer.press("{key}") }
+  expect viewer.screen.contains("Breach 1 of 4")
 }
 
 test "no zooms, Esc or resizing move the cursor from a breach, or change its neighbors" (

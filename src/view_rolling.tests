@@ -1,9 +1,10 @@
 // What the screen says about the breaches of rolling limits.
+import time
 import ./audit { Audit }
 import ./lengths { hour, week }
 import ./samples { audit_from, audit_of, duty, long_night, rolling_limit, span }
 import ./schedule { Duty }
-import ./screens { down, escape, listed_duties, marks_of, row_named, screen_after }
+import ./screens { down, escape, has_no_breach, listed_duties, marks_of, row_named, screen_after }
 
 // She works 91 hours a week, for two weeks in each of two departments.
 fn four_long_weeks() -> Audit {
@@ -22,6 +23,17 @@ fn one_minute_over() -> Audit {
     "at most 13h of work in any 24h",
     "shift,2027-01-04 08:00,2027-01-04 15:00,Ward\nshift,2027-01-05 01:59,2027-01-05 08:00,Ward",
   )
+}
+
+// She works 60 hours a week, from Monday 5 April 2027, and may average 48 over 17 weeks.
+fn weeks_of_60_hours(weeks: Int) -> Audit {
+  monday = time.Date { year: 2027, month: 4, day: 5 }
+  rows = List.filled_by(5 * weeks, at => {
+    date = time.Date.from_day_number(monday.day_number() + at / 5 * 7 + at % 5)
+    "shift,{date} 08:00,20:00,Ward"
+  })
+
+  audit_from("at most 816h of work in any 17w", rows.join("\n"))
 }
 
 // The worst window, and the duties behind it
@@ -70,6 +82,14 @@ test "a window of a year doesn't seem to end before it starts" {
   limit = rolling_limit(:work, 7 * hour, 52 * week)
   screen = screen_after("n", audit_of([duty(:shift, 8000, 8008)], [limit]))
   expect screen.contains("Mon 1 Dec 1969 17:00 – Mon 30 Nov 1970 17:00")
+}
+
+test "time that she hasn't loaded counts as time off, even in a window of 17 weeks" {
+  expect has_no_breach(weeks_of_60_hours(13))
+
+  screen = screen_after("n", weeks_of_60_hours(14))
+  expect screen.contains("Breach 1 of 1: ") and screen.contains("\n70 duties in Ward,")
+  expect screen.contains("\n840h of work, 24h over: Fri 12 Mar 19:00 GMT – Fri 9 Jul 20:00 BST")
 }
 
 // How long a limit is broken, and the duties in its other windows

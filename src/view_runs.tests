@@ -58,6 +58,13 @@ test "a shift in the next department cuts short the rest after nights" {
   expect only_run_breach(two_nights_then("05 06:29", limits)).contains("45h59 of rest, 1m short")
 }
 
+test "a shift straight after a night is part of the run, and one a minute later cuts the rest" {
+  night = "shift,2027-02-01 20:00,08:00"
+  expect has_no_breach(audit_of_rows([night, "shift,2027-02-02 08:00,17:00"], night_lines))
+  expect only_run_breach(audit_of_rows([night, "shift,2027-02-02 08:01,17:00"], night_lines))
+    .contains("\n1m of rest, 45h59 short: Tue 2 Feb 08:00 – Thu 4 Feb 06:00")
+}
+
 test "on-call after a night is rest, a disturbance or more nights, as the agreement says" {
   rows = nights([1])
     + "on-call,2027-02-02 08:30,2027-02-05 08:00,ED\n"
