@@ -1,9 +1,10 @@
 // All of the worker's duties, checked together against all of her limits.
 import ./agreement { Agreement, Limit }
-import ./check { Blame, is_disturbed }
+import ./blame { Blame }
 import ./limits { Breach, Check }
 import ./schedule { Duty, Kind }
 import ./timeline { Span, Timeline, covers, has_gap_of, is_whole_gap }
+import ./workload { is_disturbed }
 
 pub type Audit {
   pub readonly agreement: Agreement,
@@ -89,7 +90,7 @@ pub fn Audit.new(duties: [Duty], agreement: Agreement) -> Audit {
     duties: in_order,
     departments: departments.keys(),
     extent,
-    disturbed: check.merge(duties, :rest, agreement.on_call),
+    disturbed: workload.merge(duties, :rest, agreement.on_call),
     checks,
     breaches: breaches.sorted_by(breach => breach.minute()),
     by_kind: Kind.all.map(kind => merge_kind(duties, kind)),

@@ -1,11 +1,11 @@
 import ./agreement { RollingLimit, OnCall }
 import ./check { RollingBreach }
 import ./lengths { hour }
-import ./scenes { Rota }
 import ./samples {
   SmallDuty, SmallLimit, audit_of, daily_rest, duty, hours, rolling_breach, rolling_check,
   rolling_limit, span,
 }
+import ./scenes { Rota }
 
 fn breaches_of(audit: Audit) -> List<RollingBreach> {
   audit.breaches.map(breach => rolling_breach(breach))

@@ -2,6 +2,7 @@ import ./agreement { RollingLimit }
 import ./lengths { hour }
 import ./samples { audit_of, daily_rest, duty, rolling_check }
 import ./scenes { Rota, Row, Scene, expect_shading, rows_of }
+import ./workload
 
 fn drawn(app: App, rows: Int) -> List<Row> {
   var frame = Frame.new((plot.gutter + app.viewport.columns, rows))
@@ -88,7 +89,7 @@ test "bars are in proportion, for work and for lack of rest" {
 
 // Counts along the dates, and returns the period and the place of each one that counts.
 fn places_by_hand(app: App, checked: RunCheck) -> List<(Span, Int)> {
-  work = check.merge(app.audit.duties, :work, app.audit.agreement.on_call)
+  work = workload.merge(app.audit.duties, :work, app.audit.agreement.on_call)
   var places = List<(Span, Int)>(), place = 0
   for period in checked.calendar.periods {
     has_enough = work.minutes_in(period.span()) >= checked.limit.kind.work

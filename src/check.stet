@@ -5,32 +5,12 @@
 // in 24 is the same as no more than 13 without it.
 part check_spec
 
-import ./agreement { RollingLimit, Measure, OnCall }
+import ./agreement { OnCall, RollingLimit }
+import ./blame { Blame }
 import ./rolling { RollingTotal }
 import ./schedule { Duty }
 import ./timeline { Span, Timeline, covers }
-
-// Whether a duty adds to her work, or interrupts her rest.
-pub fn counts(duty: Duty, measure: Measure, on_call: OnCall) -> Bool {
-  match duty.kind {
-    :shift | :call_out => true
-    :on_call => match measure {
-      :work => on_call.is_work
-      :rest => on_call.breaks_rest
-    }
-  }
-}
-
-pub fn merge(duties: [Duty], measure: Measure, on_call: OnCall) -> Timeline {
-  claim every minute: Int {
-    covers(result.spans, minute) == match measure {
-      :work => is_working(duties, on_call, minute)
-      :rest => is_disturbed(duties, on_call, minute)
-    }
-  }
-
-  Timeline.of(duties.filter(duty => counts(duty, measure, on_call)).map(duty => duty.span))
-}
+import ./workload { affects, is_disturbed, is_working }
 
 pub type RollingCheck { pub readonly limit: RollingLimit, totals: RollingTotal }
   claim @totals.window == @limit.window
@@ -38,7 +18,7 @@ pub type RollingCheck { pub readonly limit: RollingLimit, totals: RollingTotal }
 pub fn RollingCheck.new(duties: [Duty], on_call: OnCall, limit: RollingLimit) -> RollingCheck {
   claim result.limit == limit and result.is_true_of(duties, on_call)
 
-  merged = merge(duties, limit.measure, on_call)
+  merged = workload.merge(duties, limit.measure, on_call)
   counted = match limit.measure {
     :work => merged
     :rest => merged.fill_gaps_under(limit.amount)
@@ -141,20 +121,16 @@ pub fn RollingBreach.is_caused_by(self, duty: Duty, on_call: OnCall) -> Bool {
   // For work, the earliest window that has that minute settles it.
   spec last = max(first, @lasts.start)
   prove is_working([duty], on_call, first)
-    == (duty.span.has(first) and counts(duty, :work, on_call))
-  prove if @limit.measure is :work and duty.span.overlaps(reach) and counts(duty, :work, on_call) {
+    == (duty.span.has(first) and affects(duty, :work, on_call))
+  prove if @limit.measure is :work and duty.span.overlaps(reach) and affects(duty, :work, on_call) {
     has_work_in(duty, on_call, last + 1 - @limit.window, last + 1)
   }
 
   // The same minute settles it for rest.
   prove is_disturbed([duty], on_call, first)
-    == (duty.span.has(first) and counts(duty, :rest, on_call))
-  duty.span.overlaps(reach) and counts(duty, @limit.measure, on_call)
+    == (duty.span.has(first) and affects(duty, :rest, on_call))
+  duty.span.overlaps(reach) and affects(duty, @limit.measure, on_call)
 }
-
-// Whether a duty contributes to the window that a breach is shown by, or only to its other windows
-// or to the run before it.
-pub type Blame = worst | other
 
 pub fn RollingBreach.blame(self, duty: Duty, on_call: OnCall) -> Blame? {
   claim (result is not none) == contributes(duty, self, on_call)

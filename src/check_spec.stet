@@ -1,19 +1,6 @@
 // What a limit means, minute by minute, straight from the duties as they were listed.
 part of check
 
-pub spec fn is_working(duties: [Duty], on_call: OnCall, minute: Int) -> Bool {
-  any duty in duties {
-    duty.span.start <= minute < duty.span.end and (duty.kind is not :on_call or on_call is :work)
-  }
-}
-
-pub spec fn is_disturbed(duties: [Duty], on_call: OnCall, minute: Int) -> Bool {
-  any duty in duties {
-    duty.span.start <= minute < duty.span.end
-      and (duty.kind is not :on_call or on_call is not :rest)
-  }
-}
-
 // Whether `minute` is one of `length` undisturbed minutes in a row.
 spec fn is_resting(duties: [Duty], on_call: OnCall, length: Int, minute: Int) -> Bool {
   any start in minute + 1 - length..minute + 1 {
@@ -197,7 +184,7 @@ pub proof fn worst_is_blamed(breach: RollingBreach, duties: [Duty], on_call: OnC
   // If the duty has any minute in the window, it has this one.
   first = max(duty.span.start, breach.worst.window.start)
   prove is_working([duty], on_call, first)
-    == (duty.span.has(first) and counts(duty, :work, on_call))
+    == (duty.span.has(first) and affects(duty, :work, on_call))
 }
 
 // The harm to rule out: if a break before or after a call-out is too short by itself, none of it is

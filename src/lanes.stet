@@ -2,7 +2,7 @@
 import extra/tui { Frame, Style }
 import ./app { App }
 import ./axis
-import ./check { Blame }
+import ./blame { Blame }
 import ./lengths
 import ./plot { faint, gutter }
 import ./schedule { Kind }

@@ -1,10 +1,9 @@
 // A limit's check and its breaches, whichever kind of limit it is.
 import zone { Zone }
 import ./agreement { Limit, OnCall, RollingLimit, RunLimit }
+import ./blame { Blame }
 import ./calendar { Calendar }
-import ./check {
-  Blame, RollingBreach, RollingCheck, has_true_cause, is_broken, is_listed, is_real, is_whole_run,
-}
+import ./check { RollingBreach, RollingCheck, has_true_cause, is_broken, is_real, is_whole_run }
 import ./runs { RunBreach, RunCheck }
 import ./schedule { Duty }
 import ./timeline { Span }

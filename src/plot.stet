@@ -1,7 +1,7 @@
 // What the timeline and the charts share: names on the left, and columns of time on the right.
 import extra/tui { Color, Frame, Style }
 import ./app { App }
-import ./check { Blame }
+import ./blame { Blame }
 
 // The columns that the names take.
 pub const gutter = 19

@@ -2,10 +2,11 @@
 part runs_spec
 
 import ./agreement { OnCall, RunLimit, RunRule }
+import ./blame { Blame }
 import ./calendar { Calendar, Period }
-import ./check { Blame, is_disturbed, is_working }
 import ./schedule { Duty }
 import ./timeline { Span, Timeline, covers, minutes_covered }
+import ./workload { affects, is_disturbed, is_working }
 
 pub type RunCheck {
   pub readonly limit: RunLimit,
@@ -21,7 +22,7 @@ pub fn RunCheck.new(
 ) -> RunCheck {
   claim result.limit == limit and result.calendar == calendar and result.is_true_of(duties, on_call)
 
-  work = check.merge(duties, :work, on_call)
+  work = workload.merge(duties, :work, on_call)
   var dates = List<Span>()
   for date, period in calendar.periods {
     invariant every done: Int {
@@ -103,8 +104,8 @@ pub fn RunCheck.breaches(self, duties: [Duty], on_call: OnCall) -> List<RunBreac
   claim result.all_distinct(breach => breach.run.dates)
   claim @hides_nothing(duties, on_call, result)
 
-  work = check.merge(duties, :work, on_call)
-  disturbed = check.merge(duties, :rest, on_call)
+  work = workload.merge(duties, :work, on_call)
+  disturbed = workload.merge(duties, :rest, on_call)
   var breaches = List<RunBreach>()
   for at, dates in @counted.spans {
     // All that's listed is real, and each run so far that breaks the limit is listed.
@@ -139,7 +140,7 @@ pub fn RunCheck.breaches(self, duties: [Duty], on_call: OnCall) -> List<RunBreac
 
   // The loop saw every run, since any dates in a row that count are in one of its spans.
   prove every dates: Span {
-    if every date in dates.start..dates.end { @counts(duties, on_call, date) } {
+    if every date in dates.start..dates.end { @date_counts(duties, on_call, date) } {
       any run in @counted.spans { run.start <= dates.start and dates.end <= run.end }
     }
   } by {
@@ -201,19 +202,18 @@ pub fn RunBreach.blame(self, duty: Duty, on_call: OnCall) -> Blame? {
   // If the duty has any minute in the window, it has this one.
   spec first = max(duty.span.start, @window.start)
   prove is_disturbed([duty], on_call, first)
-    == (duty.span.has(first) and check.counts(duty, :rest, on_call))
+    == (duty.span.has(first) and affects(duty, :rest, on_call))
   prove if @run.periods.overlapping(duty.span).first() is some(period) {
     covers(@run.periods.spans, max(period.start, duty.span.start))
       and is_working([duty], on_call, max(period.start, duty.span.start))
-        == check.counts(duty, :work, on_call)
+        == affects(duty, :work, on_call)
   }
 
-  is_in_run =
-    check.counts(duty, :work, on_call) and not @run.periods.overlapping(duty.span).is_empty()
+  is_in_run = affects(duty, :work, on_call) and not @run.periods.overlapping(duty.span).is_empty()
   match @limit.rule {
     :in_a_row(_) => if is_in_run { :worst } else { none }
     :rest_after(_, _) => {
-      if check.counts(duty, :rest, on_call) and duty.span.overlaps(@window) { return :worst }
+      if affects(duty, :rest, on_call) and duty.span.overlaps(@window) { return :worst }
       if is_in_run { :other } else { none }
     }
   }

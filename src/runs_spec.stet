@@ -15,14 +15,14 @@ spec fn is_enough(duties: [Duty], on_call: OnCall, period: Period, least: Int) -
   work_in(duties, on_call, period) >= least or works_through(duties, on_call, period)
 }
 
-spec fn RunCheck.counts(self, duties: [Duty], on_call: OnCall, date: Int) -> Bool {
+spec fn RunCheck.date_counts(self, duties: [Duty], on_call: OnCall, date: Int) -> Bool {
   0 <= date < @calendar.periods.size
     and is_enough(duties, on_call, @calendar.periods[date], @limit.kind.work)
 }
 
 pub spec fn RunCheck.is_true_of(self, duties: [Duty], on_call: OnCall) -> Bool {
   every date: Int {
-    covers(@counted.spans, date) == @counts(duties, on_call, date)
+    covers(@counted.spans, date) == @date_counts(duties, on_call, date)
   }
 }
 
@@ -30,7 +30,7 @@ pub spec fn RunCheck.is_true_of(self, duties: [Duty], on_call: OnCall) -> Bool {
 spec fn RunCheck.is_run(self, duties: [Duty], on_call: OnCall, dates: Span) -> Bool {
   0 <= dates.start and dates.end <= @calendar.periods.size and every date: Int {
     if dates.start - 1 <= date <= dates.end {
-      @counts(duties, on_call, date) == (dates.start <= date < dates.end)
+      @date_counts(duties, on_call, date) == (dates.start <= date < dates.end)
     }
   }
 }
@@ -144,7 +144,7 @@ spec fn RunCheck.hides_nothing(self, duties: [Duty], on_call: OnCall, found: [Ru
   :in_a_row(most) = @limit.rule else return true
   every dates: Span {
     if dates.end - dates.start > most
-        and every date in dates.start..dates.end { @counts(duties, on_call, date) } {
+        and every date in dates.start..dates.end { @date_counts(duties, on_call, date) } {
       any breach in found {
         breach.run.dates.start <= dates.start and dates.end <= breach.run.dates.end
       }
@@ -172,7 +172,7 @@ pub proof fn rows_dont_matter(
   claim checked.is_real(one, on_call, breach) == checked.is_real(other, on_call, breach)
 
   prove every date: Int {
-    checked.counts(one, on_call, date) == checked.counts(other, on_call, date)
+    checked.date_counts(one, on_call, date) == checked.date_counts(other, on_call, date)
   }
 }
 
