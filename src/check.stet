@@ -7,9 +7,9 @@ part check_spec
 
 import ./agreement { OnCall, RollingLimit }
 import ./blame { Blame }
-import ./rolling { RollingTotal }
 import ./schedule { Duty }
 import ./timeline { Span, Timeline, covers }
+import ./totals { RollingTotal, window_total }
 import ./workload { affects, is_disturbed, is_working }
 
 pub type RollingCheck { pub readonly limit: RollingLimit, totals: RollingTotal }
@@ -25,7 +25,7 @@ pub fn RollingCheck.new(duties: [Duty], on_call: OnCall, limit: RollingLimit) ->
   }
 
   prove every last: Int {
-    rolling.window_total(counted.spans, limit.window, last) == load(duties, on_call, limit, last)
+    window_total(counted.spans, limit.window, last) == load(duties, on_call, limit, last)
   } by {
     totals_agree(counted.spans, duties, on_call, limit, last)
   }

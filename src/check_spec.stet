@@ -39,7 +39,7 @@ spec fn adds_to_load(duties: [Duty], on_call: OnCall, limit: RollingLimit, minut
 }
 
 spec fn RollingCheck.load_at(self, last: Int) -> Int {
-  rolling.window_total(@totals.counted.spans, @limit.window, last)
+  window_total(@totals.counted.spans, @limit.window, last)
 }
 
 pub spec fn RollingCheck.is_true_of(self, duties: [Duty], on_call: OnCall) -> Bool {
@@ -223,5 +223,5 @@ proof fn totals_agree(
     }
   }
 
-  claim rolling.window_total(counted, limit.window, last) == load(duties, on_call, limit, last)
+  claim window_total(counted, limit.window, last) == load(duties, on_call, limit, last)
 }
