@@ -154,7 +154,7 @@ For the timeline and the jumps:
 - The range of time that a jump shows has the breach's whole window. It also has all the other
   windows of an overload, the whole stretch between full rests, or the whole run.
 
-src/check_spec.stet and src/runs_spec.stet say what the limits mean, minute by minute, and
+src/rolling_spec.stet and src/runs_spec.stet say what the limits mean, minute by minute, and
 `Audit.new` has most of the claims.
 
 ## What's only tested

@@ -1,10 +1,10 @@
 // What the user is looking at, and what she can do. This module knows nothing about the screen.
 import zone { Zone }
 import ./audit { Audit }
-import ./check { RollingBreach }
+import ./checks { Breach }
 import ./clock
 import ./lengths { day, hour }
-import ./limits { Breach }
+import ./rolling { RollingBreach }
 import ./timeline { Span }
 import ./viewport { Columns, Viewport }
 

@@ -1,7 +1,7 @@
 // All of the worker's duties, checked together against all of her limits.
 import ./agreement { Agreement, Limit }
 import ./blame { Blame }
-import ./limits { Breach, Check }
+import ./checks { Breach, Check, check_limit }
 import ./schedule { Duty, Kind }
 import ./timeline { Span, Timeline, covers, has_gap_of, is_whole_gap }
 import ./workload { is_disturbed }
@@ -80,7 +80,7 @@ pub fn Audit.new(duties: [Duty], agreement: Agreement) -> Audit {
 
     invariant breaches.all_distinct(breach => breach.key())
 
-    (checked, found) = limits.check_limit(duties, agreement.on_call, limit, agreement.zone, extent)
+    (checked, found) = check_limit(duties, agreement.on_call, limit, agreement.zone, extent)
     checks.push(checked)
     breaches.append(found)
   }

@@ -1,6 +1,6 @@
 import ./agreement { RollingLimit, OnCall }
-import ./check { RollingBreach }
 import ./lengths { hour }
+import ./rolling { RollingBreach }
 import ./samples {
   SmallDuty, SmallLimit, audit_of, daily_rest, duty, hours, rolling_breach, rolling_check,
   rolling_limit, span,

@@ -4,9 +4,9 @@
 import extra/tui { Frame, Style }
 import ./agreement { Limit }
 import ./app { App }
-import ./check { RollingCheck }
 import ./lengths
 import ./plot { faint }
+import ./rolling { RollingCheck }
 import ./runs { RunCheck }
 import ./timeline { Span }
 

@@ -2,11 +2,11 @@
 import extra/term_ui as ui
 import extra/tui { Run, Style }
 import ./app { App }
-import ./check { RollingBreach }
+import ./checks { Breach }
 import ./clock
 import ./lengths { in_hours }
-import ./limits { Breach }
 import ./plot
+import ./rolling { RollingBreach }
 import ./schedule { Duty }
 import ./timeline { Span }
 

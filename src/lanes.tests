@@ -1,6 +1,6 @@
 import ./agreement { OnCall }
+import ./checks { Breach }
 import ./lengths { hour }
-import ./limits { Breach }
 import ./samples { audit_of, duty, rolling_limit }
 import ./scenes { Rota, Row, Scene, expect_shading, rows_of }
 import ./schedule { Duty }

@@ -3,10 +3,10 @@ import tzdata
 import zone { Zone }
 import ./agreement { Agreement, DateKind, Limit, Measure, OnCall, RollingLimit, RunLimit }
 import ./audit { Audit }
-import ./check { RollingBreach, RollingCheck }
+import ./checks { Breach, Check }
 import ./clock
 import ./lengths { hour }
-import ./limits { Breach, Check }
+import ./rolling { RollingBreach, RollingCheck }
 import ./schedule { Duty, Kind }
 import ./timeline { Span }
 

@@ -3,7 +3,7 @@ import zone { Zone }
 import ./agreement { Limit, OnCall, RollingLimit, RunLimit }
 import ./blame { Blame }
 import ./calendar { Calendar }
-import ./check { RollingBreach, RollingCheck, has_true_cause, is_broken, is_real, is_whole_run }
+import ./rolling { RollingBreach, RollingCheck, has_true_cause, is_broken, is_real, is_whole_run }
 import ./runs { RunBreach, RunCheck }
 import ./schedule { Duty }
 import ./timeline { Span }
@@ -146,7 +146,7 @@ pub spec fn Breach.is_true_of(self, duties: [Duty], on_call: OnCall) -> Bool {
 
 pub spec fn Breach.is_due_to(self, duty: Duty, on_call: OnCall) -> Bool {
   match self {
-    :rolling(breach) => check.contributes(duty, breach, on_call)
+    :rolling(breach) => rolling.contributes(duty, breach, on_call)
     :run(breach) => runs.due_blame(breach, duty, on_call) is not none
   }
 }

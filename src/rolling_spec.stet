@@ -1,5 +1,5 @@
-// What a limit means, minute by minute, straight from the duties as they were listed.
-part of check
+// What a rolling limit means, minute by minute, straight from the duties as they were listed.
+part of rolling
 
 // Whether `minute` is one of `length` undisturbed minutes in a row.
 spec fn is_resting(duties: [Duty], on_call: OnCall, length: Int, minute: Int) -> Bool {

@@ -1,9 +1,9 @@
-// One limit, checked over every rolling window.
+// One rolling limit, checked over every window.
 //
-// Both kinds of limit come down to a cap on a rolling total. For work, the minutes that count are
-// those worked. For rest, they're those outside any rest that's long enough, since 11 hours of rest
-// in 24 is the same as no more than 13 without it.
-part check_spec
+// Whether it measures work or rest, it comes down to a cap on a rolling total. For work, the
+// minutes that count are those worked. For rest, they're those outside any rest that's long enough,
+// since 11 hours of rest in 24 is the same as no more than 13 without it.
+part rolling_spec
 
 import ./agreement { OnCall, RollingLimit }
 import ./blame { Blame }
