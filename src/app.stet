@@ -97,7 +97,7 @@ spec fn App.keeps_place(self, after: App) -> Bool {
 // and the whole stretch that has its duties in sight.
 spec fn App.is_showing(self, at: Int) -> Bool {
   breach = @audit.breaches.get(at) else return false
-  is_rest_after = breach is :run(owed) and owed.limit.rule is :rest_after(_, _)
+  is_rest_after = breach is :runs(owed) and owed.limit.rule is :rest_after(_, _)
   @selected is some(selected)
     and selected == at
     and @is_at(at)
@@ -108,7 +108,7 @@ spec fn App.is_showing(self, at: Int) -> Bool {
         :work => @shows_windows_of(found)
         :rest => @viewport.shows(found.cause)
       }
-      :run(found) => @viewport.shows(found.run.span)
+      :runs(found) => @viewport.shows(found.run.span)
     }
 }
 

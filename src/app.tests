@@ -79,7 +79,7 @@ test "every breach is in the opening view, and a jump shows all of its run, even
     visible = app.viewport.visible()
     expect app.viewport.cursor == breach.window().end - 1
       and visible.hull(breach.window()) == visible
-    if breach is :run(found) { expect visible.hull(found.run.span) == visible }
+    if breach is :runs(found) { expect visible.hull(found.run.span) == visible }
 
     app.viewport.zoom_in()
     expect app.viewport.cursor == breach.window().end - 1

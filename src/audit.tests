@@ -46,7 +46,7 @@ fn is_broken_by_hand(duties: [Duty], on_call: OnCall, limit: RollingLimit) -> Bo
     if limit.measure is :work {
       if window.count(is_busy => is_busy) > limit.amount { return true }
     } else if busy[start] and not busy[start - limit.amount..start].has(true) {
-      if window.split_where(is_busy => is_busy).all(run => run.size < limit.amount) { return true }
+      if window.split_where(is_busy => is_busy).all(gap => gap.size < limit.amount) { return true }
     }
   }
 
@@ -93,7 +93,7 @@ test "another duty never hides a breach, and loading the same ones twice changes
   }
 }
 
-test "a run of broken windows is one breach, shown by the earliest of its worst" {
+test "consecutive broken windows are one breach, shown by the earliest of its worst" {
   limit = rolling_limit(:work, 10 * hour, 24 * hour)
   audit = audit_of([duty(:shift, 100, 112), duty(:shift, 0, 11), duty(:shift, 20, 23)], [limit])
   expect breaches_of(audit).map(breach => (breach.lasts, breach.worst.window)) == [

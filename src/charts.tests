@@ -137,7 +137,7 @@ test "a column shows its highest place in a run, and rest after a run has no cha
     }
 
     expect rows.is_empty()
-    if app.selected_breach() is some(:run(breach)) and breach.limit.rule is :in_a_row(_) {
+    if app.selected_breach() is some(:runs(breach)) and breach.limit.rule is :in_a_row(_) {
       expect drawn(app, least_height)[0].name_style == plot.highlight
     }
   }

@@ -3,13 +3,15 @@ import zone { Zone }
 import ./agreement { Limit, OnCall, RollingLimit, RunLimit }
 import ./blame { Blame }
 import ./calendar { Calendar }
-import ./rolling { RollingBreach, RollingCheck, has_true_cause, is_broken, is_real, is_whole_run }
+import ./rolling {
+  RollingBreach, RollingCheck, has_true_cause, is_broken, is_real, is_whole_breach,
+}
 import ./runs { RunBreach, RunCheck }
 import ./schedule { Duty }
 import ./timeline { Span }
 
 pub type Check = rolling(RollingCheck) | runs(RunCheck)
-pub type Breach = rolling(RollingBreach) | run(RunBreach)
+pub type Breach = rolling(RollingBreach) | runs(RunBreach)
 
 pub fn Check.limit(self) -> Limit {
   match self {
@@ -21,7 +23,7 @@ pub fn Check.limit(self) -> Limit {
 pub fn Breach.limit(self) -> Limit {
   match self {
     :rolling(breach) => :rolling(breach.limit)
-    :run(breach) => :runs(breach.limit)
+    :runs(breach) => :runs(breach.limit)
   }
 }
 
@@ -29,7 +31,7 @@ pub fn Breach.limit(self) -> Limit {
 pub fn Breach.window(self) -> Span {
   match self {
     :rolling(breach) => breach.worst.window
-    :run(breach) => breach.window
+    :runs(breach) => breach.window
   }
 }
 
@@ -40,7 +42,7 @@ pub fn Breach.minute(self) -> Int { @window().end - 1 }
 pub fn Breach.reach(self) -> Span {
   match self {
     :rolling(breach) => breach.reach()
-    :run(breach) => breach.run.span.hull(breach.window)
+    :runs(breach) => breach.run.span.hull(breach.window)
   }
 }
 
@@ -48,12 +50,12 @@ pub fn Breach.blame(self, duty: Duty, on_call: OnCall) -> Blame? {
   claim (result is not none) == @is_due_to(duty, on_call)
   claim result == match self {
     :rolling(breach) => breach.blame(duty, on_call)
-    :run(breach) => runs.due_blame(breach, duty, on_call)
+    :runs(breach) => runs.due_blame(breach, duty, on_call)
   }
 
   match self {
     :rolling(breach) => breach.blame(duty, on_call)
-    :run(breach) => breach.blame(duty, on_call)
+    :runs(breach) => breach.blame(duty, on_call)
   }
 }
 
@@ -82,7 +84,7 @@ pub fn check_limit(
     }
     :runs(run_limit) => {
       checked = RunCheck(duties, on_call, run_limit, Calendar(clocks, run_limit.kind, extent))
-      breaches = checked.breaches(duties, on_call).map(breach => Breach.run(breach))
+      breaches = checked.breaches(duties, on_call).map(breach => Breach.runs(breach))
       (:runs(checked), breaches)
     }
   }
@@ -97,7 +99,7 @@ pub spec fn Check.is_true_of(self, duties: [Duty], on_call: OnCall) -> Bool {
 
 spec fn lists_run(breaches: [Breach], limit: RunLimit, dates: Span) -> Bool {
   any each in breaches {
-    each is :run(breach) and breach.limit == limit and breach.run.dates == dates
+    each is :runs(breach) and breach.limit == limit and breach.run.dates == dates
   }
 }
 
@@ -117,7 +119,7 @@ pub spec fn Check.is_listed_in(self, breaches: [Breach], duties: [Duty], on_call
       lists_window(breaches, checked.limit, last) == is_broken(duties, on_call, checked.limit, last)
     }
     :runs(checked) => every each in breaches {
-      if each is :run(breach) and breach.limit == checked.limit {
+      if each is :runs(breach) and breach.limit == checked.limit {
         checked.is_real(duties, on_call, breach)
       }
     }
@@ -131,23 +133,23 @@ pub spec fn Check.is_listed_in(self, breaches: [Breach], duties: [Duty], on_call
   }
 }
 
-// Whether it's shown by its own window. A rolling one has to be a whole run of broken windows with
-// its real hours, whose duties are looked for in the right stretch of time (see `worst_is_blamed`).
+// Whether it's shown by its own window. A rolling one has to be whole and have its real hours, and
+// its duties have to be looked for in the right stretch of time (see `worst_is_blamed`).
 // It takes a check's calendar to judge a run of dates, so `is_listed_in` does that.
 pub spec fn Breach.is_true_of(self, duties: [Duty], on_call: OnCall) -> Bool {
   match self {
     :rolling(breach) => is_real(breach, duties, on_call)
-      and is_whole_run(breach, duties, on_call)
+      and is_whole_breach(breach, duties, on_call)
       and has_true_cause(breach, duties, on_call)
       and @window() == breach.worst.window
-    :run(breach) => @window() == breach.window
+    :runs(breach) => @window() == breach.window
   }
 }
 
 pub spec fn Breach.is_due_to(self, duty: Duty, on_call: OnCall) -> Bool {
   match self {
     :rolling(breach) => rolling.contributes(duty, breach, on_call)
-    :run(breach) => runs.due_blame(breach, duty, on_call) is not none
+    :runs(breach) => runs.due_blame(breach, duty, on_call) is not none
   }
 }
 
@@ -155,6 +157,6 @@ pub spec fn Breach.is_due_to(self, duty: Duty, on_call: OnCall) -> Bool {
 pub spec fn Breach.key(self) -> (Limit, Span) {
   match self {
     :rolling(breach) => (:rolling(breach.limit), breach.lasts)
-    :run(breach) => (:runs(breach.limit), breach.run.dates)
+    :runs(breach) => (:runs(breach.limit), breach.run.dates)
   }
 }

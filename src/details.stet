@@ -51,7 +51,7 @@ fn show_breach(app: App, at: Size, columns: Size) {
   (number, limit) = ("Breach {at + 1} of {app.audit.breaches.size}", breach.limit().wording())
 
   // A run has no "Broken for", so there's always a row to spare for a limit that's too wide.
-  if breach is :run(_) and title_indent + tui.display_width("{number}: {limit}") > columns {
+  if breach is :runs(_) and title_indent + tui.display_width("{number}: {limit}") > columns {
     title(number, plot.highlight)
     ui.label(limit, style: plot.highlight)
   } else {
@@ -74,7 +74,7 @@ fn show_breach(app: App, at: Size, columns: Size) {
       ui.label("{who}{and_others(others)}, with any overlaps counted once:")
       list_duties(app, "breach {at}", duties + others, breach)
     }
-    :run(_) => {
+    :runs(_) => {
       others = app.audit.blamed(breach, :other)
       ui.label(
         if others.is_empty() { "{who}:" } else { "{who}{and_others(others)} in the run before:" }
@@ -112,7 +112,7 @@ fn summary(app: App, breach: Breach, columns: Size) -> List<Text> {
 pub fn outcome(breach: Breach) -> Text {
   match breach {
     :rolling(found) => rolling_outcome(found)
-    :run(run) => match run.limit.rule {
+    :runs(run) => match run.limit.rule {
       :in_a_row(most) => "{run.found} in a row, {run.found - most} over"
       :rest_after(_, rest) => "{in_hours(run.found)} of rest, {in_hours(rest - run.found)} short"
     }

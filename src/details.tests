@@ -70,7 +70,7 @@ test "a run's panel gives its limit, its finding and each duty behind it, and no
   audit = rota.audit()
   var app = App(audit)
   for at, listed in audit.breaches {
-    :run(breach) = listed else continue
+    :runs(breach) = listed else continue
     worst = audit.duties.filter(each => breach.blame(each, rota.on_call) == :worst)
     others = audit.duties.filter(each => breach.blame(each, rota.on_call) == :other)
     who = count_of(worst, "duty", "duties")

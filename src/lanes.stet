@@ -47,16 +47,16 @@ fn rotation_in(app: App, column: Int) -> Str? {
 fn draw_rotations(edit frame: Frame, app: App, row: Int) {
   plot.put_name(edit frame, row, "Rotation")
   var column = gutter
-  for run in List
+  for rotation in List
       .filled_by(app.viewport.columns, at => rotation_in(app, at))
       .chunks_by(each => each) {
-    if run[0] is some(department) {
+    if rotation[0] is some(department) {
       style = Style { color: plot.department_color(app, department), reverse: true }
-      frame.put(column, row, " ".repeat(run.size), style)
-      frame.put(column, row, tui.truncate("▏{department}", run.size), style)
+      frame.put(column, row, " ".repeat(rotation.size), style)
+      frame.put(column, row, tui.truncate("▏{department}", rotation.size), style)
     }
 
-    column += run.size
+    column += rotation.size
   }
 }
 

@@ -60,7 +60,7 @@ pub fn RollingCheck.worst_in(self, lasts: Span) -> Finding {
   }
 }
 
-// A run of windows, each a minute after the last, that all break a limit. `lasts` has their last
+// Consecutive windows, each a minute after the last, that all break a limit. `lasts` has their last
 // minutes. The duties in `cause` are the ones that contribute to the worst of them.
 pub data RollingBreach { limit: RollingLimit, lasts: Span, worst: Finding, cause: Span }
 

@@ -90,8 +90,9 @@ pub spec fn is_worst_of(
     and every last in lasts.start..found { load(duties, on_call, limit, last) < finding.load }
 }
 
-// Whether the breach is a whole run of broken windows, and is shown by the worst of them.
-pub spec fn is_whole_run(breach: RollingBreach, duties: [Duty], on_call: OnCall) -> Bool {
+// Whether all of the breach's windows are broken, the ones just before and after them aren't, and
+// it's shown by the worst of them.
+pub spec fn is_whole_breach(breach: RollingBreach, duties: [Duty], on_call: OnCall) -> Bool {
   (limit, lasts) = (breach.limit, breach.lasts)
   is_worst_of(breach.worst, lasts, duties, on_call, limit) and every last: Int {
     if lasts.start - 1 <= last <= lasts.end {
@@ -160,7 +161,7 @@ pub proof fn columns_are_true(
 // "Broken for" has just the times at which the breach's windows end, and can't be made longer at
 // either end. So no overload looks shorter than it is, or longer.
 pub proof fn broken_span_is_true(breach: RollingBreach, duties: [Duty], on_call: OnCall) {
-  require is_whole_run(breach, duties, on_call)
+  require is_whole_breach(breach, duties, on_call)
 
   spec span = breach.broken_span()
   claim every last: Int {
@@ -175,7 +176,7 @@ pub proof fn broken_span_is_true(breach: RollingBreach, duties: [Duty], on_call:
 // A duty is blamed for the worst window exactly when it has work there. For too little rest, every
 // duty that contributes is.
 pub proof fn worst_is_blamed(breach: RollingBreach, duties: [Duty], on_call: OnCall, duty: Duty) {
-  require is_whole_run(breach, duties, on_call), has_true_cause(breach, duties, on_call)
+  require is_whole_breach(breach, duties, on_call), has_true_cause(breach, duties, on_call)
   claim (breach.blame(duty, on_call) == :worst) == match breach.limit.measure {
     :work => has_work_in(duty, on_call, breach.worst.window.start, breach.worst.window.end)
     :rest => contributes(duty, breach, on_call)

@@ -86,7 +86,7 @@ fn is_kept_up(duties: [Duty], on_call: OnCall, at: Int) -> Bool {
 
 fn hours_from(start: Int, end: Int) -> List<Int> { List.filled_by(end - start, at => start + at) }
 
-// Follows the ticket's words, an hour at a time.
+// Follows README.md's rules for runs, an hour at a time.
 fn by_hand(duties: [Duty], on_call: OnCall, limit: RotaLimit) -> List<Verdict> {
   var verdicts = List<Verdict>(), worked = List<Int>(), length = 0
   for date in -1..12 {

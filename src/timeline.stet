@@ -1,7 +1,8 @@
-// Sets of real minutes. A minute is numbered from the start of 1970 in UTC, so nothing here is
-// affected by the clocks changing.
+// Sets of whole numbers, which are usually real minutes, and are called that here. A minute is
+// numbered from the start of 1970 in UTC, so nothing here is affected by the clocks changing.
+// runs.stet also uses these types for dates, which are numbered by their positions in a Calendar.
 
-// The minutes from `start` up to, but not including, `end`.
+// The minutes or dates from `start` up to, but not including, `end`.
 pub data Span { start: Int, end: Int } where start < end
 
 pub fn Span.length(self) -> Int { @end - @start }
@@ -31,6 +32,7 @@ spec fn are_apart(spans: [Span], gap: Int) -> Bool {
   }
 }
 
+// A set of minutes or of dates.
 pub type Timeline { pub readonly spans: List<Span> = [] }
   claim are_apart(@spans, 1)
 

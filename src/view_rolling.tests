@@ -115,7 +115,7 @@ test "a breach of one window is broken for a minute" {
   screen = screen_after("n", one_minute_over())
   expect screen.contains("Breach 1 of 1") and screen.contains("13h01 of work")
   expect screen.contains("Broken for 1m: Tue 5 Jan 08:00 – 08:01")
-  expect row_named(screen, "Shifts").words().map(run => run.replace("▓", "")) == ["", ""]
+  expect row_named(screen, "Shifts").words().map(shift => shift.replace("▓", "")) == ["", ""]
   expect marks_of(listed_duties(screen)) == "▓▓"
 }
 
