@@ -110,8 +110,8 @@ pub fn RollingBreach.reach(self) -> Span {
   }
 }
 
-pub fn RollingBreach.is_caused_by(self, duty: Duty, on_call: OnCall) -> Bool {
-  claim result == contributes(duty, self, on_call)
+pub fn RollingBreach.blame(self, duty: Duty, on_call: OnCall) -> Blame? {
+  claim (result is not none) == contributes(duty, self, on_call)
 
   reach = @reach()
 
@@ -129,12 +129,7 @@ pub fn RollingBreach.is_caused_by(self, duty: Duty, on_call: OnCall) -> Bool {
   // The same minute settles it for rest.
   prove is_disturbed([duty], on_call, first)
     == (duty.span.has(first) and affects(duty, :rest, on_call))
-  duty.span.overlaps(reach) and affects(duty, @limit.measure, on_call)
-}
 
-pub fn RollingBreach.blame(self, duty: Duty, on_call: OnCall) -> Blame? {
-  claim (result is not none) == contributes(duty, self, on_call)
-
-  if not @is_caused_by(duty, on_call) { return none }
+  if not (duty.span.overlaps(reach) and affects(duty, @limit.measure, on_call)) { return none }
   if duty.span.overlaps(@cause) { :worst } else { :other }
 }

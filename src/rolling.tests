@@ -31,8 +31,8 @@ test "a call-out breaks a rest, and its halves don't add up" {
 
   [breach] = breaches(duties + [phone_call], daily_rest) else panic("there's one breach")
   expect breach.worst == Finding { window: hours(9, 33), minutes: 0, load: 24 * hour }
-  expect duties.map(each => breach.is_caused_by(each, :rest)) == [true, false, true]
-  expect breach.is_caused_by(phone_call, :rest)
+  expect duties.map(each => breach.blame(each, :rest)) == [Blame.worst, none, :worst]
+  expect breach.blame(phone_call, :rest) == :worst
 }
 
 test "a call-out that leaves a long enough half is no breach" {
@@ -64,5 +64,5 @@ test "a minute in the first or the last window is enough to be blamed, and touch
   inside = each(0, 1)
   touching = each(span(start - hour, start + inside), span(end - inside, end + hour))
   other = Duty { kind: :shift, span: touching, department: "Ward" }
-  expect breach.is_caused_by(other, :rest) == (inside == 1)
+  expect (breach.blame(other, :rest) is not none) == (inside == 1)
 }
