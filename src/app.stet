@@ -14,13 +14,16 @@ const after_midnight = 10 * hour
 
 pub type Dialog = closed | help | breaches(row: Size)
 
+// Her place among the breaches. `at` is the position of the one that she last jumped to. Esc only
+// takes away its highlight, so the next jump still goes on from it.
+data Place { at: Size, is_selected: Bool }
+
 pub type App {
   pub readonly audit: Frozen<Audit>,  // shared, since the app is copied for each key
   pub viewport: Viewport,
   pub dialog: Dialog = :closed,
-  pub readonly selected: Size? = none,  // the position of the breach that's highlighted
-  pub readonly first_chart: Size = 0,   // the one at the top, if they don't all fit
-  last_jump: Size? = none,              // the breach that it went to, which Esc doesn't clear
+  pub readonly first_chart: Size = 0,  // the one at the top, if they don't all fit
+  place: Place? = none,
 }
 
 pub fn App.new(take audit: Audit) -> App {
@@ -39,7 +42,7 @@ pub fn App.clocks(self) -> read Zone { @audit.agreement.zone }
 pub fn App.resize(edit self, columns: Columns) {
   if columns == @viewport.columns { return }
   @viewport.resize(columns)
-  if @selected is not none and @breach_at_cursor() is some(at) { @jump_to(at) }
+  if @selected() is not none and @breach_at_cursor() is some(at) { @jump_to(at) }
 }
 
 pub fn App.turn_charts(edit self) {
@@ -71,9 +74,17 @@ fn night_before(clocks: Zone, minute: Int) -> Span? {
   Span { start: clock.first_showing(clocks, wall - time - before_midnight), end: minute + 1 }
 }
 
-pub fn App.selected_breach(self) -> read Breach? { @audit.breaches[try @selected] }
+// Returns the position of the breach that's highlighted.
+pub fn App.selected(self) -> Size? {
+  place = try @place
+  if place.is_selected { place.at } else { none }
+}
 
-pub fn App.clear_selection(edit self) { @selected = none }
+pub fn App.selected_breach(self) -> read Breach? { @audit.breaches[try @selected()] }
+
+pub fn App.clear_selection(edit self) {
+  if edit @place is some(place) { place.is_selected = false }
+}
 
 spec fn App.shows_windows_of(self, breach: RollingBreach) -> Bool {
   every last in breach.lasts.start..breach.lasts.end {
@@ -84,7 +95,7 @@ spec fn App.shows_windows_of(self, breach: RollingBreach) -> Bool {
 // Whether the cursor is where a jump to this breach left it.
 spec fn App.is_at(self, at: Int) -> Bool {
   breach = @audit.breaches.get(at) else return false
-  @last_jump is some(last) and last == at and @viewport.cursor == breach.window().end - 1
+  @place is some(place) and place.at == at and @viewport.cursor == breach.window().end - 1
 }
 
 spec fn App.keeps_place(self, after: App) -> Bool {
@@ -98,7 +109,7 @@ spec fn App.keeps_place(self, after: App) -> Bool {
 spec fn App.is_showing(self, at: Int) -> Bool {
   breach = @audit.breaches.get(at) else return false
   is_rest_after = breach is :runs(owed) and owed.limit.rule is :rest_after(_, _)
-  @selected is some(selected)
+  @selected() is some(selected)
     and selected == at
     and @is_at(at)
     and @viewport.shows(breach.window())
@@ -117,8 +128,7 @@ pub fn App.jump_to(edit self, at: Size) {
   claim @is_showing(at) and identical(@audit, old @audit)
 
   breach = @audit.breaches[at]
-  @selected = at
-  @last_jump = at
+  @place = Place { at, is_selected: true }
   @viewport.frame(breach.window().hull(breach.reach()), breach.minute())
   limit = breach.limit()
   if limit.has_chart() {
@@ -128,7 +138,7 @@ pub fn App.jump_to(edit self, at: Size) {
 
 // Returns the position of the last jump's breach, unless she has moved the cursor away from it.
 fn App.breach_at_cursor(self) -> Size? {
-  at = try @last_jump
+  at = try @place?.at
   if @audit.breaches[at].minute() == @viewport.cursor { at } else { none }
 }
 
@@ -138,7 +148,7 @@ fn App.breach_at_cursor(self) -> Size? {
 spec fn App.has_jumped_by(self, step: Int, after: App) -> Bool {
   count = @audit.breaches.size
   identical(after.audit, @audit)
-    and (count == 0 or (after.selected is some(at) and after.is_showing(at)))
+    and (count == 0 or (after.selected() is some(at) and after.is_showing(at)))
     and every at in 0..count {
       if @is_at(at) { after.is_showing((at + step).floor_mod(count)) }
     }

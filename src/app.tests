@@ -12,7 +12,7 @@ test "every breach can be reached in either direction, with all of its window an
   for step in 0..=count {
     if is_forward { app.jump_to_next() } else { app.jump_to_previous() }
     at = (if is_forward { step } else { -1 - step }).floor_mod(count)
-    expect app.selected == at
+    expect app.selected() == at
 
     breach = app.audit.breaches[at]
     visible = app.viewport.visible()
@@ -29,7 +29,7 @@ test "once the cursor has moved, jumps go on from there" {
   app.viewport.move_cursor(12)  // to the middle of January
   is_forward = each(true, false)
   if is_forward { app.jump_to_next() } else { app.jump_to_previous() }
-  expect app.selected == if is_forward { 6 } else { 5 }
+  expect app.selected() == if is_forward { 6 } else { 5 }
 }
 
 test "a narrower terminal still shows the selected breach" {
@@ -44,7 +44,7 @@ test "with no breaches, a jump does nothing" {
   var app = App(audit_of([duty(:shift, 9, 17)], [:rolling(daily_rest)]))
   app.jump_to_next()
   app.jump_to_previous()
-  expect app.selected is none
+  expect app.selected() is none
 }
 
 test "a duty that its offset puts before the year 0 is still on the timeline" {
@@ -59,7 +59,7 @@ test "a breach in the cursor's column isn't jumped over, in either direction" {
   here = app.viewport.cursor_span()
   expect app.audit.breaches.count(breach => here.has(breach.minute())) == 1
   if each(true, false) { app.jump_to_next() } else { app.jump_to_previous() }
-  expect app.selected == 0
+  expect app.selected() == 0
 }
 
 test "the cursor can reach the last minute of the last duty" {

@@ -12,7 +12,7 @@ import ./timeline { Span }
 
 pub fn show(app: App, columns: Size, rows: Size) {
   ui.column(height: :fixed(rows), () => {
-    if app.selected is some(at) { show_breach(app, at, columns) } else { show_cursor(app) }
+    if app.selected() is some(at) { show_breach(app, at, columns) } else { show_cursor(app) }
   })
 }
 

@@ -96,7 +96,7 @@ pub fn Cell.eighths(self) -> Int? {
 pub fn expect_shading(row: Row, app: App) {
   for column, cell in row.cells {
     span = app.viewport.span_of(column)
-    window = app.selected.map(at => app.audit.breaches[at].window())
+    window = app.selected().map(at => app.audit.breaches[at].window())
     expect cell.style.background
       == if span.start <= app.viewport.cursor < span.end {
         :numbered(240)

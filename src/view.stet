@@ -80,7 +80,7 @@ fn handle_keys(edit app: App) {
   if is_typed('n') { app.jump_to_next() }
   if is_typed('p') { app.jump_to_previous() }
   if ui.is_pressed(:escape) { app.clear_selection() }
-  if is_typed('b') { app.dialog = :breaches(app.selected else 0) }
+  if is_typed('b') { app.dialog = :breaches(app.selected() else 0) }
   if is_typed('?') { app.dialog = :help }
   if is_typed('c') { app.turn_charts() }
   if is_typed('q') { ui.quit() }

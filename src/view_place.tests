@@ -79,5 +79,5 @@ test "no zooms, Esc or resizing move the cursor from a breach, or change its nei
   }
 
   viewer.press(if is_forward { "n" } else { "p" })
-  expect viewer.app.selected == (if is_forward { at + 1 } else { at - 1 }).floor_mod(count)
+  expect viewer.app.selected() == (if is_forward { at + 1 } else { at - 1 }).floor_mod(count)
 }
