@@ -1,6 +1,5 @@
 // All of the worker's duties, checked together against all of her limits.
 import ./agreement { Agreement, Limit }
-import ./blame { Blame }
 import ./checks { Breach, Check, check_limit }
 import ./schedule { Duty, Kind }
 import ./timeline { Span, Timeline, covers, has_gap_of, is_whole_gap }
@@ -135,8 +134,18 @@ pub fn Audit.contributors(self, breach: Breach) -> List<Duty> {
   @duties.filter(duty => breach.blame(duty, @agreement.on_call) is not none)
 }
 
-pub fn Audit.blamed(self, breach: Breach, blame: Blame) -> List<Duty> {
-  @duties.filter(duty => breach.blame(duty, @agreement.on_call) == blame)
+// Returns the duties that are blamed for the breach's own window, and then its other contributors.
+pub fn Audit.blamed(self, breach: Breach) -> (List<Duty>, List<Duty>) {
+  var worst = List<Duty>(), others = List<Duty>()
+  for duty in @duties {
+    blame = breach.blame(duty, @agreement.on_call) else continue
+    match blame {
+      :worst => worst.push(duty)
+      :other => others.push(duty)
+    }
+  }
+
+  (worst, others)
 }
 
 // Returns each break from one disturbance to the next, so that no length that's shown is only a

@@ -68,7 +68,7 @@ test "breaches are found when a check by hand finds them" (
   for breach in audit.breaches {
     expect audit_of(audit.contributors(breach), [limit], on_call).breaches.has(breach)
     found = rolling_breach(breach)
-    alone = audit_of(audit.blamed(breach, :worst), [limit], on_call)
+    alone = audit_of(audit.blamed(breach).0, [limit], on_call)
     expect rolling_check(alone.checks[0]).worst_in(found.lasts) == found.worst
   }
 }
