@@ -4,6 +4,7 @@ import zone { Zone }
 import ./clock { TimeOfDay }
 import ./lengths { day }
 import ./problem { Problem }
+import ./time_parser
 
 pub table OnCall | is_work: Bool | breaks_rest: Bool | wording: Str {
   work           | true          | true              | "counts as work"
@@ -206,7 +207,7 @@ fn parse_kind(name: Str, work: Str, from: Str, until: Str) -> DateKind {
 }
 
 fn parse_time(text: Str) -> TimeOfDay {
-  clock.parse_time_of_day(text)
+  time_parser.parse_time_of_day(text)
     else fail Problem { message: "`{text}` isn't a time from 00:00 to 23:59, such as 06:00" }
 }
 

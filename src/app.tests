@@ -3,6 +3,7 @@ import ./lengths { day }
 import ./samples { audit_of, clock_changes, daily_rest, duty, london, rolling_limit, span }
 import ./scenes { Rota }
 import ./schedule { Duty }
+import ./time_parser
 
 test "every breach can be reached in either direction, with all of its window and duties in sight" {
   var app = App(example.year())
@@ -128,16 +129,16 @@ test "a breach is shown with its night, at any time of day and whatever the cloc
 
 test "away from a breach, midday still goes to the night around the nearest midnight" {
   (time, midnight) = each(("11:59", "2027-02-02 00:00"), ("12:00", "2027-02-03 00:00"))
-  minute = clock.parse("2027-02-02 {time}", london())
+  minute = time_parser.parse("2027-02-02 {time}", london())
   var app = app_with_breach_at(minute + 1, london())
   app.jump_to(0)
   app.viewport.move_cursor(-1)
   app.show_night()
-  expect app.viewport.cursor == clock.parse(midnight, london())
+  expect app.viewport.cursor == time_parser.parse(midnight, london())
 }
 
 test "a breach after the year 9999 has its own night" {
-  minute = clock.parse("9999-12-31 00:00", london()) + 10 * day + each(3, 12, 20) * hour
+  minute = time_parser.parse("9999-12-31 00:00", london()) + 10 * day + each(3, 12, 20) * hour
   var app = app_with_breach_at(minute, london())
   app.jump_to(0)
   app.show_night()

@@ -2,6 +2,7 @@
 import zone { Zone }
 import ./clock
 import ./lengths { day, hour }
+import ./time_format
 import ./timeline { Span }
 import ./viewport { Viewport }
 
@@ -38,9 +39,9 @@ fn label_at(clocks: Zone, step: Step, minute: Int) -> Text {
       if start == 0 { return label_at(clocks, :days, minute) }
       "{(start / hour).zero_pad(2)}:{(start % hour).zero_pad(2)}"
     }
-    :days => clock.format(clocks, "%a %-d", minute)
+    :days => time_format.format(clocks, "%a %-d", minute)
     :weeks => zone.format("%-d %b", wall.date.monday().start_of_day())
-    :months => clock.format(clocks, if wall.date.month == 1 { "%Y" } else { "%b" }, minute)
+    :months => time_format.format(clocks, if wall.date.month == 1 { "%Y" } else { "%b" }, minute)
     :years => "{wall.date.year}"
   }
 }

@@ -1,7 +1,8 @@
 import ./samples { london }
+import ./time_parser
 
 fn labels(start: Str, end: Str) -> Text {
-  bounds = Span { start: clock.parse(start, london()), end: clock.parse(end, london()) }
+  bounds = Span { start: time_parser.parse(start, london()), end: time_parser.parse(end, london()) }
   ticks(Viewport(bounds, 60), london()).map(tick => tick.label).join("|")
 }
 

@@ -2,6 +2,8 @@ import tzdata
 import ./clock { TimeOfDay }
 import ./lengths { hour }
 import ./samples { clock_changes, london, span, zone_named }
+import ./time_format
+import ./time_parser
 
 fn kind_between(from: TimeOfDay, until: TimeOfDay) -> DateKind {
   DateKind { name: "nights", work: 1, from, until }
@@ -9,10 +11,10 @@ fn kind_between(from: TimeOfDay, until: TimeOfDay) -> DateKind {
 
 // Returns the periods that start in the 48 hours from this time.
 fn periods_from(start: Str, kind: DateKind, clocks: Zone = london()) -> List<Text> {
-  from = clock.parse(start, clocks)
+  from = time_parser.parse(start, clocks)
   range = span(from, from + 2 * day)
   Calendar(clocks, kind, range).periods.filter(period => range.has(period.start)).map(period => {
-    "{clock.format(clocks, "%-d %R %Z", period.start)} + {period.end - period.start}"
+    "{time_format.format(clocks, "%-d %R %Z", period.start)} + {period.end - period.start}"
   })
 }
 
@@ -63,7 +65,7 @@ test "there are periods in the first and the last years that can be written, in 
   for name in tzdata.names() {
     clocks = zone_named(name)
     for text in ["0000-01-01 00:00Z", "9999-12-31 23:59Z"] {
-      minute = clock.parse(text, clocks)
+      minute = time_parser.parse(text, clocks)
       periods = Calendar(clocks, kind_between(day - 1, day - 1), span(minute, minute + 1)).periods
       expect periods.all(period => period.end - period.start == day)
     }

@@ -4,10 +4,10 @@ import extra/tui { Run, Style }
 import ./app { App }
 import ./blame { Blame }
 import ./checks { Breach }
-import ./clock
 import ./lengths { in_hours }
 import ./plot
 import ./schedule { Duty }
+import ./time_format { format_span }
 import ./timeline { Span }
 
 const title_indent = 3
@@ -107,7 +107,7 @@ fn heading_of(app: App, at: Size, account: Account, columns: Size) -> Heading {
 
   // A span that doesn't fit after its label gets a line of its own, which is always wide enough.
   for (label, span) in spans {
-    when = clock.format_span(app.clocks(), span)
+    when = format_span(app.clocks(), span)
     line = "{label}: {when}"
     parts: List<Text> = if tui.display_width(line) <= columns { [line] } else { ["{label}:", when] }
     for part in parts { heading.lines.push((part, Style { bold: true })) }
@@ -133,14 +133,12 @@ pub fn departments(duties: [Duty]) -> Text {
 
 fn show_cursor(app: App) {
   here = app.viewport.cursor_span()
-  title(clock.format_span(app.clocks(), here), Style { bold: true })
+  title(format_span(app.clocks(), here), Style { bold: true })
   duties = app.audit.duties_in(here)
   if not duties.is_empty() {
     ui.scroll_list("at {here.start}", duties.size, row => show_duty(app, duties[row]))
   } else if app.audit.breaks().first_where(gap => gap.overlaps(here)) is some(rest) {
-    ui.label(
-      "No duties. Rest of {in_hours(rest.length())}: {clock.format_span(app.clocks(), rest)}"
-    )
+    ui.label("No duties. Rest of {in_hours(rest.length())}: {format_span(app.clocks(), rest)}")
   } else {
     ui.label("No duties.")
   }
@@ -155,7 +153,7 @@ fn title(text: Str, style: Style) {
 
 fn show_duty(app: App, duty: Duty, blame: Blame? = none, counted_in: Span? = none) {
   length = length_of(duty.span, counted_in)
-  when = clock.format_span(app.clocks(), duty.span)
+  when = format_span(app.clocks(), duty.span)
   parts: List<Run> = [
     Run { text: blame.map(each => plot.mark(each)) else "", style: plot.highlight },
     Run { text: " {duty.kind.wording.pad_end(8)} {length.pad_start(5)}  {when.pad_end(35)}  " },

@@ -13,7 +13,7 @@ fn panel(app: App) -> List<Text> {
 }
 
 fn line_for(duty: Duty, length: Str) -> Text {
-  "{duty.kind.wording} {length} {clock.format_span(london(), duty.span)} {duty.department}"
+  "{duty.kind.wording} {length} {format_span(london(), duty.span)} {duty.department}"
 }
 
 fn count_of(duties: [Duty], one: Str, many: Str) -> Text {
@@ -36,7 +36,7 @@ test "a breach's panel gives its window, its hours and each duty behind it" (sce
 
     (found, window) = (in_hours(breach.worst.minutes), breach.worst.window)
     margin = in_hours((breach.worst.minutes - breach.limit.amount).abs())
-    when = clock.format_span(london(), window)
+    when = format_span(london(), window)
     duties = app.audit.contributors(listed)
     if breach.limit.measure is :work {
       worst = duties.filter(each => shared_minutes(each.span, window) > 0)
@@ -74,7 +74,7 @@ test "a run's panel gives its limit, its finding and each duty behind it, and no
     worst = audit.duties.filter(each => breach.blame(each, rota.on_call) == :worst)
     others = audit.duties.filter(each => breach.blame(each, rota.on_call) == :other)
     who = count_of(worst, "duty", "duties")
-    when = clock.format_span(london(), breach.window)
+    when = format_span(london(), breach.window)
     title = "Breach {at + 1} of {audit.breaches.size}"
     heading: List<Text> = match breach.limit.rule {
       :in_a_row(most) => [
@@ -115,7 +115,7 @@ test "a breach is broken from the end of its first window to the end of the next
     while is_broken_at(app, breach.limit, until) { until += 1 }
 
     app.jump_to(at)
-    when = clock.format_span(london(), samples.span(from, until))
+    when = format_span(london(), samples.span(from, until))
     expect panel(app)[2] == "Broken for {in_hours(until - from)}: {when}"
   }
 }
@@ -129,7 +129,7 @@ test "the cursor's panel lists each duty in its column, or else the break that i
     app.viewport.move_cursor(scene.steps)
     here = app.viewport.cursor_span()
     lines = panel(app)
-    expect lines[0] == clock.format_span(london(), here)
+    expect lines[0] == format_span(london(), here)
 
     duties = app.audit.duties.filter(each => shared_minutes(each.span, here) > 0)
     gaps = app.audit.breaks()
@@ -137,7 +137,7 @@ test "the cursor's panel lists each duty in its column, or else the break that i
       == if not duties.is_empty() {
         duties.map(each => line_for(each, in_hours(each.span.length())))
       } else if gaps.first_where(gap => gap.has(here.start)) is some(gap) {
-        ["No duties. Rest of {in_hours(gap.length())}: {clock.format_span(london(), gap)}"]
+        ["No duties. Rest of {in_hours(gap.length())}: {format_span(london(), gap)}"]
       } else {
         ["No duties."]
       }

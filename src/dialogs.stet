@@ -3,10 +3,10 @@ import extra/term_ui as ui
 import extra/tui
 import ./agreement { Limit }
 import ./app { App }
-import ./clock
 import ./details
 import ./lengths
 import ./plot
+import ./time_format
 
 const help_text = """
   ← → h l   move the cursor     [ ]    turn the page
@@ -110,7 +110,7 @@ fn breach_list(edit app: App, row: Size) {
 fn breach_cell(app: App, at: Size, column: Size) -> Text {
   breach = app.audit.breaches[at]
   match column {
-    0 => clock.format(app.clocks(), "%-d %b %Y %R", breach.window().end)
+    0 => time_format.format(app.clocks(), "%-d %b %Y %R", breach.window().end)
     1 => scope(breach.limit())
     2 => details.outcome(breach)
     else => details.departments(app.audit.contributors(breach))

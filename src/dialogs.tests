@@ -18,7 +18,7 @@ test "each row of the list is its own breach, and Enter shows that one" {
     .map(line => line.words().list().join(" "))
   expect rows.size == audit.breaches.size
   for at, breach in audit.breaches {
-    end = clock.format(london(), "%-d %b %Y %R", breach.window().end)
+    end = time_format.format(london(), "%-d %b %Y %R", breach.window().end)
     window = lengths.in_natural_units(rolling_breach(breach).limit.window)
     who = details.departments(audit.contributors(breach))
     expect rows[at].contains("{end} {window} {details.outcome(breach)} {who}")

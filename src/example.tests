@@ -5,6 +5,7 @@ import ./clock { TimeOfDay }
 import ./lengths { day, hour }
 import ./samples { rolling_breach, span }
 import ./schedule { Duty }
+import ./time_format
 
 const files = embed "../example/"
 
@@ -48,7 +49,7 @@ pub fn long_days_line() -> Text {
 fn summary(audit: Audit) -> List<Text> {
   audit.breaches.map(each => {
     breach = rolling_breach(each)
-    end = clock.format(audit.agreement.zone, "%F %R", breach.worst.window.end)
+    end = time_format.format(audit.agreement.zone, "%F %R", breach.worst.window.end)
     window = lengths.in_natural_units(breach.limit.window)
     "{lengths.in_hours(breach.worst.minutes)} of {breach.limit.measure.name} in {window} to {end}"
   })

@@ -4,10 +4,10 @@ import zone { Zone }
 import ./agreement { Agreement, DateKind, Limit, Measure, OnCall, RollingLimit, RunLimit }
 import ./audit { Audit }
 import ./checks { Breach, Check }
-import ./clock
 import ./lengths { hour }
 import ./rolling { RollingBreach, RollingCheck }
 import ./schedule { Duty, Kind }
+import ./time_parser
 import ./timeline { Span }
 
 pub fn span(start: Int, end: Int) -> Span { Span { start, end } }
@@ -98,7 +98,9 @@ const change_dates = [
 
 // Returns zones, each with a midnight in UTC that's within a day of a change of its clocks.
 pub fn clock_changes() -> List<(Zone, Int)> {
-  change_dates.map(((name, date)) => (zone_named(name), clock.parse("{date} 00:00Z", london())))
+  change_dates.map(
+    ((name, date)) => (zone_named(name), time_parser.parse("{date} 00:00Z", london()))
+  )
 }
 
 pub fn hours(start: Int, end: Int) -> Span { span(start * hour, end * hour) }

@@ -1,8 +1,8 @@
 // Duties, and the CSV files that list them.
 import csv
 import zone { Zone }
-import ./clock
 import ./problem { Problem }
+import ./time_parser
 import ./timeline { Span }
 
 pub table Kind | wording: Str {
@@ -101,14 +101,14 @@ fn parse_duty(reader: csv.Reader, end_dates: [Text], usual_department: Str, cloc
     else fail Problem { message: "`{word}` has to be shift, on-call or call-out" }
   end = cell(reader, "end")
   has_end_date = end_dates.any(column => not cell(reader, column).is_blank())
-  if has_end_date and clock.parse_time_alone(end) is not none {
+  if has_end_date and time_parser.parse_time_alone(end) is not none {
     fail Problem {
       message: "an end's date isn't read from a column of its own: "
         + "write the full end, with its date, under `end`",
     }
   }
 
-  span = clock.parse_span(cell(reader, "start"), end, clocks)
+  span = time_parser.parse_span(cell(reader, "start"), end, clocks)
   named = cell(reader, "department")
   department = if named.is_empty() { usual_department } else { named }
   Duty { kind, span, department, note: cell(reader, "note") }

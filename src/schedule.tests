@@ -1,4 +1,5 @@
 import ./samples { london }
+import ./time_format { format_span }
 
 pub const header = "kind,start,end\n"
 
@@ -35,14 +36,14 @@ test "columns are found by name, as a spreadsheet saves them" {
 test "a night is an hour longer when the clocks go back, and shorter when they go forward" {
   autumn = only_span("2026-10-24 20:00", "2026-10-25 08:00")
   expect autumn.length() == 13 * 60
-  expect clock.format_span(london(), autumn) == "Sat 24 Oct 20:00 BST – Sun 25 Oct 08:00 GMT"
+  expect format_span(london(), autumn) == "Sat 24 Oct 20:00 BST – Sun 25 Oct 08:00 GMT"
   expect only_span("2027-03-27 20:00", "2027-03-28 08:00").length() == 11 * 60
 }
 
 test "an offset says which of two times is meant" {
   span = only_span("2026-10-25 01:45+01:00", "2026-10-25 01:15+00:00")
   expect span.length() == 30
-  expect clock.format_span(london(), span) == "Sun 25 Oct 01:45 BST – 01:15 GMT"
+  expect format_span(london(), span) == "Sun 25 Oct 01:45 BST – 01:15 GMT"
 }
 
 test "a row that can't be read is refused by its line, and not guessed at" {

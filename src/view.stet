@@ -3,12 +3,12 @@ import extra/term_ui as ui
 import extra/tui { Style }
 import ./app { App }
 import ./charts
-import ./clock
 import ./details
 import ./dialogs
 import ./lanes
 import ./lengths { day, week }
 import ./plot
+import ./time_format
 
 const least_columns = 60
 const least_rows = 18
@@ -52,7 +52,7 @@ pub fn show(edit app: App) {
 fn header(app: App, columns: Size, hidden_charts: Int) {
   ui.row(gap: 2, () => {
     if columns >= room_for_title { ui.label("Rest Between Shifts", style: Style { bold: true }) }
-    ui.label(clock.format(app.clocks(), "%a %-d %b %Y %R %Z", app.viewport.cursor))
+    ui.label(time_format.format(app.clocks(), "%a %-d %b %Y %R %Z", app.viewport.cursor))
     ui.spacer()
     if hidden_charts > 0 {
       ui.label("c: {hidden_charts.with_noun("more chart", "more charts")}", style: plot.faint)

@@ -1,6 +1,5 @@
 // Limits on runs, from the text of her files to what the screen says.
 import ./audit { Audit }
-import ./clock
 import ./details
 import ./example { night_lines, year_with_runs }
 import ./plot
@@ -8,6 +7,7 @@ import ./samples { audit_from, audit_of_rows, london, nights }
 import ./screens {
   Viewer, has_no_breach, listed_duties, marks_of, only_run_breach, row_named, screen_after,
 }
+import ./time_parser
 
 const march_night = "shift,2027-03-26 20:00,2027-03-27 08:30,ED\n"
 
@@ -195,7 +195,7 @@ test "one stretch of work is two runs if the clocks skip a period, but not if th
 test "the chart reads 1 to 5 over five nights, and only the last crosses the line" {
   var viewer = Viewer(five_nights())
   for date in 2..=6 {
-    two_in_the_morning = clock.parse("2027-02-0{date} 02:00", london())
+    two_in_the_morning = time_parser.parse("2027-02-0{date} 02:00", london())
     viewer.app.viewport.frame(viewer.app.audit.extent, two_in_the_morning)
     viewer.draw()
     screen = viewer.screen

@@ -1,7 +1,6 @@
 // What has to stay in sight, however small the terminal is.
 import ./agreement { Measure }
 import ./audit { Audit }
-import ./clock
 import ./details
 import ./example { night_lines }
 import ./lengths { day }
@@ -10,6 +9,8 @@ import ./samples {
 }
 import ./schedule { Duty }
 import ./screens { Spare, listed_duties, screen_after }
+import ./time_format { format_span }
+import ./time_parser
 
 // From a minute to 50 years, so that a span may need its years, its offsets or both.
 data AnyLength { count: u16, unit: u8 }
@@ -57,7 +58,7 @@ test "at any size, a breach's hours and times are all there, with a duty in sigh
   window = amount.minutes() + slack.minutes()
   limit = rolling_limit(measure, amount.minutes(), window)
 
-  start = clock.parse("2026-10-24 20:00", clocks)
+  start = time_parser.parse("2026-10-24 20:00", clocks)
   length = max(amount.minutes(), slack.minutes()) + extra.minutes()
   shift = Duty { kind: :shift, span: span(start, start + length), department: "Ward" }
   audit = audit_of([shift], [limit], clocks: clocks)
@@ -67,13 +68,13 @@ test "at any size, a breach's hours and times are all there, with a duty in sigh
   for size in [(60, 18), (60 + spare.0, 18), (60 + spare.0, 18 + spare.1)] {
     screen = screen_after("n", audit, size).words().list().join(" ")
     expect screen.contains(
-      "{details.outcome(breach)}: {clock.format_span(clocks, breach.window())} "
-        + "Broken for {lengths.in_hours(broken.length())}: {clock.format_span(clocks, broken)} "
+      "{details.outcome(breach)}: {format_span(clocks, breach.window())} "
+        + "Broken for {lengths.in_hours(broken.length())}: {format_span(clocks, broken)} "
     )
     expect screen.contains(" shift ")
     expect screen.contains(if measure is :work { "1 duty in Ward" } else { "between full rests" })
 
-    end = clock.format(clocks, "%-d %b %Y %R", breach.window().end)
+    end = time_format.format(clocks, "%-d %b %Y %R", breach.window().end)
     listed = screen_after("b", audit, size).words().list().join(" ")
     expect listed.contains("{end} {lengths.in_natural_units(window)} ")
   }
@@ -91,7 +92,7 @@ test "at any size, a run's limit, finding and window are all there, with a duty 
   agreed = agreement.parse(agreement_text("{definition}\n{limits.join("\n")}", clocks: zone))
 
   // One shift makes a run of up to three years, and a call-out comes just before her rest is over.
-  start = clock.parse("2026-10-24 20:00", agreed.zone)
+  start = time_parser.parse("2026-10-24 20:00", agreed.zone)
   end = start + 2 * day + length.minutes() % (1000 * day)
   call_out = span(end + rest.minutes(), end + rest.minutes() + 1)
   duties = [
@@ -108,7 +109,7 @@ test "at any size, a run's limit, finding and window are all there, with a duty 
   for size in [(60, 18), (60 + spare.0, 18), (60 + spare.0, 18 + spare.1)] {
     for at, breach in audit.breaches {
       screen = screen_after("n".repeat(at + 1), audit, size).words().list().join(" ")
-      when = clock.format_span(agreed.zone, breach.window())
+      when = format_span(agreed.zone, breach.window())
       expect screen.contains(limits[at])
         and screen.contains("{details.outcome(breach)}: {when} {who}")
       expect screen.contains(["▓ shift ", "▓ call-out "][at])
