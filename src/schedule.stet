@@ -2,7 +2,7 @@
 import csv
 import zone { Zone }
 import ./problem { Problem }
-import ./time_parser
+import ./time_parser { End }
 import ./timeline { Span }
 
 pub table Kind | wording: Str {
@@ -99,9 +99,9 @@ fn parse_duty(reader: csv.Reader, end_dates: [Text], usual_department: Str, cloc
   word = cell(reader, "kind")
   kind = Kind.all.first_where(each => word.equals_no_case_ascii(each.wording))
     else fail Problem { message: "`{word}` has to be shift, on-call or call-out" }
-  end = cell(reader, "end")
+  end = End(cell(reader, "end"))
   has_end_date = end_dates.any(column => not cell(reader, column).is_blank())
-  if has_end_date and time_parser.parse_time_alone(end) is not none {
+  if has_end_date and end.is_time_alone() {
     fail Problem {
       message: "an end's date isn't read from a column of its own: "
         + "write the full end, with its date, under `end`",

@@ -7,7 +7,8 @@ import ./timeline { Span }
 
 const full_form = "a date and time, such as 2026-10-25 08:00"
 
-// Reads HH:MM, from 00:00 to 23:59.
+// Reads HH:MM, from 00:00 to 23:59. An agreement's periods are read this way, and one that started
+// at 24:00 wouldn't start on its own date.
 pub fn parse_time_of_day(text: Str) -> TimeOfDay? {
   if text.cut(':') is (left, some(right))
       and left.size == 2
@@ -22,35 +23,48 @@ pub fn parse_time_of_day(text: Str) -> TimeOfDay? {
   none
 }
 
-// Reads an end that has no date.
-pub fn parse_time_alone(text: Str) -> TimeOfDay? {
+// Reads an end that has no date. A rota often writes midnight as 24:00, and here that can only mean
+// what 00:00 does: the next midnight after the start.
+fn parse_time_alone(text: Str) -> TimeOfDay? {
   parse_time_of_day(if text == "24:00" { "00:00" } else { text })
 }
 
-// Reads a time such as 2026-10-25 08:00, or 2026-10-25 01:30+01:00 with its offset from UTC.
-pub fn parse(text: Str, clocks: Zone) -> Int {
-  parsed = parse_date_and_time(text) else fail Problem { message: "`{text}` isn't {full_form}" }
-  real_minute(text, parsed, clocks)
+// A duty's end, as it's written. One that's unreadable isn't refused until the start has been read,
+// so that she's told of a mistake there first.
+pub type End { text: Str, form: EndForm }
+type EndForm = full(zone.ParsedTime) | time_alone(TimeOfDay) | unreadable
+
+pub fn End.new(text: Str) -> End {
+  if parse_date_and_time(text) is some(parsed) { return End { text, form: :full(parsed) } }
+  if parse_time_alone(text) is some(until) { return End { text, form: :time_alone(until) } }
+  End { text, form: :unreadable }
 }
 
-// Reads a duty's start and its end, which may be a time alone, such as 08:30.
-pub fn parse_span(start_text: Str, end_text: Str, clocks: Zone) -> Span {
-  start = parse(start_text, clocks)
-  end = if parse_date_and_time(end_text) is some(parsed) {
-    real_minute(end_text, parsed, clocks)
-  } else {
-    until = parse_time_alone(end_text)
-      else fail Problem { message: "`{end_text}` isn't {full_form}, or a time, such as 08:00" }
+pub fn End.is_time_alone(self) -> Bool { @form is :time_alone(_) }
 
-    // She might mean the end by her own clocks, or by the start's.
-    if parse_date_and_time(start_text)?.offset is some(offset)
-        and offset != clocks.offset_at(moment(start)).seconds {
-      fail Problem {
-        message: "{start_text} isn't by your clocks, so write the full end, with its date",
+// Reads a duty's start, such as 2026-10-25 08:00, or 2026-10-25 01:30+01:00 with its offset from
+// UTC. Its end may be written in the same way, or as a time alone, such as 08:30.
+pub fn parse_span(start_text: Str, written_end: End, clocks: Zone) -> Span {
+  parsed_start = parse_date_and_time(start_text)
+    else fail Problem { message: "`{start_text}` isn't {full_form}" }
+  start = real_minute(start_text, parsed_start, clocks)
+
+  end_text = written_end.text
+  end = match written_end.form {
+    :full(parsed) => real_minute(end_text, parsed, clocks)
+    :time_alone(until) => {
+      // She might mean the end by her own clocks, or by the start's.
+      if parsed_start.offset is some(offset) and offset != clocks.offset_at(moment(start)).seconds {
+        fail Problem {
+          message: "{start_text} isn't by your clocks, so write the full end, with its date",
+        }
       }
-    }
 
-    whole_minute(end_text, next_showing(end_text, until, start, clocks))
+      whole_minute(end_text, next_showing(end_text, until, start, clocks))
+    }
+    :unreadable => fail Problem {
+      message: "`{end_text}` isn't {full_form}, or a time, such as 08:00",
+    }
   }
 
   if end <= start {

@@ -17,6 +17,12 @@ const changes = [
   Change { zone: "Australia/Lord_Howe", utc: "2026-10-03T15:30:00Z", before: 630, after: 660 },
 ]
 
+// Reads one time with its date, by the two steps that read a duty's start or its full end.
+pub fn parse(text: Str, clocks: Zone) -> Int {
+  parsed = parse_date_and_time(text) else fail Problem { message: "`{text}` isn't {full_form}" }
+  real_minute(text, parsed, clocks)
+}
+
 fn written(wall: Int) -> Text {
   time.format(Moment.from_seconds(wall * 60))[..16].replace("T", " ")
 }
@@ -116,7 +122,7 @@ fn watched_ends(clocks: Zone, start: Int) -> Map<Int, Int?> {
 }
 
 fn span_of(start: Str, end: Str, clocks: Zone) -> Span? {
-  parse_span(start, end, clocks) catch _ { none }
+  parse_span(start, End(end), clocks) catch _ { none }
 }
 
 test "every time alone ends a duty when a watcher of the clocks would, as its full end does" {
@@ -138,7 +144,7 @@ test "every time alone ends a duty when a watcher of the clocks would, as its fu
         found = span_of(from, written(until)[11..], clocks)
         expect found == if is_readable { end.map(at => Span { start, end: at }) } else { none }
         if found is some(span) {
-          expect parse_span(from, format(clocks, "%F %R%:z", span.end), clocks) == span
+          expect parse_span(from, End(format(clocks, "%F %R%:z", span.end)), clocks) == span
         }
       }
     }

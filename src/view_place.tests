@@ -2,10 +2,10 @@
 import ./audit { Audit }
 import ./lengths { day }
 import ./plot
-import ./samples { audit_of_rows, london, one_breach_of_each_kind }
+import ./samples { audit_of_rows, one_breach_of_each_kind }
 import ./scenes { Rota }
+import ./schedule { only_span }
 import ./screens { Spare, Viewer, escape, screen_after }
-import ./time_parser
 
 // Two nights, each of which breaks two limits.
 fn two_long_nights(end: Str) -> Audit {
@@ -33,7 +33,7 @@ test "a breach that ends around midday is shown with the night before it" {
   viewer.press("nd")
   expect viewer.screen.contains("Tue 2 Feb 2027 12:59 GMT")
 
-  night = time_parser.parse_span("2027-02-01 15:00", "13:00", london())
+  night = only_span("2027-02-01 15:00", "13:00")
   visible = viewer.app.viewport.visible()
   expect visible.hull(night) == visible and visible.length() < 2 * day
 }
