@@ -83,9 +83,14 @@ type Draft {
 // A name may be defined after the line that uses it.
 type DraftLimit = whole(Limit) | named(name: Text, rule: RunRule, line: Int)
 
+// Makes each line that has a number end in LF. A CR by itself ends one too, or a comment would
+// swallow the limit after it. It takes bytes, so that main can give a line that isn't UTF-8 the
+// number that any other mistake there would have.
+pub fn with_lf_endings(bytes: [u8]) -> List<u8> { bytes.replace("\r\n", "\n").replace("\r", "\n") }
+
 pub fn parse(text: Str) -> Agreement {
-  // A CR by itself ends a line too, or a comment would swallow the limit after it.
-  plain = text.trim_prefix("\u{feff}").replace("\r\n", "\n").replace("\r", "\n")
+  plain = with_lf_endings(text.trim_prefix("\u{feff}")).into_text()
+    else panic("a line break is never inside a character")
   var draft = Draft {}
   for index, line in plain.lines() {
     for part in split_at_soft_breaks(line) {

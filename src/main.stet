@@ -31,7 +31,7 @@ const time_to_stop = 5s
 
 fn as_text(bytes: [u8]) -> Str {
   if bytes.utf8() is some(text) { return text }
-  plain = bytes.replace("\r\n", "\n").replace("\r", "\n")
+  plain = agreement.with_lf_endings(bytes)
   index = plain.split('\n').list().find_where(line => line.utf8() is none)
     else panic("a line break is never inside a character")
   fail Problem { line: index + 1, message: "this line isn't UTF-8 text" }
