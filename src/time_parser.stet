@@ -42,19 +42,15 @@ pub fn End.new(text: Str) -> End {
 
 pub fn End.is_time_alone(self) -> Bool { @form is :time_alone(_) }
 
-// Reads a duty's start, such as 2026-10-25 08:00, or 2026-10-25 01:30+01:00 with its offset from
-// UTC. Its end may be written in the same way, or as a time alone, such as 08:30.
+// Reads a duty's start and its end, which may be a time alone, such as 08:30.
 pub fn parse_span(start_text: Str, written_end: End, clocks: Zone) -> Span {
-  parsed_start = parse_date_and_time(start_text)
-    else fail Problem { message: "`{start_text}` isn't {full_form}" }
-  start = real_minute(start_text, parsed_start, clocks)
-
+  (start, start_offset) = parse_start(start_text, clocks)
   end_text = written_end.text
   end = match written_end.form {
     :full(parsed) => real_minute(end_text, parsed, clocks)
     :time_alone(until) => {
       // She might mean the end by her own clocks, or by the start's.
-      if parsed_start.offset is some(offset) and offset != clocks.offset_at(moment(start)).seconds {
+      if start_offset is some(offset) and offset != clocks.offset_at(moment(start)).seconds {
         fail Problem {
           message: "{start_text} isn't by your clocks, so write the full end, with its date",
         }
@@ -72,6 +68,13 @@ pub fn parse_span(start_text: Str, written_end: End, clocks: Zone) -> Span {
   }
 
   Span { start, end }
+}
+
+// Reads a time such as 2026-10-25 08:00, or 2026-10-25 01:30+01:00 with its offset from UTC.
+// Returns its real minute, and the seconds of any offset that it's written with.
+fn parse_start(text: Str, clocks: Zone) -> (Int, Int?) {
+  parsed = parse_date_and_time(text) else fail Problem { message: "`{text}` isn't {full_form}" }
+  (real_minute(text, parsed, clocks), parsed.offset)
 }
 
 fn parse_date_and_time(text: Str) -> zone.ParsedTime? {

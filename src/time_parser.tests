@@ -17,11 +17,7 @@ const changes = [
   Change { zone: "Australia/Lord_Howe", utc: "2026-10-03T15:30:00Z", before: 630, after: 660 },
 ]
 
-// Reads one time with its date, by the two steps that read a duty's start or its full end.
-pub fn parse(text: Str, clocks: Zone) -> Int {
-  parsed = parse_date_and_time(text) else fail Problem { message: "`{text}` isn't {full_form}" }
-  real_minute(text, parsed, clocks)
-}
+pub fn parse(text: Str, clocks: Zone) -> Int { parse_start(text, clocks).0 }
 
 fn written(wall: Int) -> Text {
   time.format(Moment.from_seconds(wall * 60))[..16].replace("T", " ")
