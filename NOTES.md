@@ -23,12 +23,10 @@ None.
 ## Other rules
 
 ### Reading the files
-- Any mistake in a file stops the program before it shows anything, with exit code 1.
-- Mistakes include a time that the clocks skip or that isn't on a whole minute, a duty that doesn't
-  end after it starts, a limit that isn't less than its window, and having no duties or no limits.
+- A time that isn't on a whole minute is refused. So are a duty that doesn't end after it starts,
+  and a limit that isn't less than its window.
 - Files have to be UTF-8. An agreement's lines may end in any of Unicode's line breaks, but only LF,
   CR LF and CR count toward a line's number. A schedule's lines end in LF or CR LF.
-- The agreement has to say what on-call counts as. There's no default.
 - A limit that's repeated counts once.
 - A length in an agreement is at most 100 years, so that every window can be dated.
 - A name in an agreement is matched exactly, capitals included, and needn't be used. Defining it
@@ -44,7 +42,6 @@ None.
 - A time alone may end a duty in the year 10000.
 
 ### Finding breaches
-- Time outside the duties is time off, even before the first and after the last.
 - Meeting a limit exactly isn't a breach.
 - A window's full rest may come from two rests, one on each side of a shift or a call-out.
 - Each end of a date's period is the first moment at which her clocks show that time or later.
@@ -55,7 +52,6 @@ None.
   after" limit doesn't turn the charts.
 - Jumps wrap around at the ends. Once the cursor has left a breach, they go on from the cursor, and
   begin with any breaches in its own column.
-- Esc doesn't move the cursor, so it keeps her place among the breaches.
 - `d` shows from 9 real hours before a midnight to 10 after it. At a breach, it's stretched to hold
   the cursor if the clocks have changed. Away from one, it takes the nearest midnight, and moves the
   cursor there if it would be outside that night.

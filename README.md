@@ -1,18 +1,62 @@
 # Rest Between Shifts
 
-A terminal viewer for a worker who rotates among departments. It merges her shifts, on-call periods
-and call-outs onto one timeline, charts her rolling hours beneath it, and finds every breach of the
-limits in her own agreement, including those hidden where two schedules join.
+Rest Between Shifts is a terminal program for a worker who rotates among departments, such as a
+hospital trainee. Each department's schedule may look reasonable, and still overload her where it
+joins the next. The program puts all of her shifts, on-call periods and call-outs on one timeline,
+and shows her each *breach* of the limits in her own agreement.
+
+## Try it
+
+The folder example/ has a made-up year. Run these commands from the top of the project, in a
+terminal of at least 60 columns by 18 rows:
 
     stet build
     tmp/main example/agreement.txt example/*.csv
 
-The first file is the agreement, and the others are schedules. In this made-up year, press `n` three
-times to see an overload at the join between Emergency and Surgery.
+The first file is the agreement, and the others are schedules. The program opens on the whole year,
+and says that it has 15 breaches. Press `n` three times to jump to the third. At 80 by 24, it looks
+like this:
+
+    Rest Between Shifts  Fri 6 Nov 2026 20:29 GMT                        15 breaches
+                        Fri 30      Sun 1 Mon 2 Tue 3 Wed 4 Thu 5 Fri 6 Sat 7 Sun 8
+    4h a column        ─┴───────────┴─────┴─────┴─────┴─────┴─────┴────▼┴─────┴─────
+    Rotation           ▏Emergency                       ▏Surgery
+    Shifts                         ▓▓▓▓  ▓▓▓▓  ▓▓▓▓  ▓▓▓▓▓▓   ▓▓▓   ▓▓▓▓
+    On call
+    Call-outs
+    Unbroken rest      ····50h·····                        15h   15h    ···59h30····
+    Breaches                 ╞════════════════════════════!════════════!
+    ≤72h work/7d       ______________________________________________▁▁▁▁▁▁▁▁▁▁▁____
+     80h at cursor     ▄▄▄▄▄▄▄▄▄▃▃▃▃▃▃▃▃▃▃▄▄▄▄▄▅▅▆▆▆▆▆▇▇▇███████████████████████████
+    ≤224h work/28d     _____________________________________________________________
+     196h at cursor    ▇▇▇▇▇▇▇▇▇▇▆▆▆▆▆▇▇▇▇▇▇▇▇▇▇▇▇▇▇▇▇▇▇▇▇▇▇▇▇▇▇▇▇▇▇▇▇▇▇▇▇▇▇▇▇▇▇▇▇▇▇
+    ≥11h rest/24h      _________________________________▂▄▅▅▄▁______________________
+     11h30 at cursor   ▇▇▇▇▅▂      ▂▅▇████████████████████████▇▆▆▆▆▆▆▆▇████▆▄▁
+    ≥35h rest/7d       _____________________________________________▁▁▁▁▁▁▁▁▁▁▁▁▁___
+     23h30 at cursor   ▃▃▃▃▃▃▃▃▃▃▂▂▂▂▂▂▂▂▃▃▃▃▄▄▄▄▅▅▅▅▆▆▆▆▇▇▇▇███████████████████████
+    ── Breach 3 of 15: at most 72h of work in any 7d ───────────────────────────────
+    80h of work, 8h over: Fri 30 Oct 20:30 – Fri 6 Nov 20:30
+    Broken for 39h29: Fri 6 Nov 12:31 – Sun 8 Nov 04:00
+    7 duties in Emergency + Surgery, with any overlaps counted once:
+    ▓ shift    12h30  Sat 31 Oct 20:00 – Sun 1 Nov 08:30   Emergency  night        ┃
+    ▓ shift    12h30  Sun 1 Nov 20:00 – Mon 2 Nov 08:30    Emergency  night
+    ? help  q quit  n p breaches  b list  ←→ move  +- zoom  y year  d one night
+
+- **The bottom explains the breach.** She may work 72 hours in any 7 days, and she worked 80 in the
+  7 days up to 20:30 on 6 November. Any such stretch of time is a *window*, and this is the breach's
+  worst. "Broken for" says how long her 7-day total stayed over the limit. The duties come from both
+  Emergency and Surgery, so neither schedule shows the overload by itself. Press `↓` to see the rest
+  of them.
+- **The top is the timeline.** `▼` is the cursor, whose time is on the first line. `╞══` marks the
+  window, and `▓` the duties behind it. Each `!` is the end of a breach's worst window. Elsewhere,
+  `░` marks the other duties of a longer overload, or the run of nights before a short rest.
+- **The middle has a chart for each of her four limits.** A bar shows the worst window that ends in
+  its column. Taller is worse, which means more work or less rest. The line `___` is the limit, and
+  a bar that crosses it is a breach.
 
 | Key | What it does |
 |-|-|
-| `n` `p` | Jump to the next or previous breach. `╞══` marks its worst window, `▓` the duties behind that, and `░` the rest of a longer overload, or the run before a short rest |
+| `n` `p` | Jump to the next or previous breach |
 | `b` | List all the breaches |
 | `y` `m` `w` `d` | Show everything, a month, a week or one night |
 | `+` `-` | Zoom in or out |
@@ -22,14 +66,19 @@ times to see an overload at the join between Emergency and Surgery.
 | Esc | Clear the breach, and list the duties at the cursor |
 | `?` `q` | Help, and quit |
 
-While the cursor is where a jump left it, no zoom moves it, and `n` and `p` go on to that breach's
-neighbors. If it's then between 10:00 and 14:59, `d` shows the night before, from 15:00 on the
-previous date through to the cursor.
+While the cursor is where a jump left it, neither Esc nor any zoom moves it, and `n` and `p` go on
+to that breach's neighbors.
 
-Each rolling limit has a chart, in which a bar shows the worst window that ends in its column.
-Taller is worse, and a bar that crosses the line is a breach.
+## Her own files
 
-## The agreement
+She writes one agreement and one or more schedules, and names them in that order, as above. If a
+file has a mistake, the program says what and where it is, and exits with code 1 before it shows
+anything.
+
+### The agreement
+
+An agreement is a text file. It has to give her clocks, what on-call counts as, and at least one
+limit:
 
     clocks: Europe/London
     on-call: rest
@@ -37,14 +86,44 @@ Taller is worse, and a bar that crosses the line is a breach.
     at most 816h of work in any 17w    # an average of 48 hours a week
     at least 11h of rest in any 24h
 
-`clocks` is her city's zone. It has to be a known name with a slash that doesn't begin with `Etc/`,
-or else `UTC` or `Etc/UTC`. Any other is refused, since one such as `GMT` leaves out summer time.
+`clocks` is her city's time zone. `on-call` is `work`, `rest` (until she's called out) or `neither`.
+A call-out is always work. Lengths are written as `45m`, `12h30`, `7d` or `17w`. They're real time,
+so a day is 24 hours even when the clocks change.
 
-`on-call` is `work`, `rest` (until she's called out) or `neither`. Lengths are real time, written
-as `45m`, `12h30`, `7d` or `17w`. The last limit means that every 24 hours have to hold 11 hours of
-*full rest*: time that belongs to an unbroken rest of 11 hours or more. Shorter breaks don't count.
+These three are *rolling limits*, which are checked over every window, whichever minute it starts
+at. The last means that every 24 hours have to hold 11 hours of *full rest*, which is time that
+belongs to an unbroken rest of 11 hours or more. Shorter breaks don't count.
 
-### Nights in a row, and the rest after them
+### A schedule
+
+A schedule is a CSV file, with a row for each duty:
+
+    kind,start,end,department,note
+    shift,2027-02-01 08:00,17:00,Surgery,
+    shift,2027-02-02 20:00,08:30,Surgery,night
+    on-call,2027-02-05 17:00,2027-02-08 08:00,Surgery,from home
+    call-out,2027-02-06 01:30,02:45,Surgery,theatre
+
+`department` and `note` are optional, and the department is otherwise the file's name. Times are by
+the agreement's clocks, unless they have an offset.
+
+An `end` may be a time alone, as a rota gives it. The duty then ends the next time after its start
+that her clocks show that time. So these shifts end on the 1st and the 3rd, and one from 08:00 to
+08:00 ends the next morning. The time is HH:MM, and `24:00` means `00:00`. A duty of several days
+needs its full end, as the on-call period has here.
+
+### What to load
+
+**Time that she hasn't loaded counts as time off,** whether it's before her schedules, between them
+or after them. So a long window needs the weeks before, too. With the 17-week limit above, 13 weeks
+of 60 hours give no breach by themselves, since the other four weeks seem to be free.
+
+**A schedule with only its header is accepted** beside others that have duties, and there's no
+warning. So she should check that none of her files was cut off.
+
+## Nights in a row, and the rest after them
+
+An agreement can also limit a run of nights, or of any other kind of date that she defines:
 
     nights have 3h of work between 23:00 and 06:00
     at most 4 nights in a row
@@ -76,46 +155,36 @@ after it. So only a rolling limit catches a day shift that begins as her night e
   time is the window. If she's disturbed in it, that's one breach, and her rest lasted until then.
   The duties that disturb her have `▓`, and the run's have `░`. This limit has no chart.
 
-## A schedule
+## Rarer cases
 
-    kind,start,end,department,note
-    shift,2026-10-24 08:00,2026-10-24 17:00,Surgery,
-    on-call,2026-10-24 17:00,2026-10-25 08:00,Surgery,from home
-    call-out,2026-10-25 01:30+01:00,2026-10-25 01:45+00:00,Surgery,theatre
+**Time zones.** `clocks` has to be a known name with a slash that doesn't begin with `Etc/`, or else
+`UTC` or `Etc/UTC`. Any other is refused, since one such as `GMT` leaves out summer time.
 
-It's a CSV file. `department` and `note` are optional, and the department is otherwise the file's
-name. Times are by the agreement's clocks, unless they have an offset. One that happens twice when
-the clocks go back needs its offset, as above. An offset with a minus has to be the one that those
-clocks have at the time, so that a range such as `18:00-08:00` isn't mistaken for one.
+**Offsets.** A time that happens twice when the clocks go back needs its offset, as in
+`call-out,2026-10-25 01:30+01:00,2026-10-25 01:45+00:00`. An offset with a minus has to be the one
+that her clocks have at the time, so that a range such as `18:00-08:00` isn't mistaken for one.
 
-A quoted cell of several lines is refused if it holds the file's separator twice or more, whatever
-else it says, and in the header too. It can't be told from a row that's caught between two stray
-quotes, such as ditto marks (`"`). So put such a note on one line. With fewer separators, all that's
-between the quotes is read as one cell.
+**A time alone** is refused if the start has an offset that isn't her clocks' own. It's also
+refused, as it would be with its date, if the clocks are about to skip it or show it twice.
 
-An `end` may be a time alone, as a rota gives it:
-
-    kind,start,end
-    shift,2027-02-01 08:00,17:00
-    shift,2027-02-02 20:00,08:30
-
-The duty ends the next time after its start that her clocks show that time. So these end on the 1st
-and the 3rd, and one from 08:00 to 08:00 ends the next morning. The time is HH:MM, and `24:00` means
-`00:00`. One file may mix the two forms, and a duty of several days needs its full end.
-
-A time alone is refused if the start has an offset that isn't her clocks' own. It's also refused, as
-it would be with its date, if the clocks are about to skip it or show it twice.
-
-An end's date is only read from `end`, and no other column is taken for it. So a time alone is
+**An end's date** is only read from `end`, and no other column is taken for it. So a time alone is
 refused if its row has anything under `end date`, whatever that heading's capitals, spaces, hyphens
 and underscores. A date under any other heading, such as `until`, is ignored.
+
+**A quoted cell of several lines** is refused if it holds the file's separator twice or more,
+whatever else it says, and in the header too. It can't be told from a row that's caught between two
+stray quotes, such as ditto marks (`"`). So she should put such a note on one line. With fewer
+separators, all that's between the quotes is read as one cell.
+
+**The night of a midday breach.** If a jump has left the cursor between 10:00 and 14:59, `d` shows
+the night before, from 15:00 on the previous date through to the cursor.
 
 ## What's proved
 
 The proofs begin once the files have been read into real minutes, and stop before anything is drawn.
 They hold for any duties, in any order, and any mix of limits. They don't rule out a crash.
 
-For rolling limits, such as `at most 72h of work in any 7d`:
+These things are proved about rolling limits, such as `at most 72h of work in any 7d`:
 
 - Every window that breaks a limit is part of a breach that's found, and no other window is.
 - Consecutive windows that break a limit are exactly one breach. It's shown by the worst of them, or
@@ -131,7 +200,8 @@ For rolling limits, such as `at most 72h of work in any 7d`:
 - Every rolling limit has totals for a chart. At any zoom, the total for a column is that of the
   worst window that ends in it, and is over the limit exactly when one of those windows breaks it.
 
-For limits on runs, such as `at most 4 nights in a row`, once each date's period is worked out:
+These are proved about limits on runs, such as `at most 4 nights in a row`, once each date's period
+has been worked out:
 
 - A date counts exactly when its period holds enough work, or she works right through it. One whose
   period has no minutes doesn't.
@@ -143,9 +213,9 @@ For limits on runs, such as `at most 4 nights in a row`, once each date's period
   it exactly when it disturbs her in the window.
 - The number for a chart's column is the highest place in a run of any date whose period meets it.
 
-For the timeline and the jumps:
+These are proved about the timeline and the jumps:
 
-- The timeline is drawn from every duty that was read and no other, with each kind's exact minutes.
+- The timeline holds every duty that was read and no other, with each kind's exact minutes.
 - Each break lasts from one disturbance to the next, counting on-call as the agreement says. The
   longest break in a stretch of time is exact.
 - Breaches are in order of their windows' ends. While the cursor is where a jump left it, the next
@@ -154,33 +224,35 @@ For the timeline and the jumps:
 - The range of time that a jump shows has the breach's whole window. It also has all the other
   windows of an overload, the whole stretch between full rests, or the whole run.
 
-src/rolling_spec.stet and src/runs_spec.stet say what the limits mean, minute by minute, and
-`Audit.new` has most of the claims.
-
-## What's only tested
-
-- **Reading the files:** that every row and limit is read or else refused by its line, and that all
-  of them are checked. Every known zone's name is tried as the clocks. Rows of generated text are
-  tried between stray quotes.
-- **Turning local times into real minutes,** at every minute around a change of the clocks in four
-  zones. The time zone rules are built in, so a country that changes its rules needs a new build.
-- **That a duty is the same whichever way its end is written.** Every time alone is tried against
-  the clocks, from starts around nine of their changes. Just one step of it is proved: picking the
-  start's date or the next.
-- **Each date's period,** against the clocks at every minute around nine changes, which include a
-  skipped date and a repeated one.
-- **The order of breaches that end in the same minute.**
-- **Drawing.** On generated duties, the lanes, the charts and their shading are compared cell by
-  cell with the proved numbers, and the details line by line, including which duties they count and
-  list first. Breaches of generated lengths are read back whole at generated sizes. The axis, the
-  rest of the layout and the list of breaches are tested on examples.
-- **The keys,** panning, zooming and resizing, and which breach a jump picks once the cursor has
-  moved. Generated zooms are tried between two jumps, and a breach's night at each half hour around
-  nine changes of the clocks.
-- **The built program,** on a real terminal, with 200,000 duties, and with a run of 10,000 years.
+src/workload_spec.stet, src/rolling_spec.stet and src/runs_spec.stet say what the limits mean,
+minute by minute, and `Audit.new` has most of the claims.
 
 The proofs rely on three things that are checked each time the files are loaded, and not proved:
 
 - There's at least one duty, and no limit is counted twice.
 - A window with too little rest meets just one stretch between full rests.
 - The dates' periods are in order, and reach past both ends of her duties.
+
+## What's only tested
+
+- **Reading the files** is tested to see that every row and limit is read or else refused by its
+  line, and that all of them are checked. Every known zone's name is tried as the clocks. Rows of
+  generated text are tried between stray quotes.
+- **Turning local times into real minutes** is tested at every minute around a change of the clocks
+  in four zones. The time zone rules are built in, so a country that changes its rules needs a new
+  build.
+- **An end that's a time alone** is tested to give the same duty as a full end. Every time is tried
+  against the clocks, from starts around nine of their changes. Just one step of it is proved, which
+  is picking the start's date or the next.
+- **Each date's period** is tested against the clocks at every minute around nine changes, which
+  include a skipped date and a repeated one.
+- **The order of breaches that end in the same minute** is tested on generated duties.
+- **Drawing** is tested on generated duties. The lanes, the charts and their shading are compared
+  cell by cell with the proved numbers, and the details line by line, including which duties they
+  count and list first. Breaches of generated lengths are read back whole at generated sizes. The
+  axis, the rest of the layout and the list of breaches are tested on examples.
+- **The keys,** panning, zooming and resizing are tested, and so is which breach a jump picks once
+  the cursor has moved. Generated zooms and Esc are tried between two jumps, and a breach's night is
+  tried at each half hour around nine changes of the clocks.
+- **The built program** is run on a real terminal, with 200,000 duties, and with a run of 10,000
+  years.

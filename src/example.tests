@@ -37,12 +37,13 @@ pub fn year_with_runs() -> Audit {
   year(night_lines + long_days)
 }
 
-const readme: [u8] = embed "../README.md"
+const readme_bytes: [u8] = embed "../README.md"
+
+pub fn readme() -> Str { readme_bytes.utf8() else panic("the README is text") }
 
 // The line that the README suggests for long days, which she's likely to copy.
 pub fn long_days_line() -> Text {
-  text = readme.utf8() else panic("the README is text")
-  text.split('`').first_where(part => part.starts_with("long-days have "))
+  readme().split('`').first_where(part => part.starts_with("long-days have "))
     else panic("the README defines long-days")
 }
 

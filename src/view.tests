@@ -40,6 +40,11 @@ test "it opens on the whole year, with every rotation on one timeline" {
   expect row_named(screen, "Call-outs").count("▁") == 5  // even the one of 15 minutes
 }
 
+test "the README's screen is the one that its example shows" {
+  indented = screen_after("nnn").lines().map(line => "    {line.trim_end()}\n").join("")
+  expect example.readme().contains("\n\n{indented}\n")
+}
+
 test "it zooms to one night, where a call-out splits the rest, and back to the year" {
   to_the_night = "l".repeat(16) + "m" + "ll" + "d"
   screen = screen_after(to_the_night)
