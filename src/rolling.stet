@@ -8,7 +8,7 @@ part rolling_spec
 import ./agreement { OnCall, RollingLimit }
 import ./blame { Blame }
 import ./schedule { Duty }
-import ./timeline { Span, Timeline, covers }
+import ./timeline { Span, covers }
 import ./totals { RollingTotal, window_total }
 import ./workload { affects, is_disturbed, is_working }
 
