@@ -24,7 +24,7 @@ None.
 
 ### Reading the files
 - A time that isn't on a whole minute is refused. So are a duty that doesn't end after it starts,
-  and a limit that isn't less than its window.
+  a limit that isn't less than its window, and having no duties in any schedule.
 - Files have to be UTF-8. An agreement's lines may end in any of Unicode's line breaks, but only LF,
   CR LF and CR count toward a line's number. A schedule's lines end in LF or CR LF.
 - A limit that's repeated counts once.

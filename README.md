@@ -110,7 +110,7 @@ the agreement's clocks, unless they have an offset.
 An `end` may be a time alone, as a rota gives it. The duty then ends the next time after its start
 that her clocks show that time. So these shifts end on the 1st and the 3rd, and one from 08:00 to
 08:00 ends the next morning. The time is HH:MM, and `24:00` means `00:00`. A duty of several days
-needs its full end, as the on-call period has here.
+needs its full end, as the on-call period has here. One file may mix the two forms.
 
 ### What to load
 
@@ -157,12 +157,14 @@ after it. So only a rolling limit catches a day shift that begins as her night e
 
 ## Rarer cases
 
-**Time zones.** `clocks` has to be a known name with a slash that doesn't begin with `Etc/`, or else
+**Her time zone** has to be a known name with a slash that doesn't begin with `Etc/`, or else
 `UTC` or `Etc/UTC`. Any other is refused, since one such as `GMT` leaves out summer time.
 
-**Offsets.** A time that happens twice when the clocks go back needs its offset, as in
-`call-out,2026-10-25 01:30+01:00,2026-10-25 01:45+00:00`. An offset with a minus has to be the one
-that her clocks have at the time, so that a range such as `18:00-08:00` isn't mistaken for one.
+**When the clocks change,** a time that they skip is refused. One that happens twice needs its
+offset, as in `call-out,2026-10-25 01:30+01:00,2026-10-25 01:45+00:00`.
+
+**An offset with a minus** has to be the one that her clocks have at the time, so that a range such
+as `18:00-08:00` isn't mistaken for one.
 
 **A time alone** is refused if the start has an offset that isn't her clocks' own. It's also
 refused, as it would be with its date, if the clocks are about to skip it or show it twice.
